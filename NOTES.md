@@ -1,0 +1,25 @@
+# Notes
+
+## Open questions about the spec
+- **A share of what?** The spec gives a change "population shares", and asks for any year's map,
+  which may be an earlier one. Going back needs each piece's share of the district that it joined,
+  as well as of the one that it left. So a merger gives each member's share of the whole, and a
+  transfer gives both shares.
+- **Is a count divided if its parts come together again?** We say no. If A splits and its parts
+  later merge, the merged district gets all of A's count whatever the shares were, so it's exact.
+- **Does an incomplete figure show the part that was reported?** We say no, since that number is
+  what treating the missing report as zero would give. It's null, and names the missing reports.
+- **Which years do the groups cover?** The years of the series. A change outside them doesn't make
+  a group larger, even if the chosen map is on the other side of it.
+- **Who may do what?** The spec names three jobs and no sign-in. Each job is a role, regional staff
+  report only for their own region, an admin hands out the accounts, and every role may read.
+
+## Rules that must always hold
+1. Putting a year's counts on another year's map never gains or loses one: the whole numbers add up
+   to the same national total.
+2. A figure that depends on dividing a count is labeled an estimate, and no other figure is.
+3. A figure that draws on a missing report is incomplete and has no number. A reported 0 is a number.
+4. A group covers the same ground in every year of the series, and no smaller group would.
+5. The history always makes sense, and every report is for a district on its year's map, so no
+   count is left out or counted twice.
+6. Only geographers change the map, and only a region's own staff change its reports.
