@@ -11,5 +11,12 @@ pub type Code = Text where is_code(it), "must be 1 to 32 letters, digits, '-', '
 
 pub type Name = Text where 1 <= it.char_count() <= 200
 
+pub type Year = Int where 1000 <= it <= 9999
+
+pub type Fraction = Decimal(6)
+
+// A part of a district's population.
+pub type Share = Fraction where 0 < it <= 1
+
 expect is_code("UGA.1_2-b") and is_code("a".repeat(32))
 expect ["", "..", "a b", "a/b", "é", "a".repeat(33)].all(text => not is_code(text))

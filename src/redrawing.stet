@@ -1,0 +1,80 @@
+// Splits, mergers and transfers, as geographers describe them. Each comes down to a list of flows,
+// and the rest of the program only knows those.
+import json { Json }
+import sql { Row }
+import ./terms { Code, Fraction, Share, Year }
+
+// The people who were in `from` before a change, and are in `to` after it. Counts go forward in
+// time by the first share, and back by the second.
+pub data Flow is Json, Row { from: Code, to: Code, share_of_from: Share, share_of_to: Share }
+
+pub type Redrawing = split(Split) | merger(Merger) | transfer(Transfer)
+pub Redrawing is Json { tag = :member("kind") }
+
+pub data Part { district: Code, share: Share }
+
+// Each part has its share of `from`. One of them may keep that code.
+pub data Split { year: Year, from: Code, into: List<Part> }
+
+// Each part has its share of `into`, which may keep the code of one of them.
+pub data Merger { year: Year, from: List<Part>, into: Code }
+
+// Both districts go on. The people who move are one share of `from` as it was before, and another
+// of `to` as it is after.
+pub data Transfer { year: Year, from: Code, to: Code, share_of_from: Share, share_of_to: Share }
+
+pub type Fault = too_few_parts | repeated_district | shares_do_not_add_up | nobody_stays
+
+// The first year whose map shows the change.
+pub fn Redrawing.year(self) -> Year {
+  match self {
+    :split(split) => split.year
+    :merger(merger) => merger.year
+    :transfer(transfer) => transfer.year
+  }
+}
+
+pub fn Redrawing.flows(self) -> List<Flow> {
+  match self {
+    :split(split) => split.flows()
+    :merger(merger) => merger.flows()
+    :transfer(transfer) => transfer.flows()
+  }
+}
+
+fn Split.flows(self) -> List<Flow> {
+  check_parts(@into)
+  @into.map(part => Flow {
+    from: @from,
+    to: part.district,
+    share_of_from: part.share,
+    share_of_to: 1,
+  })
+}
+
+fn Merger.flows(self) -> List<Flow> {
+  check_parts(@from)
+  @from.map(part => Flow {
+    from: part.district,
+    to: @into,
+    share_of_from: 1,
+    share_of_to: part.share,
+  })
+}
+
+fn Transfer.flows(self) -> List<Flow> {
+  if @from == @to { fail Fault.repeated_district }
+  [
+    Flow { from: @from, to: @from, share_of_from: rest_of(@share_of_from), share_of_to: 1 },
+    Flow { from: @from, to: @to, share_of_from: @share_of_from, share_of_to: @share_of_to },
+    Flow { from: @to, to: @to, share_of_from: 1, share_of_to: rest_of(@share_of_to) },
+  ]
+}
+
+fn check_parts(parts: [Part]) {
+  if parts.size < 2 { fail Fault.too_few_parts }
+  if Set.of(parts.map(part => part.district)).size < parts.size { fail Fault.repeated_district }
+  if parts.sum(part => Fraction(part.share)) != 1 { fail Fault.shares_do_not_add_up }
+}
+
+fn rest_of(share: Share) -> Share { Share.of(1 - Fraction(share)) else fail Fault.nobody_stays }
