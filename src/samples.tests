@@ -1,0 +1,24 @@
+// Short ways for tests to write a change.
+import ./history { Change }
+import ./redrawing { Merger, Part, Redrawing, Split, Transfer }
+import ./terms { Code, Share, Year }
+
+fn change_of(redrawing: Redrawing) -> Change {
+  Change { year: redrawing.year(), flows: redrawing.flows() }
+}
+
+fn parts_of(shares: [(Code, Share)]) -> List<Part> {
+  shares.map(((district, share)) => Part { district, share })
+}
+
+pub fn split(year: Year, from: Code, into: [(Code, Share)]) -> Change {
+  change_of(:split(Split { year, from, into: parts_of(into) }))
+}
+
+pub fn merger(year: Year, from: [(Code, Share)], into: Code) -> Change {
+  change_of(:merger(Merger { year, from: parts_of(from), into }))
+}
+
+pub fn transfer(year: Year, from: Code, to: Code, of_from: Share, of_to: Share) -> Change {
+  change_of(:transfer(Transfer { year, from, to, share_of_from: of_from, share_of_to: of_to }))
+}
