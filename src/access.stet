@@ -69,6 +69,22 @@ Districts is tables.Shared {
   fixed = ["code", "is_on_first_map"]
 }
 
+pub fn districts() -> sql.Rows<Districts> { Districts.rows().read_only() }
+
 pub fn districts_to_edit(_: Geographer) -> sql.Writable<Districts, sql.Everyone> {
   Districts.rows()
 }
+
+pub type Changes {}
+Changes is tables.Shared { name = "boundary_change" }
+
+pub fn changes() -> sql.Rows<Changes> { Changes.rows().read_only() }
+
+pub fn changes_to_edit(_: Geographer) -> sql.Writable<Changes, sql.Everyone> { Changes.rows() }
+
+pub type Flows {}
+Flows is tables.Shared { name = "flow" }
+
+pub fn flows() -> sql.Rows<Flows> { Flows.rows().read_only() }
+
+pub fn flows_to_edit(_: Geographer) -> sql.Writable<Flows, sql.Everyone> { Flows.rows() }

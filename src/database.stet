@@ -34,5 +34,21 @@ pub Migrations is db.Schema {
           is_on_first_map boolean not null)
         """,
     ),
+    db.step(
+      "create_boundary_change",
+      """
+        create table boundary_change (
+          id bigserial primary key,
+          year integer not null check (year between 1000 and 9999),
+          kind text not null);
+        create table flow (
+          change_id bigint not null references boundary_change on delete cascade,
+          from_district text collate "C" not null references district,
+          to_district text collate "C" not null references district,
+          share_of_from numeric(7, 6) not null check (share_of_from > 0 and share_of_from <= 1),
+          share_of_to numeric(7, 6) not null check (share_of_to > 0 and share_of_to <= 1),
+          primary key (change_id, from_district, to_district))
+        """,
+    ),
   ]
 }

@@ -1,6 +1,7 @@
 // These tests run the real server beside an empty database, on a simulated network and clock.
 import json
 import keys { FakeKeys }
+import tasks
 import server/db { Schema }
 import server/scenarios { Reply, TestClient, anonymous, as_user }
 import server/test_db
@@ -70,5 +71,100 @@ test "a geographer registers districts, all or none" {
     expect register(add_account("ana", "analyst"), ["C"]).status() == 403
     expect register(admin(), ["C"]).status() == 403
     expect test_db.rows("select code from district").size == 2
+  })
+}
+
+// ## Changes
+
+const split_of_a: Str = """
+  \{"kind": "split", "year": 2018, "from": "A",
+   "into": [\{"district": "A1", "share": 0.6}, \{"district": "A2", "share": 0.4}]}
+  """
+
+const merger_into_d: Str = """
+  \{"kind": "merger", "year": 2020, "into": "D",
+   "from": [\{"district": "A2", "share": 0.25}, \{"district": "B", "share": 0.75}]}
+  """
+
+const transfer_to_c: Str = """
+  \{"kind": "transfer", "year": 2022, "from": "D", "to": "C",
+   "share_of_from": 0.1, "share_of_to": 0.2}
+  """
+
+// Registers the districts that those changes need, and returns the geographer. C and E are in the
+// south, and the rest in the north.
+fn set_up_districts() -> TestClient {
+  gia = add_account("gia", "geographer")
+  expect register(gia, ["A", "B"]).status() == 201
+  expect register(gia, ["C", "E"], region: "south").status() == 201
+  expect register(gia, ["A1", "A2", "D"], is_on_first_map: false).status() == 201
+  gia
+}
+
+fn set_up_history() -> TestClient {
+  gia = set_up_districts()
+  for change in [split_of_a, merger_into_d, transfer_to_c] {
+    expect gia.post("/changes", change).status() == 201
+  }
+
+  gia
+}
+
+fn map_of(year: Int) -> Text {
+  reply = admin().get("/maps/{year}")
+  List.filled_by(reply.int_at("districts.size"), i => reply.text_at("districts.{i}.code")).join(" ")
+}
+
+// Such as "409 not_on_map A".
+fn refusal(reply: Reply) -> Text {
+  "{reply.status()} {reply.text_at("code")} {reply.text_at("district")}"
+}
+
+test "recorded changes give each year its map" {
+  with_server(() => {
+    gia = set_up_history()
+    expect map_of(2017) == "A B C E"
+      and map_of(2018) == "A1 A2 B C E"
+      and map_of(2022) == "A1 C D E"
+    expect gia.get("/districts").int_at("districts.size") == 7
+    expect gia.get("/changes").json_at("changes.2.flows.1")
+      == `{"from":"D","to":"C","share_of_from":0.100000,"share_of_to":0.200000}`
+  })
+}
+
+test "a change that makes no sense is refused, and leaves nothing behind" {
+  with_server(() => {
+    gia = set_up_districts()
+    expect gia.post("/changes", split_of_a.replace("0.4", "0.3")).text_at("code")
+      == "shares_do_not_add_up"
+    for share in ["0", "-0.1", "1", "1.5", "0.1000001"] {
+      expect gia.post("/changes", transfer_to_c.replace("0.1", share)).status() == 400
+    }
+
+    expect refusal(gia.post("/changes", split_of_a.replace("A2", "Z"))) == "409 unknown_district Z"
+    expect refusal(gia.post("/changes", split_of_a.replace("A2", "B"))) == "409 already_used B"
+    expect refusal(gia.post("/changes", merger_into_d)) == "409 not_on_map A2"
+    expect gia.get("/changes").int_at("changes.size") == 0
+  })
+}
+
+test "of two changes at once that contradict each other, one is recorded" {
+  with_server(() => {
+    gia = set_up_districts()
+    rivals = [split_of_a, merger_into_d.replace("A2", "A")]
+    statuses =
+      simulate(only: [], () => tasks.map_index(2, i => gia.post("/changes", rivals[i]).status()))
+    expect statuses.sorted() == [201, 409]
+    expect gia.get("/changes").int_at("changes.size") == 1
+  })
+}
+
+test "a transfer that's sent again with its key is recorded once, even if a reply was lost" {
+  with_server(() => {
+    gia = set_up_districts().with_header("idempotency-key", "k")
+    transfer = transfer_to_c.replace(`"D"`, `"B"`)
+    _ = simulate(only: [:lost_reply], () => gia.post("/changes", transfer))
+    expect gia.post("/changes", transfer).status() == 201
+    expect gia.get("/changes").int_at("changes.size") == 1
   })
 }

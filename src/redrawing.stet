@@ -6,7 +6,12 @@ import ./terms { Code, Fraction, Share, Year }
 
 // The people who were in `from` before a change, and are in `to` after it. Counts go forward in
 // time by the first share, and back by the second.
-pub data Flow is Json, Row { from: Code, to: Code, share_of_from: Share, share_of_to: Share }
+pub data Flow is Json { from: Code, to: Code, share_of_from: Share, share_of_to: Share }
+
+pub Flow is Row {
+  from as "from_district"
+  to as "to_district"
+}
 
 pub type Redrawing = split(Split) | merger(Merger) | transfer(Transfer)
 pub Redrawing is Json { tag = :member("kind") }
@@ -24,6 +29,17 @@ pub data Merger { year: Year, from: List<Part>, into: Code }
 pub data Transfer { year: Year, from: Code, to: Code, share_of_from: Share, share_of_to: Share }
 
 pub type Fault = too_few_parts | repeated_district | shares_do_not_add_up | nobody_stays
+
+pub type Kind = split | merger | transfer
+pub Kind is Json, Row
+
+pub fn Redrawing.kind(self) -> Kind {
+  match self {
+    :split(_) => :split
+    :merger(_) => :merger
+    :transfer(_) => :transfer
+  }
+}
 
 // The first year whose map shows the change.
 pub fn Redrawing.year(self) -> Year {

@@ -1,0 +1,73 @@
+// Reads the districts and their history from the database. Which map a district is on is never
+// stored, so it can't disagree with the changes.
+import error
+import json { Json }
+import sql { Row }
+import server/db { Tx }
+import ./access
+import ./history { Change, Contradiction, History }
+import ./redrawing { Flow, Kind }
+import ./refusals { about_district }
+import ./terms { Code, Name, Year }
+
+// A district that isn't on the first map is on none until a split or a merger creates it.
+pub data District is Json, Row { code: Code, name: Name, region: Code, is_on_first_map: Bool }
+
+pub fn all_districts(edit tx: Tx) -> List<District> {
+  tx.all<District>("select * from {access.districts()} order by code")
+}
+
+pub data RecordedChange is Json { id: Int, year: Year, kind: Kind, flows: List<Flow> }
+
+data ChangeRow is Row { id: Int, year: Year, kind: Kind }
+pub data FlowRow is Row { change_id: Int, flow: Flow }
+
+// In the order that they take effect.
+pub fn all_changes(edit tx: Tx) -> List<RecordedChange> {
+  var changes = Map<Int, RecordedChange>()
+  for row in tx.all<ChangeRow>("select * from {access.changes()} order by year, id") {
+    changes[row.id] = RecordedChange { id: row.id, year: row.year, kind: row.kind, flows: [] }
+  }
+
+  for row in tx.all<FlowRow>("select * from {access.flows()} order by from_district, to_district") {
+    edit change = changes.get(row.change_id) else panic("a flow's foreign key names its change")
+    change.flows.push(row.flow)
+  }
+
+  changes.values()
+}
+
+pub type Atlas { districts: Map<Code, District>, pub readonly history: History }
+
+// Fails with 409 if the changes contradict each other. Every write to them loads the atlas before
+// it commits, so only that write can meet this.
+pub fn Atlas.load(edit tx: Tx) -> Atlas {
+  districts = all_districts(edit tx)
+  first_map = districts.filter(district => district.is_on_first_map).map(district => district.code)
+  changes = all_changes(edit tx).map(change => Change { year: change.year, flows: change.flows })
+  history = History.of(first_map, changes) catch e { fail refusal_of(e) }
+  Atlas { districts: Map.of(districts, district => (district.code, district)), history }
+}
+
+fn refusal_of(contradiction: Contradiction) -> error.Error {
+  match contradiction {
+    :not_on_map(district, year) => about_district(
+      error.conflict("a change in {year} needs a district that isn't there", code: "not_on_map"),
+      district,
+    )
+    :already_used(district, year) => about_district(
+      error.conflict(
+        "a change in {year} creates a district that is or was on a map",
+        code: "already_used",
+      ),
+      district,
+    )
+  }
+}
+
+// That year's districts, in order of code.
+pub fn Atlas.map_of(self, year: Year) -> List<District> {
+  @history.map_of(year).map(code => {
+    copy (@districts.get(code) else panic("a flow's foreign keys name its districts"))
+  })
+}
