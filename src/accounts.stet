@@ -1,4 +1,5 @@
 // An admin adds accounts, and hands out their tokens.
+import error
 import json { Json }
 import sql { Row }
 import server/auth
@@ -7,22 +8,38 @@ import server/http { Created, Staff }
 import server/row
 import server/verbs { Verbs }
 import ./access { Role }
-import ./terms { Name }
+import ./terms { Code, Name }
 
 pub fn add_routes(edit router: http.Router<Text>) {
+  router.read("GET /accounts", list)
   router.change("POST /accounts", add_account)
+  router.change("DELETE /accounts/:id/token", revoke_token)
 
   // A token is never stored, so a retry can't be sent the same one. It gets a new one.
   router.change("POST /accounts/:id/token", replace_token, key: :ignored)
 }
 
-data NewAccount is Json { name: Name, role: Role }
+data Account is Json, Row { id: Int, name: Name, role: Role, region: Code? }
+data AccountList is Json { accounts: List<Account> }
+
+fn list(admin: Staff<Text>) -> AccountList {
+  AccountList {
+    accounts: db.all<Account>("select * from {access.accounts_for_admin(admin)} order by id"),
+  }
+}
+
+data NewAccount is Json { name: Name, role: Role, region: Code? }
 data Added is Json, Row { id: Int }
 
 fn add_account(admin: Staff<Text>, edit tx: Tx, new: NewAccount) -> Created<Added> {
+  error.check(
+    (new.role is :reporter) == (new.region is not none),
+    "a reporter needs a region, and no other role has one",
+  )
+
   Created(row.required(tx.execute_one<Added>("""
-    insert into {access.accounts_for_admin(admin)} (name, role) values ({new.name}, {new.role})
-    returning *
+    insert into {access.accounts_for_admin(admin)} (name, role, region)
+    values ({new.name}, {new.role}, {new.region}) returning *
     """)))
 }
 
@@ -33,4 +50,8 @@ fn replace_token(admin: Staff<Text>, edit tx: Tx, id: Int) -> http.Response {
     "update {access.accounts_for_admin(admin)} set token_hash = {token.hash} where id = {id}"
   )
   http.json_with_token(201, "token", token)
+}
+
+fn revoke_token(admin: Staff<Text>, edit tx: Tx, id: Int) {
+  tx.must_change("update {access.accounts_for_admin(admin)} set token_hash = null where id = {id}")
 }

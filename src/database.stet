@@ -50,5 +50,13 @@ pub Migrations is db.Schema {
           primary key (change_id, from_district, to_district))
         """,
     ),
+    db.step(
+      "add_account_region",
+      """
+        alter table account
+          add region text,
+          add constraint reporters_have_a_region check ((role = 'reporter') = (region is not null))
+        """,
+    ),
   ]
 }

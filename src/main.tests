@@ -24,11 +24,34 @@ fn with_token(name: Str, token: Str) -> TestClient {
 
 fn admin() -> TestClient { with_token("admin", admin_token) }
 
-fn add_account(name: Str, role: Str) -> TestClient {
-  id = admin()
-    .post("/accounts", json.object().put("name", name).put("role", role).finish())
-    .int_at("id")
+fn new_account(name: Str, role: Str, region: Str? = none) -> Reply {
+  var body = json.object().put("name", name).put("role", role)
+  if region is some(code) { body = body.put("region", code) }
+  admin().post("/accounts", body.finish())
+}
+
+fn add_account(name: Str, role: Str, region: Str? = none) -> TestClient {
+  id = new_account(name, role, region).int_at("id")
   with_token(name, admin().post("/accounts/{id}/token", "").text_at("token"))
+}
+
+test "a reporter has a region, and nobody else does" {
+  with_server(() => {
+    expect new_account("nia", "reporter").status() == 400
+    expect new_account("ana", "analyst", "north").status() == 400
+    expect new_account("nia", "reporter", "north").status() == 201
+    expect admin().get("/accounts").json_at("accounts.1")
+      == `{"id":2,"name":"nia","role":"reporter","region":"north"}`
+  })
+}
+
+test "a revoked token stops working" {
+  with_server(() => {
+    ana = add_account("ana", "analyst")
+    expect ana.get("/districts").status() == 200
+    expect admin().delete("/accounts/2/token").status() == 204
+    expect ana.get("/districts").status() == 401
+  })
 }
 
 test "only an admin hands out tokens, and a new token ends the last one" {
