@@ -6,9 +6,12 @@ import json { Json }
 import keys
 import sql { Row }
 import server/auth
+import server/db { Tx }
 import server/http { SignedIn, Staff }
+import server/row
 import server/tables
 import server/verbs
+import ./terms { Code }
 
 // ## Callers
 
@@ -46,6 +49,22 @@ pub Geographer is verbs.Caller<Text> {
   fn admit(take by: SignedIn<Text>, _given: (), edit _tx: verbs.NoDatabase) -> Geographer {
     if by.role != Int(Role.geographer) { fail error.forbidden("only a geographer may do that") }
     Geographer {}
+  }
+}
+
+pub check Reporter { pub readonly id: Int, pub readonly region: Code }
+
+data ReporterRow is Row { id: Int, region: Code? }
+
+pub Reporter is verbs.Caller<Text> {
+  checks = ["reporter"]
+  fn admit(take by: SignedIn<Text>, _given: (), edit tx: Tx) -> Reporter {
+    if by.role != Int(Role.reporter) { fail error.forbidden("only regional staff may do that") }
+    account = row.required(tx.one<ReporterRow>("select * from {Accounts.readable(by.owner())}"))
+    Reporter {
+      id: account.id,
+      region: account.region else panic("a constraint gives a reporter a region"),
+    }
   }
 }
 
@@ -88,3 +107,22 @@ Flows is tables.Shared { name = "flow" }
 pub fn flows() -> sql.Rows<Flows> { Flows.rows().read_only() }
 
 pub fn flows_to_edit(_: Geographer) -> sql.Writable<Flows, sql.Everyone> { Flows.rows() }
+
+pub type Measures {}
+Measures is tables.Shared { name = "measure" }
+
+pub fn measures() -> sql.Rows<Measures> { Measures.rows().read_only() }
+
+pub fn measures_to_edit(_: Staff<Text>) -> sql.Writable<Measures, sql.Everyone> { Measures.rows() }
+
+pub type Reports {}
+Reports is tables.Shared { name = "report" }
+
+pub fn reports() -> sql.Rows<Reports> { Reports.rows().read_only() }
+
+// Only the reports of the reporter's own region. A write of any other fails with 403.
+pub fn reports_to_edit(reporter: Reporter) -> sql.Writable<Reports, sql.Everyone> {
+  Reports.rows().restrict_to(
+    "district in (select own.code from {Districts.rows()} own where own.region = {reporter.region})"
+  )
+}

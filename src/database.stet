@@ -58,5 +58,20 @@ pub Migrations is db.Schema {
           add constraint reporters_have_a_region check ((role = 'reporter') = (region is not null))
         """,
     ),
+    db.step(
+      "create_report",
+      """
+        create table measure (code text collate "C" primary key, name text not null);
+        create table report (
+          measure text collate "C" not null references measure,
+          year integer not null check (year between 1000 and 9999),
+          district text collate "C" not null references district,
+          count bigint not null check (count between 0 and 1000000000000),
+          submitted_by bigint not null references account,
+          submitted_at timestamptz not null,
+          primary key (measure, year, district));
+        create index report_by_district on report (district, year)
+        """,
+    ),
   ]
 }

@@ -13,12 +13,16 @@ import ./accounts
 import ./changes
 import ./database
 import ./districts
+import ./measures
 import ./refusals
+import ./reports
 
 fn add_routes(edit router: http.Router<Text>) {
   accounts.add_routes(edit router)
   districts.add_routes(edit router)
   changes.add_routes(edit router)
+  measures.add_routes(edit router)
+  reports.add_routes(edit router)
   router.health("/healthz", () => true)
 }
 

@@ -191,3 +191,82 @@ test "a transfer that's sent again with its key is recorded once, even if a repl
     expect gia.get("/changes").int_at("changes.size") == 1
   })
 }
+
+// ## Reports
+
+// Adds the measure, and returns the reporters for the north and the south.
+fn set_up_reporters() -> (TestClient, TestClient) {
+  expect admin().put("/measures/visits", `{"name": "Clinic visits"}`).status() == 204
+  (add_account("nia", "reporter", "north"), add_account("sam", "reporter", "south"))
+}
+
+fn submit(client: TestClient, year: Int, totals: [(Str, Int)], measure: Str = "visits") -> Reply {
+  entries =
+    totals.map(((code, count)) => json.object().put("district", code).put("count", count).finish())
+  client.post("/measures/{measure}/reports/{year}", "\{\"reports\":[{entries.join(",")}]}")
+}
+
+fn reports_of(year: Int) -> Reply { admin().get("/measures/visits/reports/{year}") }
+
+test "a report can be submitted, replaced and withdrawn" {
+  with_server(() => {
+    _ = set_up_history()
+    (nia, _) = set_up_reporters()
+    expect submit(nia, 2017, [("A", 10), ("B", 0)]).status() == 204
+    expect submit(nia, 2017, [("A", 12)]).status() == 204
+    expect reports_of(2017).int_at("reports.0.count") == 12
+    expect reports_of(2017).int_at("reports.0.submitted_by") == 3
+    expect reports_of(2017).json_at("missing") == `["C","E"]`
+
+    expect nia.delete("/measures/visits/reports/2017/A").status() == 204
+    expect nia.delete("/measures/visits/reports/2017/A").status() == 404
+    expect reports_of(2017).json_at("missing") == `["A","C","E"]`
+  })
+}
+
+test "a submission with one bad total saves none" {
+  with_server(() => {
+    _ = set_up_history()
+    (nia, _) = set_up_reporters()
+    expect refusal(submit(nia, 2018, [("B", 1), ("A", 1)])) == "409 not_on_map A"
+    expect refusal(submit(nia, 2017, [("B", 1), ("A1", 1)])) == "409 not_on_map A1"
+    expect refusal(submit(nia, 2017, [("B", 1), ("B", 2)])) == "400 repeated_district B"
+    expect submit(nia, 2017, [("B", 1), ("A", -1)]).status() == 400
+    expect submit(nia, 2017, [("B", 1), ("A", 1_000_000_000_001)]).status() == 400
+    expect submit(nia, 2017, [("B", 1)], measure: "vists").status() == 404
+    for count in ["null", "1.5"] {
+      body = `{"reports": [{"district": "A", "count": N}]}`.replace("N", count)
+      expect nia.post("/measures/visits/reports/2017", body).status() == 400
+    }
+
+    expect test_db.rows("select count from report").is_empty()
+  })
+}
+
+test "only a region's own staff change its reports" {
+  with_server(() => {
+    gia = set_up_history()
+    (nia, sam) = set_up_reporters()
+    expect submit(nia, 2017, [("A", 10)]).status() == 204
+    expect refusal(submit(sam, 2017, [("C", 1), ("A", 1)])) == "403 other_region A"
+    expect sam.delete("/measures/visits/reports/2017/A").status() == 404
+    expect submit(gia, 2017, [("A", 1)]).status() == 403
+    expect reports_of(2017).int_at("reports.size") == 1
+    expect reports_of(2017).int_at("reports.0.count") == 10
+  })
+}
+
+test "submissions at once are each saved whole" {
+  with_server(() => {
+    _ = set_up_history()
+    (nia, sam) = set_up_reporters()
+    statuses = simulate(only: [], () => tasks.map_index(3, i => {
+      if i == 2 { return submit(sam, 2017, [("C", 7)]).status() }
+      submit(nia, 2017, [("A", i), ("B", i)]).status()
+    }))
+
+    saved = reports_of(2017)
+    expect statuses == [204, 204, 204] and saved.json_at("missing") == `["E"]`
+    expect saved.int_at("reports.0.count") == saved.int_at("reports.1.count")
+  })
+}

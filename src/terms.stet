@@ -13,6 +13,9 @@ pub type Name = Text where 1 <= it.char_count() <= 200
 
 pub type Year = Int where 1000 <= it <= 9999
 
+// One district's total for one year.
+pub type Count = Int where 0 <= it <= 1_000_000_000_000
+
 pub type Fraction = Decimal(6)
 
 // A part of a district's population.

@@ -1,0 +1,94 @@
+// The routes by which regional staff submit their districts' yearly totals.
+import error
+import json { Json }
+import sql { Row }
+import server/db { Tx }
+import server/http { SignedIn }
+import server/verbs { Verbs }
+import ./access { Reporter }
+import ./atlas { Atlas }
+import ./measures
+import ./refusals { about_district }
+import ./terms { Code, Count, Year }
+
+pub fn add_routes(edit router: http.Router<Text>) {
+  router.query("GET /measures/:measure/reports/:year", list)
+  router.change("POST /measures/:measure/reports/:year", submit)
+  router.change("DELETE /measures/:measure/reports/:year/:district", withdraw)
+}
+
+data Report is Json, Row { district: Code, count: Count, submitted_by: Int, submitted_at: Moment }
+data YearOfReports is Json { reports: List<Report>, missing: List<Code> }
+
+fn list(_: SignedIn<Text>, edit tx: Tx, measure: Code, year: Year) -> YearOfReports {
+  measures.check_exists(edit tx, measure)
+  reports = tx.all<Report>(
+    "select * from {access.reports()} where measure = {measure} and year = {year} order by district"
+  )
+
+  reported = Set.of(reports.map(report => report.district))
+  missing = Atlas.load(edit tx).history.map_of(year).filter(code => not reported.has(code))
+  YearOfReports { reports, missing }
+}
+
+data Total is Json { district: Code, count: Count }
+data Submission is Json { reports: List<Total> }
+data ReportRow is Row { measure: Code, year: Year, report: Report }
+
+// Each total replaces its district's last one. The year's other reports stay as they are.
+fn submit(reporter: Reporter, edit tx: Tx, measure: Code, year: Year, submission: Submission) {
+  measures.check_exists(edit tx, measure)
+  codes = submission.reports.map(total => total.district)
+  check_districts(reporter, Atlas.load(edit tx), year, codes)
+
+  submitted_at = Clock.now()
+  rows = submission.reports.map(total => ReportRow {
+    measure,
+    year,
+    report: Report {
+      district: total.district,
+      count: total.count,
+      submitted_by: reporter.id,
+      submitted_at,
+    },
+  })
+
+  own = access.reports_to_edit(reporter)
+  tx.execute(
+    "delete from {own} where measure = {measure} and year = {year} and district = any({codes})"
+  )
+  _ = tx.insert_all(own, rows)
+}
+
+fn check_districts(reporter: Reporter, atlas: Atlas, year: Year, codes: [Code]) {
+  regions = Map.of(atlas.map_of(year), district => (district.code, district.region))
+  var seen = Set<Code>()
+  for code in codes {
+    if seen.has(code) {
+      fail about_district(
+        error.bad_request("a district is listed twice", code: "repeated_district"),
+        code,
+      )
+    }
+
+    seen.add(code)
+    region = regions.get(code) else fail about_district(
+      error.conflict("a district isn't on the map of {year}", code: "not_on_map"),
+      code,
+    )
+    if region != reporter.region {
+      fail about_district(
+        error.forbidden("a district isn't in your region", code: "other_region"),
+        code,
+      )
+    }
+  }
+}
+
+// The report is missing again afterward. Another region's gets 404.
+fn withdraw(reporter: Reporter, edit tx: Tx, measure: Code, year: Year, district: Code) {
+  tx.must_change("""
+    delete from {access.reports_to_edit(reporter)}
+    where measure = {measure} and year = {year} and district = {district}
+    """)
+}
