@@ -1,15 +1,17 @@
 // The routes by which geographers record splits, mergers and transfers.
 import error
 import json { Json }
+import sql { Row }
 import server/db { Tx }
 import server/http { Created, SignedIn }
 import server/row
 import server/verbs { Verbs }
 import ./access { Geographer }
 import ./atlas { Atlas, FlowRow, RecordedChange }
+import ./history { History }
 import ./redrawing { Fault, Flow, Redrawing }
 import ./refusals { about_district }
-import ./terms { Code }
+import ./terms { Code, Year }
 
 pub fn add_routes(edit router: http.Router<Text>) {
   router.query("GET /changes", list)
@@ -52,7 +54,26 @@ fn replace_flows(edit tx: Tx, geographer: Geographer, change_id: Int, flows: [Fl
     access.flows_to_edit(geographer),
     flows.map(flow => FlowRow { change_id, flow }),
   )
-  _ = Atlas.load(edit tx)
+  check_reports(edit tx, Atlas.load(edit tx).history, districts_in(flows))
+}
+
+data ReportedYears is Row { district: Code, first: Year, last: Year }
+
+// Refuses a history that would leave a report of these districts off its year's map. A district's
+// years on the map have no gap, so its first and last reports stand for the rest.
+fn check_reports(edit tx: Tx, history: History, codes: [Code]) {
+  reported = tx.all<ReportedYears>("""
+    select district, min(year) as first, max(year) as last from {access.reports()}
+    where district = any({codes}) group by district order by district
+    """)
+
+  for years in reported {
+    for year in [years.first, years.last] {
+      if history.is_on_map(years.district, year) { continue }
+      refusal = error.conflict("a report for {year} would be off the map", code: "stranded_report")
+      fail about_district(refusal, years.district)
+    }
+  }
 }
 
 fn districts_in(flows: [Flow]) -> List<Code> {

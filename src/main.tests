@@ -270,3 +270,30 @@ test "submissions at once are each saved whole" {
     expect saved.int_at("reports.0.count") == saved.int_at("reports.1.count")
   })
 }
+
+test "a change that would strand a report waits until that's withdrawn" {
+  with_server(() => {
+    gia = set_up_districts()
+    (nia, _) = set_up_reporters()
+    for year in [2017, 2018] { expect submit(nia, year, [("A", 10)]).status() == 204 }
+    expect refusal(gia.post("/changes", split_of_a)) == "409 stranded_report A"
+    expect nia.delete("/measures/visits/reports/2018/A").status() == 204
+    expect gia.post("/changes", split_of_a).status() == 201
+  })
+}
+
+test "of a split and a report for the district that it ends, sent at once, one is saved" {
+  with_server(() => {
+    gia = set_up_districts()
+    (nia, _) = set_up_reporters()
+    statuses = simulate(only: [], () => tasks.map_index(2, i => {
+      if i == 0 {
+        gia.post("/changes", split_of_a).status()
+      } else {
+        submit(nia, 2018, [("A", 1)]).status()
+      }
+    }))
+
+    expect statuses == [201, 409] or statuses == [409, 204]
+  })
+}
