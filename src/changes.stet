@@ -16,6 +16,8 @@ import ./terms { Code, Year }
 pub fn add_routes(edit router: http.Router<Text>) {
   router.query("GET /changes", list)
   router.change("POST /changes", record)
+  router.change("PUT /changes/:id", correct)
+  router.change("DELETE /changes/:id", remove)
 }
 
 data ChangeList is Json { changes: List<RecordedChange> }
@@ -35,6 +37,20 @@ fn record(geographer: Geographer, edit tx: Tx, redrawing: Redrawing) -> Created<
   Created(Recorded { id })
 }
 
+// The change keeps its id, and so its place among the changes of a year.
+fn correct(geographer: Geographer, edit tx: Tx, id: Int, redrawing: Redrawing) {
+  tx.must_change("""
+    update {access.changes_to_edit(geographer)}
+    set year = {redrawing.year()}, kind = {redrawing.kind()} where id = {id}
+    """)
+  replace_flows(edit tx, geographer, id, flows_of(redrawing))
+}
+
+fn remove(geographer: Geographer, edit tx: Tx, id: Int) {
+  replace_flows(edit tx, geographer, id, [])
+  tx.must_change("delete from {access.changes_to_edit(geographer)} where id = {id}")
+}
+
 fn flows_of(redrawing: Redrawing) -> List<Flow> {
   redrawing.flows() catch fault { fail error.bad_request(explain(fault), code: "{fault}") }
 }
@@ -50,11 +66,10 @@ table explain(fault: Fault) -> error.Sentence {
 // so it's written first, and then the whole history is checked. A refusal rolls it back.
 fn replace_flows(edit tx: Tx, geographer: Geographer, change_id: Int, flows: [Flow]) {
   check_registered(edit tx, districts_in(flows))
-  _ = tx.insert_all(
-    access.flows_to_edit(geographer),
-    flows.map(flow => FlowRow { change_id, flow }),
-  )
-  check_reports(edit tx, Atlas.load(edit tx).history, districts_in(flows))
+  rows = access.flows_to_edit(geographer)
+  replaced = tx.execute_all<Flow>("delete from {rows} where change_id = {change_id} returning *")
+  _ = tx.insert_all(rows, flows.map(flow => FlowRow { change_id, flow }))
+  check_reports(edit tx, Atlas.load(edit tx).history, districts_in(replaced + flows))
 }
 
 data ReportedYears is Row { district: Code, first: Year, last: Year }

@@ -297,3 +297,42 @@ test "of a split and a report for the district that it ends, sent at once, one i
     expect statuses == [201, 409] or statuses == [409, 204]
   })
 }
+
+// ## Corrections
+
+test "a change can be corrected or removed, unless a later change or a report relies on it" {
+  with_server(() => {
+    gia = set_up_history()
+    (nia, _) = set_up_reporters()
+    expect submit(nia, 2019, [("A1", 5)]).status() == 204
+
+    expect gia.put("/changes/1", split_of_a.replace("2018", "2016")).status() == 204
+    expect map_of(2016) == "A1 A2 B C E"
+    expect refusal(gia.put("/changes/1", split_of_a.replace("2018", "2021"))) == "409 not_on_map A2"
+    expect refusal(gia.put("/changes/1", split_of_a.replace("2018", "2020")))
+      == "409 stranded_report A1"
+    expect refusal(gia.put("/changes/1", split_of_a.replace("A1", "A"))) == "409 stranded_report A1"
+    expect gia.put("/changes/9", split_of_a).status() == 404
+    expect gia.delete("/changes/9").status() == 404
+
+    expect refusal(gia.delete("/changes/2")) == "409 not_on_map D"
+    expect gia.delete("/changes/3").status() == 204 and gia.delete("/changes/2").status() == 204
+    expect refusal(gia.delete("/changes/1")) == "409 stranded_report A1"
+    expect map_of(2030) == "A1 A2 B C E"
+  })
+}
+
+test "a district can be renamed or given to another region, and removed if nothing names it" {
+  with_server(() => {
+    gia = set_up_history()
+    (nia, sam) = set_up_reporters()
+    expect gia.put("/districts/E", `{"name": "East", "region": "north"}`).status() == 204
+    expect gia.get("/maps/2017").text_at("districts.3.name") == "East"
+    expect submit(sam, 2017, [("E", 1)]).status() == 403
+    expect submit(nia, 2017, [("E", 1)]).status() == 204
+
+    expect gia.delete("/districts/A").status() == 409 and gia.delete("/districts/E").status() == 409
+    expect nia.delete("/measures/visits/reports/2017/E").status() == 204
+    expect gia.delete("/districts/E").status() == 204 and map_of(2017) == "A B C"
+  })
+}
