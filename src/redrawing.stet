@@ -13,6 +13,11 @@ pub Flow is Row {
   to as "to_district"
 }
 
+// The same people, followed back in time.
+pub fn Flow.reversed(self) -> Flow {
+  Flow { from: @to, to: @from, share_of_from: @share_of_to, share_of_to: @share_of_from }
+}
+
 pub type Redrawing = split(Split) | merger(Merger) | transfer(Transfer)
 pub Redrawing is Json { tag = :member("kind") }
 
