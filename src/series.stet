@@ -1,0 +1,33 @@
+// A year's figures: for the districts of a chosen map, and for the nation.
+import ./crosswalk { Crosswalk, Portion }
+import ./figures { Figure, Source }
+import ./history { History }
+import ./terms { Code, Count, Year }
+
+// One year's reports. A district that has no entry is missing.
+pub data Reports { year: Year, counts: Map<Code, Count> = Map() }
+
+// Returns a figure for each district of `history.map_of(map_year)`, in that order.
+pub fn on_map(history: History, reports: Reports, map_year: Year) -> List<Figure> {
+  carry(reports, crosswalk.between(history, reports.year, map_year), history.map_of(map_year).size)
+}
+
+pub fn national(history: History, reports: Reports) -> Figure {
+  into_one: Crosswalk = Map.of(history.map_of(reports.year), code => (code, wholly_in(0)))
+  carry(reports, into_one, 1)[0]
+}
+
+fn wholly_in(target: Size) -> List<Portion> { [Portion { target, weight: crosswalk.whole }] }
+
+// It goes by the map's districts and not by the reports, so that none is passed over unnoticed.
+fn carry(reports: Reports, routes: Crosswalk, size: Size) -> List<Figure> {
+  if reports.counts.any((code, _) => not routes.has(code)) {
+    panic("no write leaves a report off its year's map")
+  }
+
+  sources = routes.map((district, portions) => {
+    Source { district, count: reports.counts.get(district), portions }
+  })
+
+  figures.convert(sources.sorted_by(source => source.district[..]), size)
+}

@@ -1,0 +1,86 @@
+import ./world { Step, World, true_count }
+
+// Every district's true count, but for the `silent` ones, which are picked by position.
+fn reports_of(world: World, year: Year, scale: Int, silent: [u8]) -> Reports {
+  var reports = Reports { year }
+  for at, code in world.ground(year).keys() {
+    if silent.first_items(2).any(pick => pick % 8 == at) { continue }
+    reports.counts[code] = true_count(world.ground(year)[code], year, scale)
+  }
+
+  reports
+}
+
+type Scale = Int where 0 <= it <= 1_000_000_000
+
+test "every year on every map agrees with following each district by hand" (
+  steps: List<Step>,
+  scale: Scale,
+  silent: List<u8>,
+) {
+  world = World.of(steps)
+  for year in world.years() {
+    for map_year in world.years() {
+      check_by_hand(world, reports_of(world, year, scale, silent), map_year)
+    }
+  }
+}
+
+fn check_by_hand(world: World, reports: Reports, map_year: Year) {
+  found = on_map(world.history(), reports, map_year)
+  targets = world.ground(map_year).keys().sorted()
+  spreads = world.ground(reports.year)
+    .keys()
+    .sorted()
+    .map(code => (code, world.follow(code, reports.year, map_year)))
+  expect found.size == targets.size
+
+  for at, target in targets {
+    feeding = spreads.filter(((_, spread)) => spread.has(target))
+    divided = feeding.count(((_, spread)) => spread.size > 1)
+    expect found[at].is_estimate == (divided > 0)
+    expect found[at].missing
+      == feeding.map(((code, _)) => code).filter(code => not reports.counts.has(code))
+
+    count = found[at].count() else continue
+    var unrounded = 0.0
+    for (code, spread) in feeding { unrounded += F64(reports.counts[code]) * spread[target] }
+
+    // Each divided count is rounded once. The 0.01 is for the floats here.
+    expect count >= 0 and (F64(count) - unrounded).abs() < F64(divided) + 0.01
+  }
+}
+
+test "a figure that's called exact is what really happened there" (
+  steps: List<Step>,
+  scale: Scale,
+  silent: List<u8>,
+) {
+  world = World.of(steps)
+  for year in world.years() {
+    for map_year in world.years() {
+      found = on_map(world.history(), reports_of(world, year, scale, silent), map_year)
+      for at, code in world.ground(map_year).keys().sorted() {
+        if not found[at].is_estimate and found[at].count() is some(count) {
+          expect count == true_count(world.ground(map_year)[code], year, scale)
+        }
+      }
+    }
+  }
+}
+
+test "every map has the true national total" (steps: List<Step>, scale: Scale) {
+  world = World.of(steps)
+  for year in world.years() {
+    reports = reports_of(world, year, scale, [])
+    total = true_count(List.filled_by(64, plot => plot), year, scale)
+    expect national(world.history(), reports).count() == total
+    expect not national(world.history(), reports).is_estimate
+    expect national(world.history(), reports_of(world, year, scale, [0])).count() is none
+
+    for map_year in world.years() {
+      found = on_map(world.history(), reports, map_year)
+      expect found.sum(figure => figure.count() else panic("every district reported")) == total
+    }
+  }
+}
