@@ -10,6 +10,7 @@ import server/db { Db, Tx }
 import server/http
 import ./access { Role }
 import ./accounts
+import ./analysis
 import ./changes
 import ./database
 import ./districts
@@ -23,6 +24,7 @@ fn add_routes(edit router: http.Router<Text>) {
   changes.add_routes(edit router)
   measures.add_routes(edit router)
   reports.add_routes(edit router)
+  analysis.add_routes(edit router)
   router.health("/healthz", () => true)
 }
 

@@ -336,3 +336,87 @@ test "a district can be renamed or given to another region, and removed if nothi
     expect gia.delete("/districts/E").status() == 204 and map_of(2017) == "A B C"
   })
 }
+
+// ## Series
+
+// Reports every district for 2017 and 2022, and all but B for 2018. Returns an analyst.
+fn set_up_statistics() -> TestClient {
+  _ = set_up_history()
+  (nia, sam) = set_up_reporters()
+  expect submit(nia, 2017, [("A", 1001), ("B", 500)]).status() == 204
+  expect submit(nia, 2018, [("A1", 620), ("A2", 410)]).status() == 204
+  expect submit(nia, 2022, [("A1", 700), ("D", 1000)]).status() == 204
+  for year in [2017, 2018, 2022] {
+    expect submit(sam, year, [("C", 300), ("E", 0)]).status() == 204
+  }
+
+  add_account("ana", "analyst")
+}
+
+// One year's figures, such as "A1=~601 D=? E=0", where ~ marks an estimate and ? a gap.
+fn figures_in(reply: Reply, year_at: Int) -> Text {
+  shown = List.filled_by(reply.int_at("districts.size"), i => {
+    "{reply.text_at("districts.{i}.code")}={figure_at(reply, "districts.{i}.series.{year_at}")}"
+  })
+
+  shown.join(" ")
+}
+
+fn figure_at(reply: Reply, path: Str) -> Text {
+  count = reply.json_at("{path}.count")
+  expect (count == "null") == (reply.json_at("{path}.is_complete") == "false")
+  mark = if reply.json_at("{path}.is_estimate") == "true" { "~" } else { "" }
+  "{mark}{count.replace("null", "?")}"
+}
+
+test "a series is on its last year's map, unless another is chosen" {
+  with_server(() => {
+    ana = set_up_statistics()
+    latest = ana.get("/measures/visits/series?from=2017&to=2022")
+    expect latest.int_at("map") == 2022 and latest.int_at("national.size") == 6
+    expect figure_at(latest, "national.0") == "1801"
+    expect figures_in(latest, 0) == "A1=~601 C=~390 D=~810 E=0"
+    expect figures_in(latest, 5) == "A1=700 C=300 D=1000 E=0"
+
+    earliest = ana.get("/measures/visits/series?from=2022&to=2022&map=2017")
+    expect figure_at(earliest, "national.0") == "2000"
+    expect figures_in(earliest, 0) == "A=~965 B=~795 C=~240 E=0"
+  })
+}
+
+test "a missing report leaves a gap in just the figures that draw on it" {
+  with_server(() => {
+    reply = set_up_statistics().get("/measures/visits/series?from=2018&to=2019&map=2022")
+    expect figures_in(reply, 0) == "A1=620 C=~? D=~? E=0"
+    expect reply.json_at("districts.2.series.0.missing") == `["B"]`
+    expect reply.json_at("national.0")
+      == `{"year":2018,"count":null,"is_estimate":false,"is_complete":false,"missing":["B"]}`
+    expect figures_in(reply, 1) == "A1=? C=~? D=~? E=?"
+  })
+}
+
+test "a series follows a corrected share, and keeps measures apart" {
+  with_server(() => {
+    ana = set_up_statistics()
+    evenly = split_of_a.replace("0.6", "0.5").replace("0.4", "0.5")
+    expect add_account("geo", "geographer").put("/changes/1", evenly).status() == 204
+    expect admin().put("/measures/births", `{"name": "Births"}`).status() == 204
+
+    query = "series?from=2017&to=2017&map=2018"
+    expect figures_in(ana.get("/measures/visits/{query}"), 0) == "A1=~501 A2=~500 B=500 C=300 E=0"
+    expect figures_in(ana.get("/measures/births/{query}"), 0) == "A1=~? A2=~? B=? C=? E=?"
+  })
+}
+
+test "a series needs a measure, and up to 100 years in order" {
+  with_server(() => {
+    ana = set_up_statistics()
+    expect ana.get("/measures/vists/series?from=2017&to=2017").status() == 404
+    expect ana.get("/measures/visits/series?from=1923&to=2022").int_at("national.size") == 100
+    for query in [
+      "from=1922&to=2022", "from=2018&to=2017", "from=2017", "from=2017&to=2017&map=17",
+    ] {
+      expect ana.get("/measures/visits/series?{query}").status() == 400
+    }
+  })
+}

@@ -1,0 +1,94 @@
+// The route that gives analysts a series.
+import error
+import json { Json }
+import sql { Row }
+import server/db { Tx }
+import server/http { SignedIn }
+import server/verbs { Verbs }
+import ./access
+import ./atlas { Atlas }
+import ./figures { Figure }
+import ./measures
+import ./series { Reports }
+import ./terms { Code, Count, Name, Year }
+
+pub fn add_routes(edit router: http.Router<Text>) {
+  router.read("GET /measures/:measure/series", show_series)
+}
+
+const max_years = 100
+
+data Wanted is http.Query { from: Year, to: Year, map: Year? = none }
+
+fn show_series(
+  _: SignedIn<Text>,
+  request: http.Request,
+  measure: Code,
+  wanted: Wanted,
+) -> http.Response {
+  error.check(wanted.from <= wanted.to, "from is after to")
+  error.check(wanted.to - wanted.from < max_years, "a series has at most {max_years} years")
+
+  (atlas, years) = db.snapshot(tx => {
+    measures.check_exists(edit tx, measure)
+    (Atlas.load(edit tx), load_reports(edit tx, measure, wanted.from, wanted.to))
+  })
+
+  map_year = wanted.map else wanted.to
+  http.json(200, request.compute(() => json.encode(series_of(atlas, years, map_year))))
+}
+
+data CountRow is Row { year: Year, district: Code, count: Count }
+
+// Has an entry for each year, even if nobody reported.
+fn load_reports(edit tx: Tx, measure: Code, from: Year, to: Year) -> List<Reports> {
+  var years = List.filled_by(to - from + 1, i => Reports { year: from + i })
+  rows = tx.all<CountRow>("""
+    select year, district, count from {access.reports()}
+    where measure = {measure} and year between {from} and {to}
+    """)
+
+  for row in rows { years[row.year - from].counts[row.district] = row.count }
+  years
+}
+
+data Point { year: Year, count: Int?, is_estimate: Bool, is_complete: Bool, missing: List<Code> }
+Point is Json { writes_null = true }
+
+fn Point.of(year: Year, figure: Figure) -> Point {
+  claim result.count == figure.count() and result.is_estimate == figure.is_estimate
+  claim result.is_complete == (figure.missing.size == 0) and result.missing == figure.missing
+
+  Point {
+    year,
+    count: figure.count(),
+    is_estimate: figure.is_estimate,
+    is_complete: figure.missing.is_empty(),
+    missing: figure.missing,
+  }
+}
+
+data DistrictSeries is Json { code: Code, name: Name, region: Code, series: List<Point> = [] }
+data Series is Json { map: Year, national: List<Point>, districts: List<DistrictSeries> }
+
+fn series_of(atlas: Atlas, years: [Reports], map_year: Year) -> Series {
+  Series {
+    map: map_year,
+    national: years.map(reports => Point.of(reports.year, series.national(atlas.history, reports))),
+    districts: district_series(atlas, years, map_year),
+  }
+}
+
+fn district_series(atlas: Atlas, years: [Reports], map_year: Year) -> List<DistrictSeries> {
+  var districts = atlas.map_of(map_year).map(district => {
+    DistrictSeries { code: district.code, name: district.name, region: district.region }
+  })
+
+  for reports in years {
+    for at, figure in series.on_map(atlas.history, reports, map_year) {
+      districts[at].series.push(Point.of(reports.year, figure))
+    }
+  }
+
+  districts
+}
