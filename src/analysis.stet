@@ -1,5 +1,6 @@
 // The route that gives analysts a series.
 import error
+import format
 import json { Json }
 import sql { Row }
 import server/db { Tx }
@@ -8,6 +9,8 @@ import server/verbs { Verbs }
 import ./access
 import ./atlas { Atlas }
 import ./figures { Figure }
+import ./groups { Groups }
+import ./history { History }
 import ./measures
 import ./series { Reports }
 import ./terms { Code, Count, Name, Year }
@@ -69,13 +72,22 @@ fn Point.of(year: Year, figure: Figure) -> Point {
 }
 
 data DistrictSeries is Json { code: Code, name: Name, region: Code, series: List<Point> = [] }
-data Series is Json { map: Year, national: List<Point>, districts: List<DistrictSeries> }
+data GroupPoint is Json { point: format.Flat<Point>, districts: List<Code> }
+data GroupSeries is Json { series: List<GroupPoint> = [] }
+
+data Series is Json {
+  map: Year,
+  national: List<Point>,
+  districts: List<DistrictSeries>,
+  groups: List<GroupSeries>,
+}
 
 fn series_of(atlas: Atlas, years: [Reports], map_year: Year) -> Series {
   Series {
     map: map_year,
     national: years.map(reports => Point.of(reports.year, series.national(atlas.history, reports))),
     districts: district_series(atlas, years, map_year),
+    groups: group_series(atlas.history, years),
   }
 }
 
@@ -91,4 +103,18 @@ fn district_series(atlas: Atlas, years: [Reports], map_year: Year) -> List<Distr
   }
 
   districts
+}
+
+fn group_series(history: History, years: [Reports]) -> List<GroupSeries> {
+  groups = Groups.of(history, years[0].year, years[years.size - 1].year)
+  var all_series = List.filled(groups.size, GroupSeries {})
+  for reports in years {
+    members = groups.members(history.map_of(reports.year))
+    for at, figure in series.by_group(history, reports, groups) {
+      point = format.Flat(Point.of(reports.year, figure))
+      all_series[at].series.push(GroupPoint { point, districts: members[at] })
+    }
+  }
+
+  all_series
 }

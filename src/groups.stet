@@ -29,6 +29,13 @@ pub fn Groups.number_of(self, district: Str) -> Size {
   @numbers.get(district) else panic("each district is on the first map, or a change created it")
 }
 
+// Sorts one year's districts into their groups.
+pub fn Groups.members(self, map: [Code]) -> List<List<Code>> {
+  var members = List.filled(@size, List<Code>())
+  for code in map { members[@number_of(code)].push(code) }
+  members
+}
+
 data Link { a: Size, b: Size }
 
 spec fn keeps_together(labels: [Int], links: [Link]) -> Bool {

@@ -3,9 +3,7 @@ import ./world { Step, World }
 
 // Each group's districts in `year`.
 fn members(history: History, groups: Groups, year: Year) -> List<List<Code>> {
-  List.filled_by(groups.size, number => {
-    history.map_of(year).filter(code => groups.number_of(code) == number)
-  })
+  groups.members(history.map_of(year))
 }
 
 fn shown(history: History, from: Year, to: Year) -> List<Text> {

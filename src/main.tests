@@ -395,6 +395,24 @@ test "a missing report leaves a gap in just the figures that draw on it" {
   })
 }
 
+test "a series comes with the smallest groups for its years, whatever the map" {
+  with_server(() => {
+    ana = set_up_statistics()
+    all_years = ana.get("/measures/visits/series?from=2017&to=2022")
+    expect all_years.int_at("groups.size") == 2
+    expect all_years.json_at("groups.0.series.0.districts") == `["A","B","C"]`
+    expect all_years.json_at("groups.0.series.5.districts") == `["A1","C","D"]`
+    expect [0, 1, 5].map(at => figure_at(all_years, "groups.0.series.{at}"))
+      == ["1801", "?", "2000"]
+
+    two_years = ana.get("/measures/visits/series?from=2017&to=2018&map=2022")
+    expect two_years.int_at("groups.size") == 4
+    expect two_years.json_at("groups.0.series.1.districts") == `["A1","A2"]`
+    expect [0, 1, 2, 3].map(at => figure_at(two_years, "groups.{at}.series.1"))
+      == ["1030", "?", "300", "0"]
+  })
+}
+
 test "a series follows a corrected share, and keeps measures apart" {
   with_server(() => {
     ana = set_up_statistics()

@@ -1,6 +1,7 @@
-// A year's figures: for the districts of a chosen map, and for the nation.
+// A year's figures: for the districts of a chosen map, for groups, and for the nation.
 import ./crosswalk { Crosswalk, Portion }
 import ./figures { Figure, Source }
+import ./groups { Groups }
 import ./history { History }
 import ./terms { Code, Count, Year }
 
@@ -10,6 +11,13 @@ pub data Reports { year: Year, counts: Map<Code, Count> = Map() }
 // Returns a figure for each district of `history.map_of(map_year)`, in that order.
 pub fn on_map(history: History, reports: Reports, map_year: Year) -> List<Figure> {
   carry(reports, crosswalk.between(history, reports.year, map_year), history.map_of(map_year).size)
+}
+
+// Returns a figure for each group. The year has to be one of those that the groups were made for.
+pub fn by_group(history: History, reports: Reports, groups: Groups) -> List<Figure> {
+  into_groups: Crosswalk =
+    Map.of(history.map_of(reports.year), code => (code, wholly_in(groups.number_of(code))))
+  carry(reports, into_groups, groups.size)
 }
 
 pub fn national(history: History, reports: Reports) -> Figure {

@@ -84,3 +84,24 @@ test "every map has the true national total" (steps: List<Step>, scale: Scale) {
     }
   }
 }
+
+test "a group's figure is what really happened on its land, unless a report is missing" (
+  steps: List<Step>,
+  scale: Scale,
+  silent: List<u8>,
+) {
+  world = World.of(steps)
+  groups = Groups.of(world.history(), world.years()[0], world.years()[world.maps.size - 1])
+  land = groups.members(world.maps[0].keys())
+    .map(codes => codes.flat_map(code => copy world.maps[0][code]))
+
+  for year in world.years() {
+    reports = reports_of(world, year, scale, silent)
+    for at, figure in by_group(world.history(), reports, groups) {
+      lacks_a_report = world.ground(year)
+        .any((code, plots) => land[at].has(plots[0]) and not reports.counts.has(code))
+      expect not figure.is_estimate
+      expect figure.count() == if lacks_a_report { none } else { true_count(land[at], year, scale) }
+    }
+  }
+}
