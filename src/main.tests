@@ -438,3 +438,51 @@ test "a series needs a measure, and up to 100 years in order" {
     }
   })
 }
+
+// ## Roles
+
+// Each route, with the one role that may use it, or "" if all may.
+const routes: List<(Str, Str, Str)> = [
+  ("GET", "/accounts", "admin"),
+  ("POST", "/accounts", "admin"),
+  ("POST", "/accounts/99/token", "admin"),
+  ("DELETE", "/accounts/99/token", "admin"),
+  ("PUT", "/measures/visits", "admin"),
+  ("POST", "/districts", "geographer"),
+  ("PUT", "/districts/A", "geographer"),
+  ("DELETE", "/districts/A", "geographer"),
+  ("POST", "/changes", "geographer"),
+  ("PUT", "/changes/1", "geographer"),
+  ("DELETE", "/changes/1", "geographer"),
+  ("POST", "/measures/visits/reports/2017", "reporter"),
+  ("DELETE", "/measures/visits/reports/2017/A", "reporter"),
+  ("GET", "/districts", ""),
+  ("GET", "/maps/2017", ""),
+  ("GET", "/changes", ""),
+  ("GET", "/measures", ""),
+  ("GET", "/measures/visits/reports/2017", ""),
+  ("GET", "/measures/visits/series?from=2017&to=2018", ""),
+]
+
+test "each route is open to its own role, and to no stranger" {
+  with_server(() => {
+    callers = [
+      ("admin", admin()),
+      ("geographer", add_account("gia", "geographer")),
+      ("reporter", set_up_reporters().0),
+      ("analyst", add_account("ana", "analyst")),
+    ]
+
+    for (method, path, allowed) in routes {
+      expect anonymous().call(method, path, "").status() == 401
+      for (role, client) in callers {
+        status = client.call(method, path, "").status()
+        if allowed == "" {
+          expect status == 200
+        } else {
+          expect (status == 403) == (role != allowed) and status < 500
+        }
+      }
+    }
+  })
+}
