@@ -16,7 +16,10 @@ import ./series { Reports }
 import ./terms { Code, Count, Name, Year }
 
 pub fn add_routes(edit router: http.Router<Text>) {
-  router.read("GET /measures/:measure/series", show_series)
+  // A century of a large country's districts is millions of figures.
+  router.with(http.Options { time_limit: 60s, memory: 2 << 30 }, large => {
+    large.read("GET /measures/:measure/series", show_series)
+  })
 }
 
 const max_years = 100
@@ -34,25 +37,24 @@ fn show_series(
 
   (atlas, years) = db.snapshot(tx => {
     measures.check_exists(edit tx, measure)
-    (Atlas.load(edit tx), load_reports(edit tx, measure, wanted.from, wanted.to))
+    var loaded = List<Reports>()
+    for year in wanted.from..=wanted.to { loaded.push(load_reports(edit tx, measure, year)) }
+    (Atlas.load(edit tx), loaded)
   })
 
   map_year = wanted.map else wanted.to
   http.json(200, request.compute(() => json.encode(series_of(atlas, years, map_year))))
 }
 
-data CountRow is Row { year: Year, district: Code, count: Count }
+data CountRow is Row { district: Code, count: Count }
 
-// Has an entry for each year, even if nobody reported.
-fn load_reports(edit tx: Tx, measure: Code, from: Year, to: Year) -> List<Reports> {
-  var years = List.filled_by(to - from + 1, i => Reports { year: from + i })
-  rows = tx.all<CountRow>("""
-    select year, district, count from {access.reports()}
-    where measure = {measure} and year between {from} and {to}
-    """)
+// A statement for each year lets other requests run in between, however long the series is.
+fn load_reports(edit tx: Tx, measure: Code, year: Year) -> Reports {
+  rows = tx.all<CountRow>(
+    "select district, count from {access.reports()} where measure = {measure} and year = {year}"
+  )
 
-  for row in rows { years[row.year - from].counts[row.district] = row.count }
-  years
+  Reports { year, counts: Map.of(rows, row => (row.district, row.count)) }
 }
 
 data Point { year: Year, count: Int?, is_estimate: Bool, is_complete: Bool, missing: List<Code> }

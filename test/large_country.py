@@ -1,0 +1,159 @@
+#!/usr/bin/env python3
+"""Runs the built program on a large country over the longest series, and checks its figures
+against exact fractions. DISTRICTS and CHANGES set other sizes."""
+import json
+import os
+import random
+import subprocess
+import time
+import urllib.error
+import urllib.request
+from collections import defaultdict
+from fractions import Fraction
+
+DISTRICTS = int(os.environ.get("DISTRICTS", 3000))
+CHANGES = int(os.environ.get("CHANGES", 200))
+YEARS = range(1925, 2025)
+MAX_COUNT = 10**12
+ADMIN = "the-admin-token-for-this-test"
+rng = random.Random(1)
+slowest = defaultdict(float)
+
+
+def call(token, method, path, body=None, label=None):
+    request = urllib.request.Request(
+        os.environ["URL"] + path,
+        data=None if body is None else json.dumps(body).encode(),
+        method=method,
+        headers={"authorization": f"Bearer {token}", "content-type": "application/json"},
+    )
+    began = time.monotonic()
+    try:
+        with urllib.request.urlopen(request, timeout=120) as reply:
+            text = reply.read()
+    except urllib.error.HTTPError as refusal:
+        raise SystemExit(f"{method} {path}: {refusal.code} {refusal.read()}")
+    label = f"{method} {label or path}"
+    slowest[label] = max(slowest[label], time.monotonic() - began)
+    return json.loads(text) if text else None
+
+
+def wait_until_up(server):
+    for _ in range(600):
+        assert server.poll() is None, "the server exited"
+        try:
+            return urllib.request.urlopen(os.environ["URL"] + "/healthz", timeout=5).close()
+        except OSError:
+            time.sleep(0.1)
+    raise SystemExit("the server didn't start")
+
+
+def add_account(role, **more):
+    account = call(ADMIN, "POST", "/accounts", {"name": role, "role": role, **more})
+    return call(ADMIN, "POST", f"/accounts/{account['id']}/token", label="token")["token"]
+
+
+def random_share():
+    return Fraction(rng.randrange(1, 10**6), 10**6)
+
+
+def redraw(codes, year, new_code):
+    """Changes two neighbors in codes. Returns the request, and each piece of population as
+    (from, to, share of from, share of to)."""
+    at = rng.randrange(len(codes) - 1)
+    a, b = codes[at : at + 2]
+    s, t = random_share(), random_share()
+    kind = rng.choice(["split", "merger", "transfer"])
+
+    def parts(first, second):
+        return [{"district": first, "share": float(s)}, {"district": second, "share": float(1 - s)}]
+
+    if kind == "split":
+        codes.insert(at + 1, new_code)
+        body, pieces = {"from": a, "into": parts(a, new_code)}, [(a, a, s, 1), (a, new_code, 1 - s, 1)]
+    elif kind == "merger":
+        codes[at : at + 2] = [new_code]
+        body, pieces = {"from": parts(a, b), "into": new_code}, [(a, new_code, 1, s), (b, new_code, 1, 1 - s)]
+    else:
+        body = {"from": a, "to": b, "share_of_from": float(s), "share_of_to": float(t)}
+        pieces = [(a, a, 1 - s, 1), (a, b, s, t), (b, b, 1, 1 - t)]
+    return {"kind": kind, "year": year, **body}, pieces
+
+
+def unrounded(counts, events, year, map_year):
+    amounts = dict(counts)
+    if year <= map_year:
+        steps = [[(a, b, s) for a, b, s, _ in pieces] for y, pieces in events if year < y <= map_year]
+    else:
+        steps = [[(b, a, t) for a, b, _, t in pieces] for y, pieces in events[::-1] if map_year < y <= year]
+    for moves in steps:
+        taken = {code: amounts.pop(code) for code in {move[0] for move in moves}}
+        for source, target, share in moves:
+            amounts[target] = amounts.get(target, 0) + taken[source] * share
+    return amounts
+
+
+def check_series(series, reports, events, map_year):
+    for at, year in enumerate(YEARS):
+        total = sum(reports[year].values())
+        figures = {district["code"]: district["series"][at] for district in series["districts"]}
+        assert series["national"][at]["count"] == total
+        assert sum(figure["count"] for figure in figures.values()) == total
+
+        # A figure's rounding is under 1 for each count that it draws on, and those are in its group
+        # if the map's year is in the series.
+        slack = {}
+        for group in series["groups"]:
+            point = group["series"][at]
+            assert point["count"] == sum(reports[year][code] for code in point["districts"])
+            on_map = group["series"][YEARS.index(map_year)]["districts"]
+            assert point["count"] == sum(figures[code]["count"] for code in on_map)
+            slack.update((code, len(point["districts"])) for code in on_map)
+
+        expected = unrounded(reports[year], events, year, map_year)
+        assert expected.keys() == figures.keys()
+        for code, figure in figures.items():
+            error = abs(figure["count"] - expected[code])
+            assert error < slack[code] if figure["is_estimate"] else error == 0, (year, code)
+
+
+def run():
+    geographer, analyst = add_account("geographer"), add_account("analyst")
+    reporter = add_account("reporter", region="all")
+    call(ADMIN, "PUT", "/measures/visits", {"name": "Clinic visits"})
+
+    codes = [f"D{n}" for n in range(DISTRICTS)]
+    new_codes = [f"N{n}" for n in range(CHANGES)]
+    for batch, is_first in [(codes, True), (new_codes, False)]:
+        entries = [{"code": c, "name": c, "region": "all", "is_on_first_map": is_first} for c in batch]
+        call(geographer, "POST", "/districts", {"districts": entries})
+
+    change_years = [rng.choice(YEARS[1:]) for _ in range(CHANGES)]
+    reports, events = {}, []
+    for year in YEARS:
+        for _ in range(change_years.count(year)):
+            body, pieces = redraw(codes, year, new_codes.pop())
+            call(geographer, "POST", "/changes", body)
+            events.append((year, pieces))
+        reports[year] = {code: rng.choice([0, MAX_COUNT, rng.randrange(10**6)]) for code in codes}
+        totals = [{"district": code, "count": count} for code, count in reports[year].items()]
+        call(reporter, "POST", f"/measures/visits/reports/{year}", {"reports": totals}, "reports")
+
+    assert len(call(analyst, "GET", "/changes")["changes"]) == CHANGES
+    assert len(call(analyst, "GET", "/districts")["districts"]) == DISTRICTS + CHANGES
+    assert len(call(analyst, "GET", f"/maps/{YEARS[-1]}")["districts"]) == len(codes)
+    assert call(analyst, "GET", f"/measures/visits/reports/{YEARS[-1]}")["missing"] == []
+    for map_year in [YEARS[0], YEARS[-1]]:
+        path = f"/measures/visits/series?from={YEARS[0]}&to={YEARS[-1]}&map={map_year}"
+        check_series(call(analyst, "GET", path), reports, events, map_year)
+
+
+server = subprocess.Popen([os.environ["PROGRAM"]], env={**os.environ, "ADMIN_TOKEN": ADMIN})
+try:
+    wait_until_up(server)
+    run()
+finally:
+    server.terminate()
+    server.wait()
+    for label, seconds in slowest.items():
+        print(f"{seconds:6.2f} s  {label}")
