@@ -23,3 +23,24 @@
 5. The history always makes sense, and every report is for a district on its year's map, so no
    count is left out or counted twice.
 6. Only geographers change the map, and only a region's own staff change its reports.
+
+## Other rules
+- The first map holds for every year before the first change, so start from the earliest map that
+  you'll need. Whether a district is on it is fixed when it's registered.
+- A change applies to its whole year. Changes may be recorded in any order of years, and those in one
+  year take effect in the order they were first recorded.
+- A split's part or a merged district may keep a code from that change. A code that has ended is
+  never used again.
+- A change, or an edit or removal of one, is refused if a later change or a report would be left
+  without its district. Withdraw or correct those first. Reports of a district that keeps its code
+  stay, and are taken to be for its shape in their year.
+- A district can't be removed while a change or a report names it.
+- A count is taken to be spread as the population is, so a district's pieces are alike in later changes.
+- A count is rounded once, however many changes it crosses. What's left over goes to the largest
+  remainders, and in a tie to the first code. Dividing 0, or dividing evenly, is still an estimate.
+- A year that nobody has reported is in the series, and all of its figures are incomplete.
+- A district has one name and one region, for all years. Its current region's staff may change any
+  of its reports, and only the latest submission is kept.
+- Codes are 1 to 32 ASCII letters, digits, `-`, `_` or `.`, and don't begin with `.`. Case matters.
+  Names have up to 200 characters, years have four digits, a count is 0 to 10^12, and a request's
+  body is at most 2 MB.
