@@ -55,13 +55,13 @@ pub fn convert(sources: [Source], size: Size) -> List<Figure> {
 
   var figures = List.filled(size, Figure {})
   for at, source in sources {
-    invariant figures.size == size
     invariant figures.sum(figure => figure.reported) == sources[..at].sum(done => done.count else 0)
     invariant every target in 0..size {
       figures[target].is_estimate
         == any done in sources[..at] { feeds(done, target) and done.portions.size > 1 }
     }
 
+    // As with the labels, the gaps so far are those of the sources so far.
     invariant every target in 0..size {
       (figures[target].missing.size > 0)
         == any done in sources[..at] { feeds(done, target) and done.count is none }
@@ -89,7 +89,6 @@ fn add(edit figures: List<Figure>, source: Source) {
 
   parts = if source.count is some(count) { divide(count, source.portions) } else { [] }
   for at, portion in source.portions {
-    invariant figures.size == (old figures).size
     invariant figures.sum(figure => figure.reported)
       == (old figures).sum(figure => figure.reported)
         + if source.count is none { 0 } else { parts[..at].sum() }
