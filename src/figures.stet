@@ -11,6 +11,8 @@ pub type Figure {
   pub readonly is_estimate: Bool = false,
   pub readonly missing: List<Code> = [],  // The districts whose reports it lacks.
 }
+  // No figure is negative.
+  claim @reported >= 0
 
 pub fn Figure.count(self) -> Int? {
   claim (result is none) == (@missing.size > 0)
@@ -23,8 +25,45 @@ spec fn feeds(source: Source, target: Int) -> Bool {
   any portion in source.portions { portion.target == target }
 }
 
+spec fn lacks(sources: [Source], district: Code, target: Int) -> Bool {
+  any source in sources {
+    source.district == district and source.count is none and feeds(source, target)
+  }
+}
+
 spec fn whole_count_for(source: Source, target: Int) -> Int {
   if feeds(source, target) { source.count else 0 } else { 0 }
+}
+
+// A portion's exact share of a count is `count * weight / all_weights`. These round it both ways.
+spec fn share_down(count: Int, portion: Portion, portions: [Portion]) -> Int {
+  count * portion.weight / max(portions.sum(each => each.weight), 1)
+}
+
+spec fn share_up(count: Int, portion: Portion, portions: [Portion]) -> Int {
+  all_weights = max(portions.sum(each => each.weight), 1)
+  (count * portion.weight + all_weights - 1) / all_weights
+}
+
+// The least and the most that these of a source's portions may add to a figure.
+spec fn least_for(source: Source, portions: [Portion], target: Int) -> Int {
+  portions.sum(portion => {
+    if portion.target == target {
+      share_down(source.count else 0, portion, source.portions)
+    } else {
+      0
+    }
+  })
+}
+
+spec fn most_for(source: Source, portions: [Portion], target: Int) -> Int {
+  portions.sum(portion => {
+    if portion.target == target {
+      share_up(source.count else 0, portion, source.portions)
+    } else {
+      0
+    }
+  })
 }
 
 // Returns a figure for each target below `size`.
@@ -46,6 +85,13 @@ pub fn convert(sources: [Source], size: Size) -> List<Figure> {
       == any source in sources { feeds(source, target) and source.count is none }
   }
 
+  // It names those reports, and no others.
+  claim every target in 0..size {
+    every code: Code {
+      result[target].missing.has(code) == lacks(sources, code, target)
+    }
+  }
+
   // A figure that isn't an estimate is just the sum of the reports that feed it.
   claim every target in 0..size {
     if not result[target].is_estimate {
@@ -53,8 +99,21 @@ pub fn convert(sources: [Source], size: Size) -> List<Figure> {
     }
   }
 
+  // Each count gives a figure its share by weight, rounded down or up.
+  claim every target in 0..size {
+    sources.sum(source => least_for(source, source.portions, target))
+      <= result[target].reported
+      <= sources.sum(source => most_for(source, source.portions, target))
+  }
+
   var figures = List.filled(size, Figure {})
   for at, source in sources {
+    invariant every target in 0..size {
+      sources[..at].sum(done => least_for(done, done.portions, target))
+        <= figures[target].reported
+        <= sources[..at].sum(done => most_for(done, done.portions, target))
+    }
+
     invariant figures.sum(figure => figure.reported) == sources[..at].sum(done => done.count else 0)
     invariant every target in 0..size {
       figures[target].is_estimate
@@ -73,6 +132,12 @@ pub fn convert(sources: [Source], size: Size) -> List<Figure> {
       }
     }
 
+    invariant every target in 0..size {
+      every code: Code {
+        figures[target].missing.has(code) == lacks(sources[..at], code, target)
+      }
+    }
+
     add(edit figures, source)
   }
 
@@ -87,8 +152,20 @@ fn add(edit figures: List<Figure>, source: Source) {
     is_updated((old figures)[target], figures[target], source, feeds(source, target))
   }
 
+  claim every target in 0..figures.size {
+    least_for(source, source.portions, target)
+      <= figures[target].reported - (old figures)[target].reported
+      <= most_for(source, source.portions, target)
+  }
+
   parts = if source.count is some(count) { divide(count, source.portions) } else { [] }
   for at, portion in source.portions {
+    invariant every target in 0..figures.size {
+      least_for(source, source.portions[..at], target)
+        <= figures[target].reported - (old figures)[target].reported
+        <= most_for(source, source.portions[..at], target)
+    }
+
     invariant figures.sum(figure => figure.reported)
       == (old figures).sum(figure => figure.reported)
         + if source.count is none { 0 } else { parts[..at].sum() }
@@ -111,6 +188,11 @@ fn add(edit figures: List<Figure>, source: Source) {
 spec fn is_updated(before: Figure, after: Figure, source: Source, is_fed: Bool) -> Bool {
   after.is_estimate == (before.is_estimate or (is_fed and source.portions.size > 1))
     and (after.missing.size > 0) == (before.missing.size > 0 or (is_fed and source.count is none))
+    and every code: Code {
+      after.missing.has(code)
+        == (before.missing.has(code)
+          or (is_fed and source.count is none and code == source.district))
+    }
     and (after.is_estimate
       or after.reported == before.reported + if is_fed { source.count else 0 } else { 0 })
 }
@@ -121,6 +203,9 @@ type Whole = Decimal(0)
 fn divide(count: Count, portions: [Portion]) -> List<Int> {
   require portions.size > 0
   claim result.size == portions.size and result.sum() == count
+  claim every at, portion in portions {
+    0 <= share_down(count, portion, portions) <= result[at] <= share_up(count, portion, portions)
+  }
 
   parts = Whole.units(count).split_by_weights(portions.map(portion => portion.weight))
     else panic("every weight is positive")
