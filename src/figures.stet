@@ -21,17 +21,20 @@ pub fn Figure.count(self) -> Int? {
   if @missing.is_empty() { @reported } else { none }
 }
 
-spec fn feeds(source: Source, target: Int) -> Bool {
+// What it has been given so far. Only claims can read this of an incomplete figure.
+pub spec fn Figure.known(self) -> Int { @reported }
+
+pub spec fn feeds(source: Source, target: Int) -> Bool {
   any portion in source.portions { portion.target == target }
 }
 
-spec fn lacks(sources: [Source], district: Code, target: Int) -> Bool {
+pub spec fn lacks(sources: [Source], district: Code, target: Int) -> Bool {
   any source in sources {
     source.district == district and source.count is none and feeds(source, target)
   }
 }
 
-spec fn whole_count_for(source: Source, target: Int) -> Int {
+pub spec fn whole_count_for(source: Source, target: Int) -> Int {
   if feeds(source, target) { source.count else 0 } else { 0 }
 }
 
