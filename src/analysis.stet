@@ -12,7 +12,7 @@ import ./figures { Figure }
 import ./groups { Groups }
 import ./history { History }
 import ./measures
-import ./series { Reports }
+import ./series { Reports, draws_on, needs_dividing, origins }
 import ./terms { Code, Count, Name, Year }
 
 pub fn add_routes(edit router: http.Router<Text>) {
@@ -60,6 +60,20 @@ fn load_reports(edit tx: Tx, measure: Code, year: Year) -> Reports {
 data Point { year: Year, count: Int?, is_estimate: Bool, is_complete: Bool, missing: List<Code> }
 Point is Json { writes_null = true }
 
+// A point that draws on these districts names those that haven't reported, and is complete and has
+// a number just if there are none. Unless it's an estimate, that's the sum of their reports.
+spec fn Point.draws_on(self, reports: Reports, districts: [Code]) -> Bool {
+  @year == reports.year
+    and @is_complete == not reports.lack_any(districts)
+    and @is_complete == (@count is not none)
+    and every code: Code {
+      @missing.has(code) == (districts.has(code) and not reports.counts.has(code))
+    }
+    and if @count is some(count) {
+      count >= 0 and (@is_estimate or count == reports.sum_of(districts))
+    }
+}
+
 fn Point.of(year: Year, figure: Figure) -> Point {
   claim result.count == figure.count() and result.is_estimate == figure.is_estimate
   claim result.is_complete == (figure.missing.size == 0) and result.missing == figure.missing
@@ -84,39 +98,204 @@ data Series is Json {
   groups: List<GroupSeries>,
 }
 
+spec fn is_district_point(
+  point: Point,
+  history: History,
+  reports: Reports,
+  map_year: Year,
+  code: Code,
+) -> Bool {
+  point.draws_on(reports, origins(history, reports.year, map_year, code))
+    and point.is_estimate == needs_dividing(history, reports.year, map_year, code)
+}
+
+spec fn is_group_point(
+  point: GroupPoint,
+  history: History,
+  reports: Reports,
+  groups: Groups,
+  number: Int,
+) -> Bool {
+  point.districts == groups.within(history.map_of(reports.year), number)
+    and point.point.value.draws_on(reports, point.districts)
+    and not point.point.value.is_estimate
+}
+
+// This is the reply, but for its JSON.
 fn series_of(atlas: Atlas, years: [Reports], map_year: Year) -> Series {
+  spec history = atlas.history
+
+  // It lists the chosen map's districts, and each has the figures that belong to its code.
+  claim result.map == map_year
+    and result.districts.map(district => district.code) == history.map_of(map_year)
+  claim every district in result.districts {
+    district.series.size == years.size and every at, reports in years {
+      is_district_point(district.series[at], history, reports, map_year, district.code)
+    }
+  }
+
+  // Once all of a year's reports are in, the districts' numbers add up to the same total.
+  claim every at, reports in years {
+    if not reports.lack_any(history.map_of(reports.year)) {
+      result.districts.sum(district => district.series[at].count else 0) == reports.total()
+    }
+  }
+
+  // A national figure draws on the whole of its year's map, and is never an estimate.
+  claim result.national.size == years.size and every at, reports in years {
+    result.national[at].draws_on(reports, history.map_of(reports.year))
+      and not result.national[at].is_estimate
+  }
+
+  // Each group lists its districts in each year, and draws on just those, with no estimate.
+  claim are_group_series(
+    result.groups,
+    history,
+    years,
+    Groups.of(history, years[0].year, years[years.size - 1].year),
+  )
+
+  groups = Groups.of(atlas.history, years[0].year, years[years.size - 1].year)
   Series {
     map: map_year,
     national: years.map(reports => Point.of(reports.year, series.national(atlas.history, reports))),
     districts: district_series(atlas, years, map_year),
-    groups: group_series(atlas.history, years),
+    groups: group_series(atlas.history, years, groups),
   }
 }
 
 fn district_series(atlas: Atlas, years: [Reports], map_year: Year) -> List<DistrictSeries> {
+  spec history = atlas.history
+  spec targets = history.map_of(map_year)
+  claim result.map(district => district.code) == targets
+  claim every district in result {
+    district.series.size == years.size and every at, reports in years {
+      is_district_point(district.series[at], history, reports, map_year, district.code)
+    }
+  }
+
+  claim every at, reports in years {
+    if not reports.lack_any(history.map_of(reports.year)) {
+      result.sum(district => district.series[at].count else 0) == reports.total()
+    }
+  }
+
   var districts = atlas.map_of(map_year).map(district => {
     DistrictSeries { code: district.code, name: district.name, region: district.region }
   })
 
-  for reports in years {
-    for at, figure in series.on_map(atlas.history, reports, map_year) {
-      districts[at].series.push(Point.of(reports.year, figure))
+  for done, reports in years {
+    invariant districts.map(district => district.code) == targets
+    invariant every district in districts {
+      district.series.size == done and every at in 0..done {
+        is_district_point(district.series[at], history, years[at], map_year, district.code)
+      }
     }
+
+    invariant every at in 0..done {
+      if not years[at].lack_any(history.map_of(years[at].year)) {
+        districts.sum(district => district.series[at].count else 0) == years[at].total()
+      }
+    }
+
+    points = district_points(atlas.history, reports, map_year)
+    spec (before, added) = (districts, points)
+    add_points(edit districts, points)
+    prove every at in 0..done {
+      districts.map(district => district.series[at].count else 0)
+        == before.map(district => district.series[at].count else 0)
+    }
+
+    prove districts.map(district => district.series[done].count else 0)
+      == added.map(point => point.count else 0)
   }
 
   districts
 }
 
-fn group_series(history: History, years: [Reports]) -> List<GroupSeries> {
-  groups = Groups.of(history, years[0].year, years[years.size - 1].year)
+fn add_points(edit districts: List<DistrictSeries>, take points: List<Point>) {
+  proved require points.size == districts.size
+  claim districts.size == (old districts).size and every at, district in districts {
+    district.code == (old districts)[at].code
+      and district.series == (old districts)[at].series + [(old points)[at]]
+  }
+
+  for at, point in take points { districts[at].series.push(point) }
+}
+
+fn district_points(history: History, reports: Reports, map_year: Year) -> List<Point> {
+  spec targets = history.map_of(map_year)
+  claim result.size == targets.size and every at, code in targets {
+    is_district_point(result[at], history, reports, map_year, code)
+  }
+
+  claim if not reports.lack_any(history.map_of(reports.year)) {
+    result.sum(point => point.count else 0) == reports.total()
+  }
+
+  figures = series.on_map(history, reports, map_year)
+  points = figures.map(figure => Point.of(reports.year, figure))
+  prove if not reports.lack_any(history.map_of(reports.year)) {
+    every code in targets {
+      not reports.lack_any(origins(history, reports.year, map_year, code))
+    }
+  }
+
+  prove if not reports.lack_any(history.map_of(reports.year)) {
+    points.map(point => point.count else 0) == figures.map(figure => figure.known())
+  }
+
+  points
+}
+
+spec fn are_group_series(
+  all_series: [GroupSeries],
+  history: History,
+  years: [Reports],
+  groups: Groups,
+) -> Bool {
+  all_series.size == groups.size and every number, group in all_series {
+    group.series.size == years.size and every at, reports in years {
+      is_group_point(group.series[at], history, reports, groups, number)
+    }
+  }
+}
+
+fn group_series(history: History, years: [Reports], groups: Groups) -> List<GroupSeries> {
+  claim are_group_series(result, history, years, groups)
+
   var all_series = List.filled(groups.size, GroupSeries {})
-  for reports in years {
-    members = groups.members(history.map_of(reports.year))
-    for at, figure in series.by_group(history, reports, groups) {
-      point = format.Flat(Point.of(reports.year, figure))
-      all_series[at].series.push(GroupPoint { point, districts: members[at] })
+  for done, reports in years {
+    invariant are_group_series(all_series, history, years[..done], groups)
+
+    points = group_points(history, reports, groups)
+    spec before = all_series
+    spec added = points
+    for at, point in take points {
+      invariant all_series.size == before.size and every number, group in all_series {
+        group.series
+          == if number < at {
+            before[number].series + [added[number]]
+          } else {
+            before[number].series
+          }
+      }
+
+      all_series[at].series.push(point)
     }
   }
 
   all_series
+}
+
+fn group_points(history: History, reports: Reports, groups: Groups) -> List<GroupPoint> {
+  claim result.size == groups.size
+    and every number, point in result { is_group_point(point, history, reports, groups, number) }
+
+  members = groups.members(history.map_of(reports.year))
+  figures = series.by_group(history, reports, groups)
+  List.filled_by(groups.size, at => GroupPoint {
+    point: format.Flat(Point.of(reports.year, figures[at])),
+    districts: members[at],
+  })
 }

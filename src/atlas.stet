@@ -38,6 +38,7 @@ pub fn all_changes(edit tx: Tx) -> List<RecordedChange> {
 }
 
 pub type Atlas { districts: Map<Code, District>, pub readonly history: History }
+  claim every code, district in @districts { district.code == code }
 
 // Fails with 409 if the changes contradict each other. Every write to them loads the atlas before
 // it commits, so only that write can meet this.
@@ -67,6 +68,8 @@ fn refusal_of(contradiction: Contradiction) -> error.Error {
 
 // That year's districts, in order of code.
 pub fn Atlas.map_of(self, year: Year) -> List<District> {
+  claim result.map(district => district.code) == @history.map_of(year)
+
   @history.map_of(year).map(code => {
     copy (@districts.get(code) else panic("a flow's foreign keys name its districts"))
   })
