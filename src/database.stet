@@ -1,5 +1,6 @@
 // The tables. `stet test` checks every statement in the program against them.
 import server/db
+import server/db_rules
 import server/idempotency_sql
 
 pub type Migrations {}
@@ -71,6 +72,22 @@ pub Migrations is db.Schema {
           submitted_at timestamptz not null,
           primary key (measure, year, district));
         create index report_by_district on report (district, year)
+        """,
+    ),
+
+    // A change accounts for all of each district that it names, both before and after. Handlers
+    // check first, to tell the caller what's wrong. One that forgets to fails with 500.
+    db_rules.always(
+      "shares_add_up",
+      "boundary_change",
+      """
+        exists (select 1 from flow where flow.change_id = boundary_change.id)
+        and not exists (
+          select 1 from flow where flow.change_id = boundary_change.id
+          group by from_district having sum(share_of_from) <> 1)
+        and not exists (
+          select 1 from flow where flow.change_id = boundary_change.id
+          group by to_district having sum(share_of_to) <> 1)
         """,
     ),
   ]

@@ -1,8 +1,9 @@
 // These tests run the real server beside an empty database, on a simulated network and clock.
 import json
 import keys { FakeKeys }
+import sql
 import tasks
-import server/db { Schema }
+import server/db { Db, Schema }
 import server/scenarios { Reply, TestClient, anonymous, as_user }
 import server/test_db
 
@@ -334,6 +335,33 @@ test "a district can be renamed or given to another region, and removed if nothi
     expect gia.delete("/districts/A").status() == 409 and gia.delete("/districts/E").status() == 409
     expect nia.delete("/measures/visits/reports/2017/E").status() == 204
     expect gia.delete("/districts/E").status() == 204 and map_of(2017) == "A B C"
+  })
+}
+
+// ## The database's own rule
+
+// Commits the statement, as a route that forgot its checks would. Returns "saved", or why not.
+fn unchecked_write(statement: Sql) -> Text {
+  with db.Pool = db.new_pool(), Db = test_db.of_scene() {
+    db.transaction(tx => tx.execute(db.unchecked(statement))) catch e { return "{e}" }
+  }
+
+  "saved"
+}
+
+test "no write can save shares that don't add up to 1" {
+  with_server(() => {
+    _ = set_up_history()
+    uneven: List<Sql> = [
+      "update flow set share_of_from = 0.600001 where to_district = 'A1'",
+      "update flow set share_of_to = 0.749999 where from_district = 'B'",
+      "delete from flow where from_district = 'D' and to_district = 'C'",
+      "delete from flow where change_id = 3",
+      "insert into boundary_change (year, kind) values (2030, 'split')",
+    ]
+
+    for statement in uneven { expect unchecked_write(statement).contains("shares_add_up") }
+    expect unchecked_write("update flow set share_of_from = 0.5 where change_id = 1") == "saved"
   })
 }
 
