@@ -2,7 +2,7 @@
 import error
 import json { Json }
 import sql { Row }
-import server/db { Tx }
+import server/db { Db, Tx }
 import server/http { Created, SignedIn }
 import server/row
 import server/verbs { Verbs }
@@ -29,26 +29,68 @@ fn list(_: SignedIn<Text>, edit tx: Tx) -> ChangeList {
 data Recorded is Json { id: Int }
 
 fn record(geographer: Geographer, edit tx: Tx, redrawing: Redrawing) -> Created<Recorded> {
-  id = row.required(tx.execute_one<Int>("""
-    insert into {access.changes_to_edit(geographer)} (year, kind)
-    values ({redrawing.year()}, {redrawing.kind()}) returning id
-    """))
-  replace_flows(edit tx, geographer, id, flows_of(redrawing))
-  Created(Recorded { id })
+  Created(Recorded { id: edit_history(edit tx, geographer, :record(redrawing)) })
 }
 
-// The change keeps its id, and so its place among the changes of a year.
 fn correct(geographer: Geographer, edit tx: Tx, id: Int, redrawing: Redrawing) {
-  tx.must_change("""
-    update {access.changes_to_edit(geographer)}
-    set year = {redrawing.year()}, kind = {redrawing.kind()} where id = {id}
-    """)
-  replace_flows(edit tx, geographer, id, flows_of(redrawing))
+  _ = edit_history(edit tx, geographer, :correct(id, redrawing))
 }
 
 fn remove(geographer: Geographer, edit tx: Tx, id: Int) {
-  replace_flows(edit tx, geographer, id, [])
-  tx.must_change("delete from {access.changes_to_edit(geographer)} where id = {id}")
+  _ = edit_history(edit tx, geographer, :remove(id))
+}
+
+pub type Edit = record(Redrawing) | correct(Int, Redrawing) | remove(Int)
+
+// Every edit of the history is made here, as a claim in main.stet ensures. A refusal undoes it,
+// even if the caller catches that and goes on. Returns the change's id.
+pub fn edit_history(edit tx: Tx, geographer: Geographer, wanted: Edit) -> Int {
+  tx.savepoint(same => write_and_check(edit same, geographer, wanted))
+}
+
+// A change may come before others that were recorded earlier, so it's written first, and then the
+// whole history is checked.
+fn write_and_check(edit tx: Tx, geographer: Geographer, wanted: Edit) -> Int {
+  // No edit succeeds until the history has been read again, and the reports checked against it.
+  claim if succeeds { check_reports returned _ }
+  claim before check_reports(_, history, _) {
+    last Atlas.load returned loaded and identical(history, loaded.history)
+  }
+
+  claim before write(_, _, _) { Atlas.load never called }
+  claim never uses Db.write except [write]
+
+  (id, touched) = write(edit tx, geographer, wanted)
+  check_reports(edit tx, Atlas.load(edit tx).history, touched)
+  id
+}
+
+// Returns the change's id, and each district that it names or used to name.
+fn write(edit tx: Tx, geographer: Geographer, wanted: Edit) -> (Int, List<Code>) {
+  rows = access.changes_to_edit(geographer)
+  match wanted {
+    :record(redrawing) => {
+      id = row.required(
+        tx.execute_one<Int>(
+          "insert into {rows} (year, kind) values ({redrawing.year()}, {redrawing.kind()}) returning id"
+        )
+      )
+      (id, replace_flows(edit tx, geographer, id, flows_of(redrawing)))
+    }
+
+    // The change keeps its id, and so its place among the changes of a year.
+    :correct(id, redrawing) => {
+      tx.must_change(
+        "update {rows} set year = {redrawing.year()}, kind = {redrawing.kind()} where id = {id}"
+      )
+      (id, replace_flows(edit tx, geographer, id, flows_of(redrawing)))
+    }
+    :remove(id) => {
+      touched = replace_flows(edit tx, geographer, id, [])
+      tx.must_change("delete from {rows} where id = {id}")
+      (id, touched)
+    }
+  }
 }
 
 fn flows_of(redrawing: Redrawing) -> List<Flow> {
@@ -62,20 +104,18 @@ table explain(fault: Fault) -> error.Sentence {
   :nobody_stays         => "a transfer's shares must be less than 1"
 }
 
-// Every edit of the history ends here. A change may come before others that were recorded earlier,
-// so it's written first, and then the whole history is checked. A refusal rolls it back.
-fn replace_flows(edit tx: Tx, geographer: Geographer, change_id: Int, flows: [Flow]) {
+// Returns the districts of both the old flows and the new.
+fn replace_flows(edit tx: Tx, geographer: Geographer, change_id: Int, flows: [Flow]) -> List<Code> {
   check_registered(edit tx, districts_in(flows))
   rows = access.flows_to_edit(geographer)
   replaced = tx.execute_all<Flow>("delete from {rows} where change_id = {change_id} returning *")
   _ = tx.insert_all(rows, flows.map(flow => FlowRow { change_id, flow }))
-  check_reports(edit tx, Atlas.load(edit tx).history, districts_in(replaced + flows))
+  districts_in(replaced + flows)
 }
 
 data ReportedYears is Row { district: Code, first: Year, last: Year }
 
-// Refuses a history that would leave a report of these districts off its year's map. A district's
-// years on the map have no gap, so its first and last reports stand for the rest.
+// Refuses a history that would leave a report of these districts off its year's map.
 fn check_reports(edit tx: Tx, history: History, codes: [Code]) {
   reported = tx.all<ReportedYears>("""
     select district, min(year) as first, max(year) as last from {access.reports()}
@@ -83,12 +123,27 @@ fn check_reports(edit tx: Tx, history: History, codes: [Code]) {
     """)
 
   for years in reported {
-    for year in [years.first, years.last] {
-      if history.is_on_map(years.district, year) { continue }
-      refusal = error.conflict("a report for {year} would be off the map", code: "stranded_report")
-      fail about_district(refusal, years.district)
+    year = year_off_map(history, years) else continue
+    refusal = error.conflict("a report for {year} would be off the map", code: "stranded_report")
+    fail about_district(refusal, years.district)
+  }
+}
+
+// A district's years on the map have no gap, so its first and last reports stand for the rest.
+fn year_off_map(history: History, years: ReportedYears) -> Year? {
+  claim if result is some(year) {
+    (year == years.first or year == years.last) and not history.shows(years.district, year)
+  }
+
+  claim if result is none {
+    every year: Year {
+      if years.first <= year <= years.last { history.shows(years.district, year) }
     }
   }
+
+  if not history.is_on_map(years.district, years.first) { return years.first }
+  if not history.is_on_map(years.district, years.last) { return years.last }
+  none
 }
 
 fn districts_in(flows: [Flow]) -> List<Code> {

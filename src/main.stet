@@ -18,6 +18,13 @@ import ./measures
 import ./refusals
 import ./reports
 
+// Rule 5 of NOTES.md, for routes that are added later too. Only these functions can write the
+// history or a report, and each has claims of its own. Call them, and don't add to the lists.
+claim never uses access.changes_to_edit except [changes.edit_history]
+claim never uses access.flows_to_edit except [changes.edit_history]
+claim never uses changes.write except [changes.write_and_check]
+claim never uses access.reports_to_edit except [reports.submit, reports.withdraw]
+
 fn add_routes(edit router: http.Router<Text>) {
   accounts.add_routes(edit router)
   districts.add_routes(edit router)

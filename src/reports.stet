@@ -2,7 +2,7 @@
 import error
 import json { Json }
 import sql { Row }
-import server/db { Tx }
+import server/db { Db, Tx }
 import server/http { SignedIn }
 import server/verbs { Verbs }
 import ./access { Reporter }
@@ -31,12 +31,21 @@ fn list(_: SignedIn<Text>, edit tx: Tx, measure: Code, year: Year) -> YearOfRepo
   YearOfReports { reports, missing }
 }
 
-data Total is Json { district: Code, count: Count }
-data Submission is Json { reports: List<Total> }
+pub data Total is Json { district: Code, count: Count }
+pub data Submission is Json { reports: List<Total> }
 data ReportRow is Row { measure: Code, year: Year, report: Report }
 
-// Each total replaces its district's last one. The year's other reports stay as they are.
-fn submit(reporter: Reporter, edit tx: Tx, measure: Code, year: Year, submission: Submission) {
+// Each total replaces its district's last one. The year's other reports stay as they are. Every
+// report is added here, as a claim in main.stet ensures.
+pub fn submit(reporter: Reporter, edit tx: Tx, measure: Code, year: Year, submission: Submission) {
+  // A report is only saved for a district that's on its year's map, as this transaction reads it.
+  claim before insert(_, _, rows) {
+    last Atlas.load returned loaded
+      and every row in rows { loaded.history.shows(row.report.district, row.year) }
+  }
+
+  claim never uses Db.write except [insert, delete]
+
   measures.check_exists(edit tx, measure)
   codes = submission.reports.map(total => total.district)
   check_districts(reporter, Atlas.load(edit tx), year, codes)
@@ -53,14 +62,26 @@ fn submit(reporter: Reporter, edit tx: Tx, measure: Code, year: Year, submission
     },
   })
 
-  own = access.reports_to_edit(reporter)
-  tx.execute(
-    "delete from {own} where measure = {measure} and year = {year} and district = any({codes})"
-  )
-  _ = tx.insert_all(own, rows)
+  delete(edit tx, reporter, measure, year, codes)
+  insert(edit tx, reporter, rows)
+}
+
+fn delete(edit tx: Tx, reporter: Reporter, measure: Code, year: Year, codes: [Code]) {
+  tx.execute("""
+    delete from {access.reports_to_edit(reporter)}
+    where measure = {measure} and year = {year} and district = any({codes})
+    """)
+}
+
+fn insert(edit tx: Tx, reporter: Reporter, rows: [ReportRow]) {
+  _ = tx.insert_all(access.reports_to_edit(reporter), rows)
 }
 
 fn check_districts(reporter: Reporter, atlas: Atlas, year: Year, codes: [Code]) {
+  claim if succeeds {
+    every code in codes { atlas.history.shows(code, year) }
+  }
+
   regions = Map.of(atlas.map_of(year), district => (district.code, district.region))
   var seen = Set<Code>()
   for code in codes {
@@ -86,7 +107,7 @@ fn check_districts(reporter: Reporter, atlas: Atlas, year: Year, codes: [Code]) 
 }
 
 // The report is missing again afterward. Another region's gets 404.
-fn withdraw(reporter: Reporter, edit tx: Tx, measure: Code, year: Year, district: Code) {
+pub fn withdraw(reporter: Reporter, edit tx: Tx, measure: Code, year: Year, district: Code) {
   tx.must_change("""
     delete from {access.reports_to_edit(reporter)}
     where measure = {measure} and year = {year} and district = {district}
