@@ -4,7 +4,7 @@ import keys { FakeKeys }
 import sql
 import tasks
 import server/db { Db, Schema }
-import server/scenarios { Reply, TestClient, anonymous, as_user }
+import server/scenarios { Call, Reply, TestClient, anonymous, as_user }
 import server/test_db
 
 with scenarios
@@ -335,6 +335,110 @@ test "a district can be renamed or given to another region, and removed if nothi
     expect gia.delete("/districts/A").status() == 409 and gia.delete("/districts/E").status() == 409
     expect nia.delete("/measures/visits/reports/2017/E").status() == 204
     expect gia.delete("/districts/E").status() == 204 and map_of(2017) == "A B C"
+  })
+}
+
+// ## Races between a report and a correction
+
+// Sends the calls at once, in many orders, and returns their statuses.
+fn race(calls: [Call]) -> List<Int> {
+  simulate(only: [], () => tasks.map_index(calls.size, i => calls[i].send().status()))
+}
+
+// Only A's split in 2018. Returns the geographer, and the reporters for the north and the south.
+fn set_up_race() -> (TestClient, TestClient, TestClient) {
+  gia = set_up_districts()
+  expect gia.post("/changes", split_of_a).status() == 201
+  (nia, sam) = set_up_reporters()
+  (gia, nia, sam)
+}
+
+fn submission(client: TestClient, year: Int, code: Str, count: Int) -> Call {
+  total = json.object().put("district", code).put("count", count).finish()
+  client.new_request("POST", "/measures/visits/reports/{year}", "\{\"reports\":[{total}]}")
+}
+
+// Such as "A=10", for each saved report.
+fn saved_reports(year: Int) -> List<Text> {
+  reply = reports_of(year)
+  List.filled_by(reply.int_at("reports.size"), i => {
+    "{reply.text_at("reports.{i}.district")}={reply.int_at("reports.{i}.count")}"
+  })
+}
+
+// Either the edit and no report, or the report and the map as it was.
+fn check_one_is_saved(edit_call: Call, reporter: TestClient, year: Int, code: Str) {
+  statuses = race([edit_call, submission(reporter, year, code, 5)])
+  is_reported = statuses == [409, 204]
+  expect is_reported or statuses == [204, 409]
+  expect saved_reports(year).size == if is_reported { 1 } else { 0 }
+  expect map_of(year).words().has(code) == is_reported
+}
+
+test "of a report and a correction that would end its district sooner, one is saved" {
+  with_server(() => {
+    (gia, nia, _) = set_up_race()
+    sooner = gia.new_request("PUT", "/changes/1", split_of_a.replace("2018", "2017"))
+    check_one_is_saved(sooner, nia, 2017, "A")
+  })
+}
+
+test "of a report and a correction that would leave out its district, one is saved" {
+  with_server(() => {
+    (gia, nia, _) = set_up_race()
+    without_it = gia.new_request("PUT", "/changes/1", split_of_a.replace("A1", "D"))
+    check_one_is_saved(without_it, nia, 2018, "A1")
+  })
+}
+
+test "of a report and the removal of the change that created its district, one is saved" {
+  with_server(() => {
+    (gia, nia, _) = set_up_race()
+    check_one_is_saved(gia.new_request("DELETE", "/changes/1", ""), nia, 2018, "A1")
+  })
+}
+
+test "of a report and the removal of its district, one is saved" {
+  with_server(() => {
+    (gia, nia, _) = set_up_race()
+    check_one_is_saved(gia.new_request("DELETE", "/districts/B", ""), nia, 2018, "B")
+  })
+}
+
+test "of a change and the removal of one that it relies on, one is saved" {
+  with_server(() => {
+    (gia, _, _) = set_up_race()
+    statuses = race([
+      gia.new_request("DELETE", "/changes/1", ""),
+      gia.new_request("POST", "/changes", merger_into_d),
+    ])
+
+    expect (statuses, map_of(2020)) is ([204, 409], "A B C E") | ([409, 201], "A1 C D E")
+  })
+}
+
+test "as a district moves to another region, its old staff never undo its new staff's report" {
+  with_server(() => {
+    (gia, nia, sam) = set_up_race()
+    expect submit(nia, 2017, [("B", 1)]).status() == 204
+    withdraws = each(false, true)
+    [moved, by_old, by_new] = race([
+      gia.new_request("PUT", "/districts/B", `{"name": "B", "region": "south"}`),
+      if withdraws {
+        nia.new_request("DELETE", "/measures/visits/reports/2017/B", "")
+      } else {
+        submission(nia, 2017, "B", 2)
+      },
+      submission(sam, 2017, "B", 3),
+    ]) else panic("each call has a status")
+
+    expect moved == 204 and by_new is 204 | 403
+    expect by_old == 204 or by_old == if withdraws { 404 } else { 403 }
+    expect saved_reports(2017).join(" ") == match (by_old, by_new) {
+      (_, 204) => "B=3"
+      (204, _) => if withdraws { "" } else { "B=2" }
+      else => "B=1"
+    }
   })
 }
 
