@@ -31,9 +31,12 @@ fn new_account(name: Str, role: Str, region: Str? = none) -> Reply {
   admin().post("/accounts", body.finish())
 }
 
-fn add_account(name: Str, role: Str, region: Str? = none) -> TestClient {
-  id = new_account(name, role, region).int_at("id")
+fn signed_in(name: Str, id: Int) -> TestClient {
   with_token(name, admin().post("/accounts/{id}/token", "").text_at("token"))
+}
+
+fn add_account(name: Str, role: Str, region: Str? = none) -> TestClient {
+  signed_in(name, new_account(name, role, region).int_at("id"))
 }
 
 test "a reporter has a region, and nobody else does" {
@@ -345,12 +348,23 @@ fn race(calls: [Call]) -> List<Int> {
   simulate(only: [], () => tasks.map_index(calls.size, i => calls[i].send().status()))
 }
 
-// Only A's split in 2018. Returns the geographer, and the reporters for the north and the south.
-fn set_up_race() -> (TestClient, TestClient, TestClient) {
-  gia = set_up_districts()
-  expect gia.post("/changes", split_of_a).status() == 201
-  (nia, sam) = set_up_reporters()
-  (gia, nia, sam)
+// The less that a scene sends, the more orders it's run in. So these begin with their rows in
+// place.
+const rows_for_races: Sql = """
+  insert into account (name, role, region)
+    values ('gia', 'geographer', null), ('nia', 'reporter', 'north'), ('sam', 'reporter', 'south');
+  insert into measure values ('visits', 'Clinic visits');
+  insert into district
+    select code, code, 'north', code in ('A', 'B') from unnest('\{A,B,A1,A2,D}'::text[]) code;
+  with split as (insert into boundary_change (year, kind) values (2018, 'split'))
+    insert into flow values (1, 'A', 'A1', 0.6, 1), (1, 'A', 'A2', 0.4, 1)
+  """
+
+// The scene gets the geographer, and the reporter for the north.
+fn with_a_split(scene: fn(TestClient, TestClient)) {
+  test_db.run(main, database.Migrations.steps, inserts: [rows_for_races], () => {
+    scene(signed_in("gia", 2), signed_in("nia", 3))
+  })
 }
 
 fn submission(client: TestClient, year: Int, code: Str, count: Int) -> Call {
@@ -376,50 +390,45 @@ fn check_one_is_saved(edit_call: Call, reporter: TestClient, year: Int, code: St
 }
 
 test "of a report and a correction that would end its district sooner, one is saved" {
-  with_server(() => {
-    (gia, nia, _) = set_up_race()
+  with_a_split((gia, nia) => {
     sooner = gia.new_request("PUT", "/changes/1", split_of_a.replace("2018", "2017"))
     check_one_is_saved(sooner, nia, 2017, "A")
   })
 }
 
 test "of a report and a correction that would leave out its district, one is saved" {
-  with_server(() => {
-    (gia, nia, _) = set_up_race()
+  with_a_split((gia, nia) => {
     without_it = gia.new_request("PUT", "/changes/1", split_of_a.replace("A1", "D"))
     check_one_is_saved(without_it, nia, 2018, "A1")
   })
 }
 
 test "of a report and the removal of the change that created its district, one is saved" {
-  with_server(() => {
-    (gia, nia, _) = set_up_race()
+  with_a_split((gia, nia) => {
     check_one_is_saved(gia.new_request("DELETE", "/changes/1", ""), nia, 2018, "A1")
   })
 }
 
 test "of a report and the removal of its district, one is saved" {
-  with_server(() => {
-    (gia, nia, _) = set_up_race()
+  with_a_split((gia, nia) => {
     check_one_is_saved(gia.new_request("DELETE", "/districts/B", ""), nia, 2018, "B")
   })
 }
 
 test "of a change and the removal of one that it relies on, one is saved" {
-  with_server(() => {
-    (gia, _, _) = set_up_race()
+  with_a_split((gia, _) => {
     statuses = race([
       gia.new_request("DELETE", "/changes/1", ""),
       gia.new_request("POST", "/changes", merger_into_d),
     ])
 
-    expect (statuses, map_of(2020)) is ([204, 409], "A B C E") | ([409, 201], "A1 C D E")
+    expect (statuses, map_of(2020)) is ([204, 409], "A B") | ([409, 201], "A1 D")
   })
 }
 
 test "as a district moves to another region, its old staff never undo its new staff's report" {
-  with_server(() => {
-    (gia, nia, sam) = set_up_race()
+  with_a_split((gia, nia) => {
+    sam = signed_in("sam", 4)
     expect submit(nia, 2017, [("B", 1)]).status() == 204
     withdraws = each(false, true)
     [moved, by_old, by_new] = race([
