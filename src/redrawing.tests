@@ -1,3 +1,5 @@
+import ./world { PartShare, shares_between }
+
 fn split(parts: [(Code, Share)]) -> Redrawing {
   :split(Split {
     year: 2020,
@@ -35,6 +37,8 @@ test "parts are two or more different districts, whose shares make exactly 1" {
   expect flows_of(is_split, []) fails :too_few_parts
   expect flows_of(is_split, [("B", 1)]) fails :too_few_parts
   expect flows_of(is_split, [("B", 0.5), ("B", 0.5)]) fails :repeated_district
+  expect flows_of(is_split, [("B", 0.25), ("D", 0.5), ("B", 0.25)]) fails :repeated_district
+  expect flows_of(is_split, [("A", 0.5), ("B", 0.5), ("D", 0.1)]) fails :shares_do_not_add_up
   expect flows_of(is_split, [("A", 0.5), ("B", 0.499999)]) fails :shares_do_not_add_up
   expect flows_of(is_split, [("A", 0.5), ("B", 0.500001)]) fails :shares_do_not_add_up
 }
@@ -49,9 +53,14 @@ test "a transfer is between two districts that both keep some people" {
   expect transfer("B", 0.1, 1).flows() fails :nobody_stays
 }
 
-test "a change accounts for all of each district, before and after" (share: Share, other: Share) {
-  if share == 1 or other == 1 { return }
-  parts: List<(Code, Share)> = [("A", share), ("B", 1 - Fraction(share))]
+test "a change accounts for all of each district, before and after" (
+  share: PartShare,
+  other: PartShare,
+  more_cuts: List<PartShare>,
+) {
+  shares = shares_between([share] + more_cuts)
+  parts: List<(Code, Share)> =
+    List.filled_by(shares.size, at => (if at == 0 { "A" } else { "B{at}" }, shares[at]))
   flows = each(split(parts), merger(parts), transfer("B", share, other)).flows()
   for flow in flows {
     expect flows.filter(f => f.from == flow.from).sum(f => Fraction(f.share_of_from)) == 1

@@ -5,15 +5,17 @@ import ./history { Change, History }
 import ./samples
 import ./terms { Code, Count, Fraction, Share, Year }
 
-type Pick = Int where 0 <= it <= 7
-type PartShare = Fraction where 0 < it < 1
+pub type Pick = Int where 0 <= it <= 7
+pub type PartShare = Fraction where 0 < it < 1
 
+// A split or a merger has two parts, and up to three more.
 pub data Step {
   kind: StepKind,
   first: Pick,
   second: Pick,
   share: PartShare,
   other_share: PartShare,
+  more_parts: List<(Pick, PartShare)>,
   keeps_code: Bool,
   ends_year: Bool,
 }
@@ -46,40 +48,70 @@ pub fn World.of(steps: [Step]) -> World {
   world
 }
 
+// Cuts 1 at each of these points, into shares that add up to it.
+pub fn shares_between(cuts: [PartShare]) -> List<Share> {
+  var points: List<Fraction> = [0, 1]
+  for cut in cuts { points.push_unique(cut) }
+  points.sort()
+  List.filled_by(points.size - 1, at => Share(points[at + 1] - points[at]))
+}
+
+pub fn to_float(share: Fraction) -> F64 { F64(share.units) / 1e6 }
+
 fn World.redraw(edit self, edit ground: Ground, step: Step) {
   codes = ground.keys()
-  (a, b) = (codes[step.first % codes.size], codes[step.second % codes.size])
-  (plots_of_a, plots_of_b) = (copy ground[a], copy ground[b])
-  half = plots_of_a.size / 2
-  year = first_year + @maps.size
-  heir: Code = if step.keeps_code { a } else { "heir{@events.size}" }
-  (share, rest): (Share, Share) = (step.share, 1 - Fraction(step.share))
-  (s, t) = (F64(step.share.units) / 1e6, F64(step.other_share.units) / 1e6)
-
-  if (step.kind != :split and a == b) or (step.kind != :merger and half == 0) { return }
-  _ = ground.swap_remove(a)
+  more = step.more_parts.first_items(3)
+  picks = [step.first, step.second] + more.map(((pick, _)) => pick)
+  picked = Set.of(picks.map(pick => codes[pick % codes.size])).keys()
+  cuts = [step.share] + more.map(((_, cut)) => cut)
+  heir: Code = if step.keeps_code { picked[0] } else { "heir{@events.size}" }
 
   match step.kind {
-    :split => {
-      other: Code = "Part{@events.size}"
-      ground[heir] = copy plots_of_a[..half]
-      ground[other] = copy plots_of_a[half..]
-      @changes.push(samples.split(year, a, [(heir, share), (other, rest)]))
-      @note(year, [(a, heir, s, 1.0), (a, other, 1.0 - s, 1.0)])
+    :split => @split(edit ground, picked[0], heir, shares_between(cuts))
+    :merger => if picked.size > 1 {
+      @merge(edit ground, picked, heir, shares_between(cuts[..picked.size - 1]))
     }
-    :merger => {
-      _ = ground.swap_remove(b)
-      ground[heir] = plots_of_a + plots_of_b
-      @changes.push(samples.merger(year, [(a, share), (b, rest)], heir))
-      @note(year, [(a, heir, 1.0, s), (b, heir, 1.0, 1.0 - s)])
-    }
-    :transfer => {
-      ground[a] = copy plots_of_a[..half]
-      ground[b].extend(plots_of_a[half..])
-      @changes.push(samples.transfer(year, a, b, share, step.other_share))
-      @note(year, [(a, a, 1.0 - s, 1.0), (a, b, s, t), (b, b, 1.0, 1.0 - t)])
+    :transfer => if picked.size > 1 {
+      @transfer(edit ground, picked[0], picked[1], step.share, step.other_share)
     }
   }
+}
+
+fn World.next_year(self) -> Year { first_year + @maps.size }
+
+fn World.split(edit self, edit ground: Ground, from: Code, heir: Code, shares: [Share]) {
+  if ground[from].size < shares.size { return }
+  plots = ground.swap_remove(from) else panic("it was picked from the map")
+  var parts = List<(Code, Share)>()
+  for at, share in shares {
+    code: Code = if at == 0 { heir } else { "Part{@events.size}.{at}" }
+    ground[code] = copy plots[plots.size * at / shares.size..plots.size * (at + 1) / shares.size]
+    parts.push((code, share))
+  }
+
+  @changes.push(samples.split(@next_year(), from, parts))
+  @note(@next_year(), parts.map(((code, share)) => (from, code, to_float(share), 1.0)))
+}
+
+// If two cuts were the same, there are fewer shares, and the last members stay out.
+fn World.merge(edit self, edit ground: Ground, members: [Code], heir: Code, shares: [Share]) {
+  parts = List.filled_by(shares.size, at => (members[at], shares[at]))
+  plots = parts.flat_map(((code, _)) => copy ground[code])
+  for (code, _) in parts { _ = ground.swap_remove(code) }
+  ground[heir] = plots
+  @changes.push(samples.merger(@next_year(), parts, heir))
+  @note(@next_year(), parts.map(((code, share)) => (code, heir, 1.0, to_float(share))))
+}
+
+fn World.transfer(edit self, edit ground: Ground, a: Code, b: Code, of_a: Share, of_b: Share) {
+  plots = copy ground[a]
+  half = plots.size / 2
+  if half == 0 { return }
+  ground[a] = copy plots[..half]
+  ground[b].extend(plots[half..])
+  (s, t) = (to_float(of_a), to_float(of_b))
+  @changes.push(samples.transfer(@next_year(), a, b, of_a, of_b))
+  @note(@next_year(), [(a, a, 1.0 - s, 1.0), (a, b, s, t), (b, b, 1.0, 1.0 - t)])
 }
 
 fn World.note(edit self, year: Year, pieces: [(Code, Code, F64, F64)]) {
