@@ -6,6 +6,9 @@ import tasks
 import server/db { Db, Schema }
 import server/scenarios { Call, Reply, TestClient, anonymous, as_user }
 import server/test_db
+import ./office { Action, Entry, Office, Region, code_at }
+import ./terms { Code, Count, Year }
+import ./world
 
 with scenarios
 
@@ -578,6 +581,155 @@ test "a series needs a measure, and up to 100 years in order" {
       expect ana.get("/measures/visits/series?{query}").status() == 400
     }
   })
+}
+
+// ## The whole service against a model
+
+// `ids` has the server's id for each of the model's entries.
+data Trial {
+  gia: TestClient,
+  reporters: List<TestClient>,
+  model: Office = Office {},
+  ids: List<Int> = [],
+}
+
+type Actions = List<Action> where it.size <= 24
+
+test "after any corrections, removals and reports, the service agrees with a plain model" (
+  actions: Actions,
+) {
+  set_time_limit(120s)
+  with_server(() => {
+    gia = add_account("gia", "geographer")
+    expect register(gia, office.first_map.map(code => code[..])).status() == 201
+    expect register(gia, office.spare_codes.map(code => code[..]), is_on_first_map: false).status()
+      == 201
+    (nia, sam) = set_up_reporters()
+
+    var trial = Trial { gia, reporters: [nia, sam] }
+    for action in actions { trial.act(action) }
+    for map_year in office.years { check_series(trial.model, map_year) }
+  })
+}
+
+fn Trial.act(edit self, action: Action) {
+  match action {
+    :record(draft) => {
+      entry = draft.entry(@model.map_of(draft.year))
+      reply = @gia.post("/changes", entry.body())
+      refused = @model.attempt(next => next.entries.push(entry))
+      expect reply.status() == (refused else 201)
+      if refused is none { @ids.push(reply.int_at("id")) }
+    }
+    :correct(pick, draft) => if not @ids.is_empty() {
+      @correct(pick % @ids.size, draft.entry(@model.map_of(draft.year - 1)))
+    }
+    :change_year(pick, year) => if not @ids.is_empty() {
+      var entry = copy @model.entries[pick % @ids.size]
+      entry.event.year = year
+      @correct(pick % @ids.size, entry)
+    }
+    :remove(pick) => if not @ids.is_empty() {
+      at = pick % @ids.size
+      refused = @model.attempt(next => _ = next.entries.remove(at))
+      expect @gia.delete("/changes/{@ids[at]}").status() == (refused else 204)
+      if refused is none { _ = @ids.remove(at) }
+    }
+    :submit_one(region, year, pick, count) => @submit(region, year, [code_at(pick)], count)
+    :submit_all(region, year, count) => {
+      @submit(
+        region,
+        year,
+        @model.map_of(year).filter(code => @model.region_of(code) == region),
+        count,
+      )
+    }
+    :withdraw(region, year, pick) => {
+      code = code_at(pick)
+      is_saved =
+        @model.region_of(code) == region and @model.counts.swap_remove((year, code)) is not none
+      reply = @reporters[Int(region)].delete("/measures/visits/reports/{year}/{code}")
+      expect reply.status() == if is_saved { 204 } else { 404 }
+    }
+    :move(pick, region) => {
+      body = json.object().put("name", "Moved").put("region", region.name).finish()
+      expect @gia.put("/districts/{code_at(pick)}", body).status() == 204
+      if region is :south {
+        @model.southern.add(code_at(pick))
+      } else {
+        @model.southern.swap_remove(code_at(pick))
+      }
+    }
+  }
+}
+
+fn Trial.correct(edit self, at: Size, entry: Entry) {
+  refused = @model.attempt(next => next.entries[at] = entry)
+  expect @gia.put("/changes/{@ids[at]}", entry.body()).status() == (refused else 204)
+}
+
+// The districts get different counts, so that one can't pass for another.
+fn Trial.submit(edit self, region: Region, year: Year, codes: [Code], most: Count) {
+  totals = List.filled_by(codes.size, at => (codes[at][..], most / (at + 1)))
+  status = submit(@reporters[Int(region)], year, totals).status()
+  if codes.any(code => not @model.map_of(year).has(code)) {
+    expect status == 409
+  } else if codes.any(code => @model.region_of(code) != region) {
+    expect status == 403
+  } else {
+    expect status == 204
+    for (code, count) in totals { @model.counts[(year, code)] = count }
+  }
+}
+
+fn check_series(model: Office, map_year: Year) {
+  reply = admin().get("/measures/visits/series?from=2000&to=2002&map={map_year}")
+  targets = model.map_of(map_year)
+  expect reply.int_at("districts.size") == targets.size
+  for year_at, year in office.years {
+    map = model.map_of(year)
+    check_point(reply, "national.{year_at}", model, year, map.map(code => (code, 1.0)), 0)
+
+    spreads = map.map(code => (code, world.follow(model.events(), code, year, map_year)))
+    for at, target in targets {
+      expect reply.text_at("districts.{at}.code") == target
+      feeding = spreads.filter(((_, spread)) => spread.has(target))
+      shares = feeding.map(((code, spread)) => (code, spread[target]))
+      divided = feeding.count(((_, spread)) => spread.size > 1)
+      check_point(reply, "districts.{at}.series.{year_at}", model, year, shares, divided)
+    }
+
+    var grouped = List<Code>()
+    for at in 0..reply.int_at("groups.size") {
+      path = "groups.{at}.series.{year_at}"
+      members = json.decode<List<Code>>(reply.json_at("{path}.districts"))
+      check_point(reply, path, model, year, members.map(code => (code, 1.0)), 0)
+      grouped.extend(members)
+    }
+
+    expect grouped.sorted() == map
+  }
+}
+
+// The point has these shares of these districts' counts, of which `divided` are rounded.
+fn check_point(
+  reply: Reply,
+  path: Str,
+  model: Office,
+  year: Year,
+  shares: [(Code, F64)],
+  divided: Int,
+) {
+  missing = shares.map(((code, _)) => code).filter(code => not model.counts.has((year, code)))
+  expect reply.int_at("{path}.year") == year
+  expect reply.json_at("{path}.missing") == json.encode(missing)
+  expect reply.json_at("{path}.is_estimate") == "{divided > 0}"
+  expect figure_at(reply, path).ends_with("?") == (missing.size > 0)
+  if missing.size > 0 { return }
+
+  var unrounded = 0.0
+  for (code, share) in shares { unrounded += F64(model.counts[(year, code)]) * share }
+  expect (F64(reply.int_at("{path}.count")) - unrounded).abs() < F64(divided) + 0.01
 }
 
 // ## Roles

@@ -28,8 +28,8 @@ pub const first_year = 2000
 pub type Ground = Map<Code, List<Int>>
 
 // A piece of `from` that ends up in `to`, with its share of each.
-data Piece { from: Code, to: Code, of_from: F64, of_to: F64 }
-data Event { year: Year, pieces: List<Piece> }
+pub data Piece { from: Code, to: Code, of_from: F64, of_to: F64 }
+pub data Event { year: Year, pieces: List<Piece> }
 
 // `maps` has an entry for each year from `first_year`.
 pub data World { maps: List<Ground>, events: List<Event> = [], changes: List<Change> = [] }
@@ -134,14 +134,18 @@ pub fn true_count(plots: [Int], year: Year, scale: Int) -> Count {
 // The share of a district of `year` that's in each district of `map_year`, found by following it
 // through one change after another.
 pub fn World.follow(self, district: Code, year: Year, map_year: Year) -> Map<Code, F64> {
+  follow(@events, district, year, map_year)
+}
+
+pub fn follow(events: [Event], district: Code, year: Year, map_year: Year) -> Map<Code, F64> {
   var spread = Map.of_pairs([(district, 1.0)])
-  for event in @events {
+  for event in events {
     if year < event.year <= map_year {
       spread = moved(spread, event.pieces.map(piece => (piece.from, piece.to, piece.of_from)))
     }
   }
 
-  for event in reverse @events {
+  for event in reverse events {
     if map_year < event.year <= year {
       spread = moved(spread, event.pieces.map(piece => (piece.to, piece.from, piece.of_to)))
     }

@@ -1,0 +1,135 @@
+// A plain model of what the service keeps, as geographers and reporters change it. It checks every
+// rule from scratch after each action, and calls nothing of the program's.
+import json
+import ./terms { Code, Count, Fraction, Share, Year }
+import ./world { Event, PartShare, Pick, Piece, StepKind, shares_between, to_float }
+
+pub const first_map: List<Code> = ["A", "B", "C"]
+pub const spare_codes: List<Code> = ["D", "E", "F", "G", "H"]
+pub const years: List<Year> = [2000, 2001, 2002]
+
+pub type Region = north | south
+type SomeYear = Int where 2000 <= it <= 2002
+type ChangeYear = Int where 2001 <= it <= 2002
+
+// A change, whose districts are picked from its year's map, and its new ones from `spare_codes`.
+pub data Draft {
+  kind: StepKind,
+  year: ChangeYear,
+  pick: Pick,
+  spare_pick: Pick,
+  cuts: [PartShare; 2],
+  has_three_parts: Bool,
+  keeps_code: Bool,
+}
+
+// Changes are picked by their position among those that are recorded.
+pub type Action =
+  | record(Draft)
+  | correct(Pick, Draft)
+  | change_year(Pick, ChangeYear)
+  | remove(Pick)
+  | submit_one(Region, SomeYear, Pick, Count)
+  | submit_all(Region, SomeYear, Count)
+  | withdraw(Region, SomeYear, Pick)
+  | move(Pick, Region)
+
+// A recorded change. `fields` has the JSON that describes it, apart from its year.
+pub data Entry { event: Event, fields: Text }
+
+pub fn Entry.body(self) -> Text { "\{\"year\": {@event.year}, {@fields}}" }
+
+pub data Office {
+  entries: List<Entry> = [],  // In the order that they were first recorded.
+  counts: Map<(Year, Code), Count> = Map(),
+  southern: Set<Code> = Set(),
+}
+
+pub fn code_at(pick: Pick) -> Code { (first_map + spare_codes)[pick] }
+
+pub fn Office.region_of(self, code: Code) -> Region {
+  if @southern.has(code) { :south } else { :north }
+}
+
+pub fn Office.events(self) -> List<Event> {
+  @entries.map(entry => copy entry.event).sorted_by(event => event.year)
+}
+
+pub fn Office.map_of(self, year: Year) -> List<Code> {
+  var map = copy first_map
+  for event in @events().filter(each => each.year <= year) { map = after(map, event) }
+  map.sorted()
+}
+
+fn after(map: [Code], event: Event) -> List<Code> {
+  var next = map.filter(code => not event.pieces.any(piece => piece.from == code))
+  for piece in event.pieces { next.push_unique(piece.to) }
+  next
+}
+
+// Rule 5 of NOTES.md.
+fn Office.is_sound(self) -> Bool {
+  var map = copy first_map, ever_used = copy first_map
+  for event in @events() {
+    for piece in event.pieces {
+      goes_on = event.pieces.any(other => other.from == piece.to)
+      if not map.has(piece.from) or (ever_used.has(piece.to) and not goes_on) { return false }
+    }
+
+    map = after(map, event)
+    ever_used.extend(map)
+  }
+
+  @counts.all(((year, code), _) => @map_of(year).has(code))
+}
+
+fn lists_a_district_twice(event: Event) -> Bool {
+  Set.of(event.pieces.map(piece => (piece.from, piece.to))).size < event.pieces.size
+}
+
+// Keeps the edit if it breaks no rule, and otherwise returns the status that refuses it.
+pub fn Office.attempt(edit self, change: fn(edit Office)) -> Int? {
+  var next = copy self
+  change(edit next)
+  if next.events().any(lists_a_district_twice) { return 400 }
+  if not next.is_sound() { return 409 }
+  self = next
+  none
+}
+
+pub fn Draft.entry(self, map: [Code]) -> Entry {
+  shares = shares_between(if @has_three_parts { @cuts[..] } else { @cuts[..1] })
+  taken = List.filled_by(shares.size, at => map[(@pick + at) % map.size])
+  var made = List.filled_by(shares.size, at => spare_codes[(@spare_pick + at) % spare_codes.size])
+  if @keeps_code { made[0] = taken[0] }
+
+  (a, b, s, t) = (taken[0], taken[1], @cuts[0], @cuts[1])
+  (pieces, fields): (List<Piece>, Text) = match @kind {
+    :split => (
+      List.filled_by(shares.size, at => piece(a, made[at], shares[at], 1)),
+      "\"from\": \"{a}\", \"into\": {parts(made, shares)}",
+    )
+    :merger => (
+      List.filled_by(shares.size, at => piece(taken[at], made[0], 1, shares[at])),
+      "\"from\": {parts(taken, shares)}, \"into\": \"{made[0]}\"",
+    )
+    :transfer => (
+      [piece(a, a, 1 - Fraction(s), 1), piece(a, b, s, t), piece(b, b, 1, 1 - Fraction(t))],
+      "\"from\": \"{a}\", \"to\": \"{b}\", \"share_of_from\": {s}, \"share_of_to\": {t}",
+    )
+  }
+
+  Entry { event: Event { year: @year, pieces }, fields: "\"kind\": \"{@kind.name}\", {fields}" }
+}
+
+fn piece(from: Code, to: Code, of_from: Fraction, of_to: Fraction) -> Piece {
+  Piece { from, to, of_from: to_float(of_from), of_to: to_float(of_to) }
+}
+
+fn parts(codes: [Code], shares: [Share]) -> Text {
+  listed = List.filled_by(codes.size, at => {
+    json.object().put("district", codes[at]).put("share", shares[at]).finish()
+  })
+
+  "[{listed.join(", ")}]"
+}
