@@ -1,8 +1,10 @@
 // These tests run the real server beside an empty database, on a simulated network and clock.
 import json
 import keys { FakeKeys }
+import sim
 import sql
 import tasks
+import server/access_test { Customer }
 import server/db { Db, Schema }
 import server/scenarios { Call, Reply, TestClient, anonymous, as_user }
 import server/test_db
@@ -98,6 +100,7 @@ test "a geographer registers districts, all or none" {
     expect register(gia, ["C", "A"]).status() == 409
     expect register(gia, ["C", "C"]).status() == 409
     expect register(gia, ["C", "no spaces"]).status() == 400
+    expect gia.put("/districts/A", `{"name": "a\u0000b", "region": "north"}`).status() == 400
     expect register(add_account("ana", "analyst"), ["C"]).status() == 403
     expect register(admin(), ["C"]).status() == 403
     expect test_db.rows("select code from district").size == 2
@@ -570,6 +573,16 @@ test "a series follows a corrected share, and keeps measures apart" {
   })
 }
 
+test "a series fails rather than leave out a report that was put off the map by hand" {
+  with_server(() => {
+    ana = set_up_statistics()
+    expect unchecked_write("update report set year = 2018 where district = 'A'") == "saved"
+    sim.allow_panics(1)
+    expect ana.get("/measures/visits/series?from=2018&to=2018").status() == 500
+    expect ana.get("/measures/visits/series?from=2022&to=2022").status() == 200
+  })
+}
+
 test "a series needs a measure, and up to 100 years in order" {
   with_server(() => {
     ana = set_up_statistics()
@@ -778,4 +791,52 @@ test "each route is open to its own role, and to no stranger" {
       }
     }
   })
+}
+
+// This test finds the routes by itself, so it covers any that are added later. All users share the
+// data, so a "customer" is just one of each role, with districts of their own to work on.
+fn set_up_team(name: Str) -> Customer {
+  gia = add_account("{name} geographer", "geographer")
+  nia = add_account("{name} reporter", "reporter", name)
+  ana = add_account("{name} analyst", "analyst")
+  outsider = add_account("{name} outsider", "reporter", "{name}-elsewhere")
+  expect admin().put("/measures/visits", `{"name": "Clinic visits"}`).status() == 204
+
+  (a, b) = ("A-{name}", "B-{name}")
+  expect register(gia, [a, b, "idle-{name}"], region: name).status() == 201
+  expect register(gia, ["spare-{name}"], is_on_first_map: false, region: name).status() == 201
+
+  // The test repeats these requests, and a transfer can be made any number of times.
+  transfer = transfer_to_c.replace(`"D"`, json.quote(a)).replace(`"C"`, json.quote(b))
+  id = gia.post("/changes", transfer).int_at("id")
+  expect gia.put("/changes/{id}", transfer).status() == 204
+  expect gia.delete("/districts/spare-{name}").status() == 204
+  description = json.object().put("name", name).put("region", name).finish()
+  expect gia.put("/districts/idle-{name}", description).status() == 204
+
+  expect submit(nia, 2017, [(a, 10)]).status() == 204
+  expect submit(nia, 2016, [(a, 10)]).status() == 204
+  expect nia.delete("/measures/visits/reports/2016/{a}").status() == 204
+  expect ana.get("/measures/visits/series?from=2017&to=2018").status() == 200
+
+  Customer {
+    people: [gia, nia, outsider, ana],
+    staff: [admin()],
+    staff_only: ["/accounts/*", "PUT /measures/:measure"],
+    refused: [(ana, "POST PUT PATCH DELETE /*")],
+    never_changes: [
+      ([nia, outsider, ana, admin()], "select * from district"),
+      (
+        [nia, outsider, ana, admin()],
+        "select * from boundary_change c full join flow on change_id = c.id",
+      ),
+      ([gia, outsider, ana, admin()], "select * from report"),
+      ([gia, nia, outsider, ana], "select account::text from account"),
+    ],
+  }
+}
+
+test "by any route, only geographers change the map, and only a region's staff its reports" {
+  set_time_limit(5m)
+  access_test.run(with_server, set_up_team, [:shared("/*")], read_rows: test_db.rows)
 }
