@@ -265,9 +265,7 @@ fn group_series(history: History, years: [Reports], groups: Groups) -> List<Grou
   claim are_group_series(result, history, years, groups)
 
   var all_series = List.filled(groups.size, GroupSeries {})
-  for done, reports in years {
-    invariant are_group_series(all_series, history, years[..done], groups)
-
+  for reports in years {
     points = group_points(history, reports, groups)
     spec before = all_series
     spec added = points

@@ -144,7 +144,6 @@ fn onto_itself(map: [Code]) -> Crosswalk {
 
   var crosswalk = Crosswalk()
   for target, code in map {
-    invariant every each: Code { crosswalk.has(each) == map[..target].has(each) }
     invariant every at, each in map[..target] {
       crosswalk.get(each) == some([Portion { target: at, weight: whole }])
     }

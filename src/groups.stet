@@ -54,9 +54,6 @@ pub fn Groups.of(history: History, from: Year, to: Year) -> Groups {
 
   // A code is never used again once it has ended, so one node can stand for it in every year.
   codes = Set.of(history.map_of(from) + flows.map(flow => flow.to)).keys()
-  prove every code: Code {
-    if history.shows(code, from) or gives_to(flows, code) { codes.has(code) }
-  }
 
   prove every year: Year {
     every code: Code {

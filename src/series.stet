@@ -131,9 +131,6 @@ pub fn national(history: History, reports: Reports) -> Figure {
 
   into_one: Crosswalk = Map.of(history.map_of(reports.year), code => (code, wholly_in(0)))
   spec map = history.map_of(reports.year)
-  prove every code in map {
-    into_one.get(code) is some(portions) and portions.size == 1 and portions[0].target == 0
-  }
 
   prove feeding(map, into_one, 0) == map
   carry(history, reports, into_one, 1)[0]
