@@ -109,6 +109,9 @@ pub fn between(history: History, year: Year, map_year: Year) -> Crosswalk {
         }
       }
 
+      // Naming the change makes the proof much quicker.
+      prove change == history.changes[done + at]
+      prove every flow in change.flows { crosswalk.has(flow.to) }
       extend(edit crosswalk, change.flows)
     }
   } else {
@@ -134,6 +137,7 @@ pub fn between(history: History, year: Year, map_year: Year) -> Crosswalk {
   crosswalk
 }
 
+// Each district is wholly in itself.
 fn onto_itself(map: [Code]) -> Crosswalk {
   proved require map.all_distinct(code => code)
   claim is_well_formed(result, map.size)
@@ -154,6 +158,7 @@ fn onto_itself(map: [Code]) -> Crosswalk {
   crosswalk
 }
 
+// Like `extend`, for following people back in time.
 fn extend_back(edit crosswalk: Crosswalk, flows: [Flow]) {
   claim every size: Size {
     if is_well_formed(old crosswalk, size) { is_well_formed(crosswalk, size) }

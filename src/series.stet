@@ -1,4 +1,6 @@
 // A year's figures: for the districts of a chosen map, for groups, and for the nation.
+part proofs/series
+
 import ./crosswalk { Crosswalk, Portion, is_well_formed, leads_to, overlaps }
 import ./figures { Figure, Source, feeds, lacks, whole_count_for }
 import ./groups { Groups }
@@ -85,18 +87,6 @@ pub fn on_map(history: History, reports: Reports, map_year: Year) -> List<Figure
   carry(history, reports, routes, history.map_of(map_year).size)
 }
 
-proof fn is_divided_if_it_leads_elsewhere(routes: Crosswalk, size: Int, code: Code, target: Int) {
-  require is_well_formed(routes, size)
-  claim if leads_to(routes, code, target) {
-    is_divided(routes, code)
-      == any other in 0..size { other != target and leads_to(routes, code, other) }
-  }
-
-  if routes.get(code) is some(portions) and portions.size > 1 {
-    prove leads_to(routes, code, portions[0].target) and leads_to(routes, code, portions[1].target)
-  }
-}
-
 // Returns a figure for each group. The year has to be one of those that the groups were made for.
 pub fn by_group(history: History, reports: Reports, groups: Groups) -> List<Figure> {
   claim result.size == groups.size
@@ -131,7 +121,6 @@ pub fn national(history: History, reports: Reports) -> Figure {
 
   into_one: Crosswalk = Map.of(history.map_of(reports.year), code => (code, wholly_in(0)))
   spec map = history.map_of(reports.year)
-
   prove feeding(map, into_one, 0) == map
   carry(history, reports, into_one, 1)[0]
 }
@@ -160,6 +149,8 @@ fn carry(history: History, reports: Reports, routes: Crosswalk, size: Size) -> L
   }
 
   sources = sources_of(history, reports, routes)
+
+  // The steps restate what `convert` claims of the sources, in terms of the map's districts.
   prove every target in 0..size {
     every code: Code {
       feeding(map, routes, target).has(code) == (map.has(code) and leads_to(routes, code, target))
@@ -228,17 +219,4 @@ fn sources_of(history: History, reports: Reports, routes: Crosswalk) -> List<Sou
   history.map_of(reports.year).map(district => {
     Source { district, count: reports.counts.get(district), portions: routes[district] }
   })
-}
-
-proof fn counts_each_once(entries: [MapEntry<Code, Count>], map: [Code]) {
-  require map.all_distinct(code => code) and entries.all_distinct(entry => entry.key)
-  require every entry in entries { map.has(entry.key) }
-  claim map.sum(code => map_get(entries, code) else 0) == entries.sum(entry => entry.value)
-  decreases entries.size
-
-  last = entries.last() else return
-  rest = entries[..entries.size - 1]
-  counts_each_once(rest, map)
-  at = map.find(last.key) else return
-  sum_differs_at(map, at, code => map_get(entries, code) else 0, code => map_get(rest, code) else 0)
 }
