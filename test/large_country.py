@@ -117,6 +117,32 @@ def check_series(series, reports, events, map_year):
             assert error < slack[code] if figure["is_estimate"] else error == 0, (year, code)
 
 
+def check_many_parts(geographer, analyst, code, count):
+    """Splits a district into 10,000 and merges those again, after the last of the years. Work that
+    grows with the square of a change's size, as a database rule's can, would run out of time."""
+    last = YEARS[-1]
+    parts = [{"district": f"P{n}", "share": 0.0001} for n in range(10_000)]
+    entries = [
+        {"code": c, "name": c, "region": "all", "is_on_first_map": False}
+        for c in ["whole"] + [part["district"] for part in parts]
+    ]
+    call(geographer, "POST", "/districts", {"districts": entries})
+    split = {"kind": "split", "year": last + 1, "from": code, "into": parts}
+    merger = {"kind": "merger", "year": last + 2, "from": parts, "into": "whole"}
+    for change in [split, merger]:
+        call(geographer, "POST", "/changes", change, "many parts")
+
+    def figures_on(map_year):
+        series = call(analyst, "GET", f"/measures/visits/series?from={last}&to={last}&map={map_year}")
+        return {district["code"]: district["series"][0] for district in series["districts"]}
+
+    divided, whole = figures_on(last + 1), figures_on(last + 2)["whole"]
+    shares = [divided[part["district"]] for part in parts]
+    assert all(s["is_estimate"] and s["count"] - count // len(parts) in (0, 1) for s in shares)
+    assert sum(s["count"] for s in shares) == count
+    assert whole["count"] == count and not whole["is_estimate"]
+
+
 def run():
     geographer, analyst = add_account("geographer"), add_account("analyst")
     reporter = add_account("reporter", region="all")
@@ -146,6 +172,9 @@ def run():
     for map_year in [YEARS[0], YEARS[-1]]:
         path = f"/measures/visits/series?from={YEARS[0]}&to={YEARS[-1]}&map={map_year}"
         check_series(call(analyst, "GET", path), reports, events, map_year)
+
+    code, count = next((c, n) for c, n in reports[YEARS[-1]].items() if n % 10_000)
+    check_many_parts(geographer, analyst, code, count)
 
 
 server = subprocess.Popen([os.environ["PROGRAM"]], env={**os.environ, "ADMIN_TOKEN": ADMIN})
