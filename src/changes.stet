@@ -45,6 +45,8 @@ pub type Edit = record(Redrawing) | correct(Int, Redrawing) | remove(Int)
 // Every edit of the history is made here, as a claim in main.stet ensures. A refusal undoes it,
 // even if the caller catches that and goes on. Returns the change's id.
 pub fn edit_history(edit tx: Tx, geographer: Geographer, wanted: Edit) -> Int {
+  claim if succeeds { write_and_check returned _ }
+
   tx.savepoint(same => write_and_check(edit same, geographer, wanted))
 }
 
@@ -115,14 +117,21 @@ fn replace_flows(edit tx: Tx, geographer: Geographer, change_id: Int, flows: [Fl
 
 data ReportedYears is Row { district: Code, first: Year, last: Year }
 
-// Refuses a history that would leave a report of these districts off its year's map.
-fn check_reports(edit tx: Tx, history: History, codes: [Code]) {
-  reported = tx.all<ReportedYears>("""
+fn reported_years(edit tx: Tx, codes: [Code]) -> List<ReportedYears> {
+  tx.all<ReportedYears>("""
     select district, min(year) as first, max(year) as last from {access.reports()}
     where district = any({codes}) group by district order by district
     """)
+}
 
-  for years in reported {
+// Refuses a history that would leave a report of these districts off its year's map.
+fn check_reports(edit tx: Tx, history: History, codes: [Code]) {
+  claim if succeeds {
+    last reported_years returned reported
+      and every years in reported { year_off_map(history, years) is none }
+  }
+
+  for years in reported_years(edit tx, codes) {
     year = year_off_map(history, years) else continue
     refusal = error.conflict("a report for {year} would be off the map", code: "stranded_report")
     fail about_district(refusal, years.district)
