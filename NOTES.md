@@ -16,12 +16,12 @@
 
 ## Rules that must always hold
 1. Putting a year's counts on another year's map never gains or loses one: the whole numbers add up
-   to the same national total.
+   to the same national total, and none is negative.
 2. A figure that depends on dividing a count is labeled an estimate, and no other figure is.
 3. A figure that draws on a missing report is incomplete and has no number. A reported 0 is a number.
 4. A group covers the same ground in every year of the series, and no smaller group would.
-5. The history always makes sense, and every report is for a district on its year's map, so no
-   count is left out or counted twice.
+5. The history always makes sense, a change's shares add up to 1 for each of its districts, and every
+   report is for a district on its year's map, so no count is left out or counted twice.
 6. Only geographers change the map, and only a region's own staff change its reports.
 
 ## Other rules

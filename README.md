@@ -80,23 +80,45 @@ A refusal is JSON with an `error`, and often a `code` and the `district` or `fie
 retry a write safely, send it with an `Idempotency-Key` header.
 
 ## What's proved, and what's tested
-One function makes every figure, from each district's report and the list of figures that the
-district feeds. For any such lists, it's **proved** that:
-- When every report is in, the figures add up to exactly the same total.
-- A figure is an estimate just when it's fed by a district that feeds more than one.
-- A figure has no number just when it's fed by a missing report.
-- A figure that has a number and isn't an estimate is the plain sum of the reports that feed it.
+The proofs of a series begin with the first map, each change's flows of people and each year's
+reports, as they were read from the database. They end with the reply, before it's written as JSON.
+They say what a reply holds, and not that there is one. For any history, it's **proved** that:
+- A year's map has each district that the changes up to that year leave, once, and no others. A
+  history is refused just when a change needs a district that isn't there, or reuses a code.
+- The reply lists the chosen map's districts. Each one's figure draws on just those districts of the
+  figure's year that it has people in common with. The national figure draws on all of them.
+- When all of a year's reports are in, the districts' numbers add up to exactly the same total.
+- A figure is an estimate just when it draws on a district that's divided among several. Any other
+  number is the plain sum of its reports, and no number is negative.
+- A figure has no number just when it draws on a missing report, and it names just those.
+- Each district of each year is in one group. Nobody moves between groups in the series' years, and
+  no smaller groups could say that. A group's figure draws on just the districts that it lists, and
+  is never an estimate.
+- The function that divides a count gives each part its share by weight, rounded down or up.
+  Working out the weights from the shares is only tested.
 
-Given the pairs of districts that people moved between, it's also proved that the grouping keeps
-each pair together, and that no smaller groups could.
+One function edits the history, one adds reports and one withdraws them, and a route that takes
+those tables from src/access.stet in any other way doesn't compile. It's **proved** that a report is
+only added for a district on its year's map, as the same transaction read it, and that an edit only
+succeeds if the history is then read again and the check for stranded reports passes. That check is
+proved to accept a district just when it's on every map from its first report to its last. Finding
+those districts and reports is only tested.
+
+These are **checked at run time**:
+- Postgres refuses any commit, even one by hand, that leaves a change's shares not adding up to 1.
+- A series fails with 500 if a report isn't on its year's map, as after an edit of the database by
+  hand. The proof of the total relies on that check.
 
 The rest is **only tested**:
-- Working out those lists and pairs from the history, and how close an estimate is to its shares.
-  Generated countries are compared with a plain model, and with what really happened on their land.
-- Refusing a history that contradicts itself or strands a report, also when requests race.
-- The roles, the SQL and the JSON.
-- Size. test/large_country.py checks a century of 3,000 districts against exact fractions. With
-  10,000 that series takes about 5 s. One that needs over 2 GiB, as with 50,000, is refused with 507.
-
-Each series also **checks at run time** that every report is on its year's map, and fails with 500
-if one isn't, as after an edit of the database by hand.
+- Turning a split, a merger or a transfer into flows, and how close an estimate is to its shares.
+  Generated countries, with up to five parts in a change, are compared with a plain model and with
+  what really happened on their land. So is that no group is empty.
+- The SQL, the JSON and the choice of a series' years. Generated runs of changes, corrections,
+  removals, reports and moves between regions are sent to the server and to a plain model.
+- Races, each in a dozen or so orders: two changes, and a report against a new change, a correction,
+  a removal or its district's move to another region. Only Postgres's serializable transactions keep
+  those apart, so another program that writes to the database has to use them too.
+- The roles. One test finds the routes by itself, so it covers new ones.
+- Size. test/large_country.py checks a century of 3,000 districts against exact fractions, and a
+  split into 10,000 parts. With 10,000 districts that series takes about 3 s. One that needs over
+  2 GiB, as with 50,000, is refused with 507.
