@@ -6,7 +6,7 @@ import sql
 import tasks
 import server/access_test { Customer }
 import server/db { Db, Schema }
-import server/scenarios { Call, Reply, TestClient, anonymous, as_user }
+import server/scenarios { Call, Reply, TestClient, anonymous, as_user, wait }
 import server/test_db
 import ./office { Action, Entry, Office, Region, code_at }
 import ./terms { Code, Count, Year }
@@ -70,6 +70,30 @@ test "only an admin hands out tokens, and a new token ends the last one" {
     expect gia.post("/accounts/2/token", "").status() == 403
     expect admin().post("/accounts/2/token", "").status() == 201
     expect register(gia, ["B"]).status() == 401
+  })
+}
+
+// Sends a request whose body takes a second, and returns its status. Meanwhile the admin revokes
+// the account's token by DELETE, or replaces it by POST.
+fn status_if_token_ends(client: TestClient, id: Int, ending: Str, method: Str, path: Str) -> Int {
+  statuses = tasks.map_index(2, i => {
+    if i == 0 {
+      return client.with_slow_body(1s).call(method, path, `{        }`).status()
+    }
+
+    wait(200ms)
+    admin().call(ending, "/accounts/{id}/token", "").status()
+  })
+
+  expect statuses[1] == if ending == "POST" { 201 } else { 204 }
+  statuses[0]
+}
+
+test "an admin whose token is revoked can't get a new one by a request that they began earlier" {
+  with_server(() => {
+    eve = add_account("eve", "admin")
+    expect status_if_token_ends(eve, 2, "DELETE", "POST", "/accounts/2/token") == 401
+    expect test_db.rows("select id from account where token_hash is not null").is_empty()
   })
 }
 
