@@ -23,6 +23,8 @@
 5. The history always makes sense, a change's shares add up to 1 for each of its districts, and every
    report is for a district on its year's map, so no count is left out or counted twice.
 6. Only geographers change the map, and only a region's own staff change its reports.
+7. Once a token is revoked or replaced, no write with it begins, even if the request was already on
+   its way. A write that's running by then counts as made before.
 
 ## Other rules
 - The first map holds for every year before the first change, so start from the earliest map that

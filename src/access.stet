@@ -22,31 +22,51 @@ pub Role is Json
 pub Role is Row
 
 // The first migration adds this account, which is an admin.
-const admin_id: Str = "1"
+const first_admin_id = 1
 
-data TokenOwner is Row { id: Int, role: Role }
+// Who a request is from. `token_hash` is none for the admin's token that's a setting.
+pub type Bearer { id: Int, token_hash: [u8; 32]? }
+
+fn Bearer.account_id(self) -> Text { "{@id}" }
+
+data Account is Row { id: Int, role: Role, region: Code? }
 
 // The admin's token is a setting. Every other is stored, as its hash.
-pub fn sign_in(request: http.SignInRequest, admin_token: keys.Key) -> auth.SignIn<Text> {
+pub fn sign_in(request: http.SignInRequest, admin_token: keys.Key) -> auth.SignIn<Bearer> {
   proof = auth.verify_key("ADMIN_TOKEN", request.bearer(), admin_token) catch e {
     return auth.key_unavailable(e)
   }
 
   if proof is not none {
-    return auth.by_proof_lookup(proof, _ => :found(copy admin_id, Int(Role.admin)))
+    first_admin = Bearer { id: first_admin_id, token_hash: none }
+    return auth.by_proof_lookup_with_id(
+      proof,
+      _ => :found(first_admin, Int(Role.admin)),
+      Bearer.account_id,
+    )
   }
 
-  auth.by_hash(request.bearer(), hash => {
-    owner = Accounts.whole().find_by_token<TokenOwner>("token_hash", hash) else return :unknown
-    :found("{owner.id}", Int(owner.role))
-  })
+  auth.by_hash_with_id(request.bearer(), hash => {
+    owner = Accounts.whole().find_by_token<Account>("token_hash", hash) else return :unknown
+    :found(Bearer { id: owner.id, token_hash: hash }, Int(owner.role))
+  }, Bearer.account_id)
+}
+
+// A request is signed in before its body has arrived, and its token may have ended since. So a
+// write looks the token up again, in its own transaction.
+pub fn current_account(edit tx: Tx, by: SignedIn<Bearer>) -> Account {
+  hash = by.id.token_hash
+  tx.one<Account>("""
+    select * from {Accounts.readable(by.owner())} where {hash}::bytea is null or token_hash = {hash}
+    """)
+    else fail error.new(401, "the token was revoked or replaced", code: "token_ended")
 }
 
 pub check Geographer {}
 
-pub Geographer is verbs.Caller<Text> {
+pub Geographer is verbs.Caller<Bearer> {
   checks = ["geographer"]
-  fn admit(take by: SignedIn<Text>, _given: (), edit _tx: verbs.NoDatabase) -> Geographer {
+  fn admit(take by: SignedIn<Bearer>, _given: (), edit _tx: verbs.NoDatabase) -> Geographer {
     if by.role != Int(Role.geographer) { fail error.forbidden("only a geographer may do that") }
     Geographer {}
   }
@@ -56,9 +76,9 @@ pub check Reporter { pub readonly id: Int, pub readonly region: Code }
 
 data ReporterRow is Row { id: Int, region: Code? }
 
-pub Reporter is verbs.Caller<Text> {
+pub Reporter is verbs.Caller<Bearer> {
   checks = ["reporter"]
-  fn admit(take by: SignedIn<Text>, _given: (), edit tx: Tx) -> Reporter {
+  fn admit(take by: SignedIn<Bearer>, _given: (), edit tx: Tx) -> Reporter {
     if by.role != Int(Role.reporter) { fail error.forbidden("only regional staff may do that") }
     account = row.required(tx.one<ReporterRow>("select * from {Accounts.readable(by.owner())}"))
     Reporter {
@@ -77,7 +97,7 @@ Accounts is tables.OfMember {
   member_column = "id"
 }
 
-pub fn accounts_for_admin(admin: Staff<Text>) -> sql.Writable<Accounts, sql.Everyone> {
+pub fn accounts_for_admin(admin: Staff<Bearer>) -> sql.Writable<Accounts, sql.Everyone> {
   Accounts.whole().for_staff(admin)
 }
 
@@ -113,7 +133,9 @@ Measures is tables.Shared { name = "measure" }
 
 pub fn measures() -> sql.Rows<Measures> { Measures.rows().read_only() }
 
-pub fn measures_to_edit(_: Staff<Text>) -> sql.Writable<Measures, sql.Everyone> { Measures.rows() }
+pub fn measures_to_edit(_: Staff<Bearer>) -> sql.Writable<Measures, sql.Everyone> {
+  Measures.rows()
+}
 
 pub type Reports {}
 Reports is tables.Shared { name = "report" }

@@ -7,10 +7,10 @@ import server/db { Tx }
 import server/http { Created, Staff }
 import server/row
 import server/verbs { Verbs }
-import ./access { Role }
+import ./access { Bearer, Role }
 import ./terms { Code, Name }
 
-pub fn add_routes(edit router: http.Router<Text>) {
+pub fn add_routes(edit router: http.Router<Bearer>) {
   router.read("GET /accounts", list)
   router.change("POST /accounts", add_account)
   router.change("DELETE /accounts/:id/token", revoke_token)
@@ -22,7 +22,7 @@ pub fn add_routes(edit router: http.Router<Text>) {
 data Account is Json, Row { id: Int, name: Name, role: Role, region: Code? }
 data AccountList is Json { accounts: List<Account> }
 
-fn list(admin: Staff<Text>) -> AccountList {
+fn list(admin: Staff<Bearer>) -> AccountList {
   AccountList {
     accounts: db.all<Account>("select * from {access.accounts_for_admin(admin)} order by id"),
   }
@@ -31,7 +31,7 @@ fn list(admin: Staff<Text>) -> AccountList {
 data NewAccount is Json { name: Name, role: Role, region: Code? }
 data Added is Json, Row { id: Int }
 
-fn add_account(admin: Staff<Text>, edit tx: Tx, new: NewAccount) -> Created<Added> {
+fn add_account(admin: Staff<Bearer>, edit tx: Tx, new: NewAccount) -> Created<Added> {
   error.check(
     (new.role is :reporter) == (new.region is not none),
     "a reporter needs a region, and no other role has one",
@@ -44,7 +44,7 @@ fn add_account(admin: Staff<Text>, edit tx: Tx, new: NewAccount) -> Created<Adde
 }
 
 // The account's last token stops working. `must_change` fails with 404 if no row matches.
-fn replace_token(admin: Staff<Text>, edit tx: Tx, id: Int) -> http.Response {
+fn replace_token(admin: Staff<Bearer>, edit tx: Tx, id: Int) -> http.Response {
   token = auth.new_token()
   tx.must_change(
     "update {access.accounts_for_admin(admin)} set token_hash = {token.hash} where id = {id}"
@@ -52,6 +52,6 @@ fn replace_token(admin: Staff<Text>, edit tx: Tx, id: Int) -> http.Response {
   http.json_with_token(201, "token", token)
 }
 
-fn revoke_token(admin: Staff<Text>, edit tx: Tx, id: Int) {
+fn revoke_token(admin: Staff<Bearer>, edit tx: Tx, id: Int) {
   tx.must_change("update {access.accounts_for_admin(admin)} set token_hash = null where id = {id}")
 }

@@ -6,7 +6,7 @@ import sql { Row }
 import server/db { Tx }
 import server/http { SignedIn }
 import server/verbs { Verbs }
-import ./access
+import ./access { Bearer }
 import ./atlas { Atlas }
 import ./figures { Figure }
 import ./groups { Groups }
@@ -15,7 +15,7 @@ import ./measures
 import ./series { Reports, draws_on, needs_dividing, origins }
 import ./terms { Code, Count, Name, Year }
 
-pub fn add_routes(edit router: http.Router<Text>) {
+pub fn add_routes(edit router: http.Router<Bearer>) {
   // A century of a large country's districts is millions of figures.
   router.with(http.Options { time_limit: 60s, memory: 2 << 30 }, large => {
     large.read("GET /measures/:measure/series", show_series)
@@ -27,7 +27,7 @@ const max_years = 100
 data Wanted is http.Query { from: Year, to: Year, map: Year? = none }
 
 fn show_series(
-  _: SignedIn<Text>,
+  _: SignedIn<Bearer>,
   request: http.Request,
   measure: Code,
   wanted: Wanted,

@@ -6,14 +6,14 @@ import server/db { Db, Tx }
 import server/http { Created, SignedIn }
 import server/row
 import server/verbs { Verbs }
-import ./access { Geographer }
+import ./access { Bearer, Geographer }
 import ./atlas { Atlas, FlowRow, RecordedChange }
 import ./history { History }
 import ./redrawing { Fault, Flow, Redrawing }
 import ./refusals { about_district }
 import ./terms { Code, Year }
 
-pub fn add_routes(edit router: http.Router<Text>) {
+pub fn add_routes(edit router: http.Router<Bearer>) {
   router.query("GET /changes", list)
   router.change("POST /changes", record)
   router.change("PUT /changes/:id", correct)
@@ -22,7 +22,7 @@ pub fn add_routes(edit router: http.Router<Text>) {
 
 data ChangeList is Json { changes: List<RecordedChange> }
 
-fn list(_: SignedIn<Text>, edit tx: Tx) -> ChangeList {
+fn list(_: SignedIn<Bearer>, edit tx: Tx) -> ChangeList {
   ChangeList { changes: atlas.all_changes(edit tx) }
 }
 

@@ -3,11 +3,11 @@ import json { Json }
 import server/db { Tx }
 import server/http { Created, SignedIn }
 import server/verbs { Verbs }
-import ./access { Geographer }
+import ./access { Bearer, Geographer }
 import ./atlas { Atlas, District }
 import ./terms { Code, Name, Year }
 
-pub fn add_routes(edit router: http.Router<Text>) {
+pub fn add_routes(edit router: http.Router<Bearer>) {
   router.change("POST /districts", register)
   router.change("PUT /districts/:code", describe)
   router.change("DELETE /districts/:code", remove)
@@ -37,10 +37,10 @@ fn remove(geographer: Geographer, edit tx: Tx, code: Code) {
   tx.must_change("delete from {access.districts_to_edit(geographer)} where code = {code}")
 }
 
-fn list(_: SignedIn<Text>, edit tx: Tx) -> DistrictList {
+fn list(_: SignedIn<Bearer>, edit tx: Tx) -> DistrictList {
   DistrictList { districts: atlas.all_districts(edit tx) }
 }
 
-fn show_map(_: SignedIn<Text>, edit tx: Tx, year: Year) -> DistrictList {
+fn show_map(_: SignedIn<Bearer>, edit tx: Tx, year: Year) -> DistrictList {
   DistrictList { districts: Atlas.load(edit tx).map_of(year) }
 }

@@ -8,7 +8,7 @@ import system
 import server/config
 import server/db { Db, Tx }
 import server/http
-import ./access { Role }
+import ./access { Bearer, Role }
 import ./accounts
 import ./analysis
 import ./changes
@@ -25,7 +25,10 @@ claim never uses access.flows_to_edit except [changes.edit_history]
 claim never uses changes.write except [changes.write_and_check]
 claim never uses access.reports_to_edit except [reports.submit, reports.withdraw]
 
-fn add_routes(edit router: http.Router<Text>) {
+// Rule 7. A change writes nothing until its own transaction has found its caller's token in force.
+claim before Db.write inside db.change { access.current_account returned _ }
+
+fn add_routes(edit router: http.Router<Bearer>) {
   accounts.add_routes(edit router)
   districts.add_routes(edit router)
   changes.add_routes(edit router)

@@ -817,6 +817,17 @@ test "each route is open to its own role, and to no stranger" {
   })
 }
 
+test "no route writes for a token that was revoked or replaced while the request was on its way" {
+  with_server(() => {
+    for (method, path, role) in routes.filter(route => route.0 != "GET") {
+      id = new_account("eve", role, if role == "reporter" { "north" } else { none }).int_at("id")
+      for ending in ["DELETE", "POST"] {
+        expect status_if_token_ends(signed_in("eve", id), id, ending, method, path) == 401
+      }
+    }
+  })
+}
+
 // This test finds the routes by itself, so it covers any that are added later. All users share the
 // data, so a "customer" is just one of each role, with districts of their own to work on.
 fn set_up_team(name: Str) -> Customer {

@@ -5,10 +5,10 @@ import sql { Row }
 import server/db { Tx }
 import server/http { SignedIn, Staff }
 import server/verbs { Verbs }
-import ./access
+import ./access { Bearer }
 import ./terms { Code, Name }
 
-pub fn add_routes(edit router: http.Router<Text>) {
+pub fn add_routes(edit router: http.Router<Bearer>) {
   router.read("GET /measures", list)
   router.change("PUT /measures/:measure", add_or_rename)
 }
@@ -16,13 +16,13 @@ pub fn add_routes(edit router: http.Router<Text>) {
 data Measure is Json, Row { code: Code, name: Name }
 data MeasureList is Json { measures: List<Measure> }
 
-fn list(_: SignedIn<Text>) -> MeasureList {
+fn list(_: SignedIn<Bearer>) -> MeasureList {
   MeasureList { measures: db.all<Measure>("select * from {access.measures()} order by code") }
 }
 
 data Naming is Json { name: Name }
 
-fn add_or_rename(admin: Staff<Text>, edit tx: Tx, measure: Code, naming: Naming) {
+fn add_or_rename(admin: Staff<Bearer>, edit tx: Tx, measure: Code, naming: Naming) {
   tx.execute("""
     insert into {access.measures_to_edit(admin)} (code, name) values ({measure}, {naming.name})
     on conflict (code) do update set name = excluded.name

@@ -5,13 +5,13 @@ import sql { Row }
 import server/db { Db, Tx }
 import server/http { SignedIn }
 import server/verbs { Verbs }
-import ./access { Reporter }
+import ./access { Bearer, Reporter }
 import ./atlas { Atlas }
 import ./measures
 import ./refusals { about_district }
 import ./terms { Code, Count, Year }
 
-pub fn add_routes(edit router: http.Router<Text>) {
+pub fn add_routes(edit router: http.Router<Bearer>) {
   router.query("GET /measures/:measure/reports/:year", list)
   router.change("POST /measures/:measure/reports/:year", submit)
   router.change("DELETE /measures/:measure/reports/:year/:district", withdraw)
@@ -20,7 +20,7 @@ pub fn add_routes(edit router: http.Router<Text>) {
 data Report is Json, Row { district: Code, count: Count, submitted_by: Int, submitted_at: Moment }
 data YearOfReports is Json { reports: List<Report>, missing: List<Code> }
 
-fn list(_: SignedIn<Text>, edit tx: Tx, measure: Code, year: Year) -> YearOfReports {
+fn list(_: SignedIn<Bearer>, edit tx: Tx, measure: Code, year: Year) -> YearOfReports {
   measures.check_exists(edit tx, measure)
   reports = tx.all<Report>(
     "select * from {access.reports()} where measure = {measure} and year = {year} order by district"
