@@ -8,7 +8,6 @@ import sql { Row }
 import server/auth
 import server/db { Tx }
 import server/http { SignedIn, Staff }
-import server/row
 import server/tables
 import server/verbs
 import ./terms { Code }
@@ -62,25 +61,34 @@ pub fn current_account(edit tx: Tx, by: SignedIn<Bearer>) -> Account {
     else fail error.new(401, "the token was revoked or replaced", code: "token_ended")
 }
 
+pub check Admin { staff: Staff<Bearer> }
+
+pub Admin is verbs.Caller<Bearer> {
+  checks = ["admin"]
+  fn admit(take by: Staff<Bearer>, _given: (), edit tx: Tx) -> Admin {
+    _ = current_account(edit tx, http.caller_of_staff(by))
+    Admin { staff: by }
+  }
+}
+
 pub check Geographer {}
 
 pub Geographer is verbs.Caller<Bearer> {
   checks = ["geographer"]
-  fn admit(take by: SignedIn<Bearer>, _given: (), edit _tx: verbs.NoDatabase) -> Geographer {
-    if by.role != Int(Role.geographer) { fail error.forbidden("only a geographer may do that") }
+  fn admit(take by: SignedIn<Bearer>, _given: (), edit tx: Tx) -> Geographer {
+    account = current_account(edit tx, by)
+    if account.role != :geographer { fail error.forbidden("only a geographer may do that") }
     Geographer {}
   }
 }
 
 pub check Reporter { pub readonly id: Int, pub readonly region: Code }
 
-data ReporterRow is Row { id: Int, region: Code? }
-
 pub Reporter is verbs.Caller<Bearer> {
   checks = ["reporter"]
   fn admit(take by: SignedIn<Bearer>, _given: (), edit tx: Tx) -> Reporter {
-    if by.role != Int(Role.reporter) { fail error.forbidden("only regional staff may do that") }
-    account = row.required(tx.one<ReporterRow>("select * from {Accounts.readable(by.owner())}"))
+    account = current_account(edit tx, by)
+    if account.role != :reporter { fail error.forbidden("only regional staff may do that") }
     Reporter {
       id: account.id,
       region: account.region else panic("a constraint gives a reporter a region"),
@@ -97,8 +105,8 @@ Accounts is tables.OfMember {
   member_column = "id"
 }
 
-pub fn accounts_for_admin(admin: Staff<Bearer>) -> sql.Writable<Accounts, sql.Everyone> {
-  Accounts.whole().for_staff(admin)
+pub fn accounts_for_admin(admin: Admin) -> sql.Writable<Accounts, sql.Everyone> {
+  Accounts.whole().for_staff(admin.staff)
 }
 
 pub type Districts {}
@@ -133,9 +141,7 @@ Measures is tables.Shared { name = "measure" }
 
 pub fn measures() -> sql.Rows<Measures> { Measures.rows().read_only() }
 
-pub fn measures_to_edit(_: Staff<Bearer>) -> sql.Writable<Measures, sql.Everyone> {
-  Measures.rows()
-}
+pub fn measures_to_edit(_: Admin) -> sql.Writable<Measures, sql.Everyone> { Measures.rows() }
 
 pub type Reports {}
 Reports is tables.Shared { name = "report" }

@@ -4,14 +4,14 @@ import json { Json }
 import sql { Row }
 import server/auth
 import server/db { Tx }
-import server/http { Created, Staff }
+import server/http { Created }
 import server/row
 import server/verbs { Verbs }
-import ./access { Bearer, Role }
+import ./access { Admin, Bearer, Role }
 import ./terms { Code, Name }
 
 pub fn add_routes(edit router: http.Router<Bearer>) {
-  router.read("GET /accounts", list)
+  router.query("GET /accounts", list)
   router.change("POST /accounts", add_account)
   router.change("DELETE /accounts/:id/token", revoke_token)
 
@@ -22,16 +22,16 @@ pub fn add_routes(edit router: http.Router<Bearer>) {
 data Account is Json, Row { id: Int, name: Name, role: Role, region: Code? }
 data AccountList is Json { accounts: List<Account> }
 
-fn list(admin: Staff<Bearer>) -> AccountList {
+fn list(admin: Admin, edit tx: Tx) -> AccountList {
   AccountList {
-    accounts: db.all<Account>("select * from {access.accounts_for_admin(admin)} order by id"),
+    accounts: tx.all<Account>("select * from {access.accounts_for_admin(admin)} order by id"),
   }
 }
 
 data NewAccount is Json { name: Name, role: Role, region: Code? }
 data Added is Json, Row { id: Int }
 
-fn add_account(admin: Staff<Bearer>, edit tx: Tx, new: NewAccount) -> Created<Added> {
+fn add_account(admin: Admin, edit tx: Tx, new: NewAccount) -> Created<Added> {
   error.check(
     (new.role is :reporter) == (new.region is not none),
     "a reporter needs a region, and no other role has one",
@@ -44,7 +44,7 @@ fn add_account(admin: Staff<Bearer>, edit tx: Tx, new: NewAccount) -> Created<Ad
 }
 
 // The account's last token stops working. `must_change` fails with 404 if no row matches.
-fn replace_token(admin: Staff<Bearer>, edit tx: Tx, id: Int) -> http.Response {
+fn replace_token(admin: Admin, edit tx: Tx, id: Int) -> http.Response {
   token = auth.new_token()
   tx.must_change(
     "update {access.accounts_for_admin(admin)} set token_hash = {token.hash} where id = {id}"
@@ -52,6 +52,6 @@ fn replace_token(admin: Staff<Bearer>, edit tx: Tx, id: Int) -> http.Response {
   http.json_with_token(201, "token", token)
 }
 
-fn revoke_token(admin: Staff<Bearer>, edit tx: Tx, id: Int) {
+fn revoke_token(admin: Admin, edit tx: Tx, id: Int) {
   tx.must_change("update {access.accounts_for_admin(admin)} set token_hash = null where id = {id}")
 }

@@ -3,9 +3,9 @@ import error
 import json { Json }
 import sql { Row }
 import server/db { Tx }
-import server/http { SignedIn, Staff }
+import server/http { SignedIn }
 import server/verbs { Verbs }
-import ./access { Bearer }
+import ./access { Admin, Bearer }
 import ./terms { Code, Name }
 
 pub fn add_routes(edit router: http.Router<Bearer>) {
@@ -22,7 +22,7 @@ fn list(_: SignedIn<Bearer>) -> MeasureList {
 
 data Naming is Json { name: Name }
 
-fn add_or_rename(admin: Staff<Bearer>, edit tx: Tx, measure: Code, naming: Naming) {
+fn add_or_rename(admin: Admin, edit tx: Tx, measure: Code, naming: Naming) {
   tx.execute("""
     insert into {access.measures_to_edit(admin)} (code, name) values ({measure}, {naming.name})
     on conflict (code) do update set name = excluded.name
