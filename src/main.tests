@@ -73,6 +73,13 @@ test "only an admin hands out tokens, and a new token ends the last one" {
   })
 }
 
+test "ADMIN_TOKEN can't be revoked or replaced by a route, and the admin is told so" {
+  with_server(() => {
+    expect admin().call(each("DELETE", "POST"), "/accounts/1/token", "").status() == 409
+    expect admin().get("/accounts").status() == 200
+  })
+}
+
 // Sends a request whose body takes a second, and returns its status. Meanwhile the admin revokes
 // the account's token by DELETE, or replaces it by POST.
 fn status_if_token_ends(client: TestClient, id: Int, ending: Str, method: Str, path: Str) -> Int {
