@@ -73,6 +73,23 @@ test "only an admin hands out tokens, and a new token ends the last one" {
   })
 }
 
+test "for every account, its last token stops working just when the admin is told that it has" {
+  with_server(() => {
+    holders = [admin()] + Role.all.map(role => {
+      add_account(role.name, role.name, if role is :reporter { "north" } else { none })
+    })
+
+    accounts = admin().get("/accounts")
+    expect accounts.int_at("accounts.size") == holders.size
+    ending = each("DELETE", "POST")
+    for at, holder in holders {
+      id = accounts.int_at("accounts.{at}.id")
+      is_ended = admin().call(ending, "/accounts/{id}/token", "").status() < 300
+      expect holder.get("/measures").status() == if is_ended { 401 } else { 200 }
+    }
+  })
+}
+
 test "ADMIN_TOKEN can't be revoked or replaced by a route, and the admin is told so" {
   with_server(() => {
     expect admin().call(each("DELETE", "POST"), "/accounts/1/token", "").status() == 409
