@@ -27,6 +27,8 @@
    its way. A write that's running by then counts as made before.
 
 ## Other rules
+- The first account's only token is ADMIN_TOKEN. No route revokes or replaces it (409), so to end it,
+  change that setting. Other admins' tokens go on working.
 - The first map holds for every year before the first change, so start from the earliest map that
   you'll need. Whether a district is on it is fixed when it's registered.
 - A change applies to its whole year. Changes may be recorded in any order of years, and those in one

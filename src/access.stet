@@ -21,7 +21,7 @@ pub Role is Json
 pub Role is Row
 
 // The first migration adds this account, which is an admin.
-const first_admin_id = 1
+pub const first_admin_id = 1
 
 // Who a request is from. `token_hash` is none for the admin's token that's a setting.
 pub type Bearer { id: Int, token_hash: [u8; 32]? }

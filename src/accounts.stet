@@ -43,15 +43,24 @@ fn add_account(admin: Admin, edit tx: Tx, new: NewAccount) -> Created<Added> {
     """)))
 }
 
-// The account's last token stops working. `must_change` fails with 404 if no row matches.
 fn replace_token(admin: Admin, edit tx: Tx, id: Int) -> http.Response {
   token = auth.new_token()
-  tx.must_change(
-    "update {access.accounts_for_admin(admin)} set token_hash = {token.hash} where id = {id}"
-  )
+  set_token(edit tx, admin, id, token.hash)
   http.json_with_token(201, "token", token)
 }
 
-fn revoke_token(admin: Admin, edit tx: Tx, id: Int) {
-  tx.must_change("update {access.accounts_for_admin(admin)} set token_hash = null where id = {id}")
+fn revoke_token(admin: Admin, edit tx: Tx, id: Int) { set_token(edit tx, admin, id, none) }
+
+// The account's last token stops working. `must_change` fails with 404 if no row matches.
+fn set_token(edit tx: Tx, admin: Admin, id: Int, hash: [u8; 32]?) {
+  if id == access.first_admin_id {
+    fail error.conflict(
+      "change ADMIN_TOKEN to end this account's token",
+      code: "token_is_a_setting",
+    )
+  }
+
+  tx.must_change(
+    "update {access.accounts_for_admin(admin)} set token_hash = {hash} where id = {id}"
+  )
 }

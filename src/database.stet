@@ -90,5 +90,15 @@ pub Migrations is db.Schema {
           group by to_district having sum(share_of_to) <> 1)
         """,
     ),
+
+    // Its only token is ADMIN_TOKEN, so changing that setting shuts out everyone who had one.
+    db.step(
+      "first_admin_stores_no_token",
+      """
+        update account set token_hash = null where id = 1;
+        alter table account
+          add constraint first_admin_stores_no_token check (id <> 1 or token_hash is null)
+        """,
+    ),
   ]
 }
