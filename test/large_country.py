@@ -1,56 +1,17 @@
 #!/usr/bin/env python3
 """Runs the built program on a large country over the longest series, and checks its figures
 against exact fractions. DISTRICTS and CHANGES set other sizes."""
-import json
 import os
 import random
-import subprocess
-import time
-import urllib.error
-import urllib.request
-from collections import defaultdict
 from fractions import Fraction
+
+from service import ADMIN, add_account, call, with_server
 
 DISTRICTS = int(os.environ.get("DISTRICTS", 3000))
 CHANGES = int(os.environ.get("CHANGES", 200))
 YEARS = range(1925, 2025)
 MAX_COUNT = 10**12
-ADMIN = "the-admin-token-for-this-test"
 rng = random.Random(1)
-slowest = defaultdict(float)
-
-
-def call(token, method, path, body=None, label=None):
-    request = urllib.request.Request(
-        os.environ["URL"] + path,
-        data=None if body is None else json.dumps(body).encode(),
-        method=method,
-        headers={"authorization": f"Bearer {token}", "content-type": "application/json"},
-    )
-    began = time.monotonic()
-    try:
-        with urllib.request.urlopen(request, timeout=120) as reply:
-            text = reply.read()
-    except urllib.error.HTTPError as refusal:
-        raise SystemExit(f"{method} {path}: {refusal.code} {refusal.read()}")
-    label = f"{method} {label or path}"
-    slowest[label] = max(slowest[label], time.monotonic() - began)
-    return json.loads(text) if text else None
-
-
-def wait_until_up(server):
-    for _ in range(600):
-        assert server.poll() is None, "the server exited"
-        try:
-            return urllib.request.urlopen(os.environ["URL"] + "/healthz", timeout=5).close()
-        except OSError:
-            time.sleep(0.1)
-    raise SystemExit("the server didn't start")
-
-
-def add_account(role, **more):
-    account = call(ADMIN, "POST", "/accounts", {"name": role, "role": role, **more})
-    return call(ADMIN, "POST", f"/accounts/{account['id']}/token", label="token")["token"]
 
 
 def random_share():
@@ -177,12 +138,4 @@ def run():
     check_many_parts(geographer, analyst, code, count)
 
 
-server = subprocess.Popen([os.environ["PROGRAM"]], env={**os.environ, "ADMIN_TOKEN": ADMIN})
-try:
-    wait_until_up(server)
-    run()
-finally:
-    server.terminate()
-    server.wait()
-    for label, seconds in slowest.items():
-        print(f"{seconds:6.2f} s  {label}")
+with_server(run)
