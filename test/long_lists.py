@@ -1,0 +1,45 @@
+#!/usr/bin/env python3
+"""Sends the longest lists that fit in a request, to a server that has so far only had short ones.
+Postgres keeps the plans that it made for those, and one that searches the list for each row takes
+time that grows with the square of its length."""
+from service import ADMIN, add_account, call, slowest, with_server
+
+PARTS = 50_000
+
+
+def register(geographer, codes, is_on_first_map):
+    entries = [{"code": c, "name": c, "region": "all", "is_on_first_map": is_on_first_map} for c in codes]
+    call(geographer, "POST", "/districts", {"districts": entries})
+
+
+def submit(reporter, year, codes, count, label):
+    totals = [{"district": code, "count": count} for code in codes]
+    call(reporter, "POST", f"/measures/visits/reports/{year}", {"reports": totals}, label)
+
+
+def run():
+    geographer, reporter = add_account("geographer"), add_account("reporter", region="all")
+    call(ADMIN, "PUT", "/measures/visits", {"name": "Clinic visits"})
+    register(geographer, ["A"], True)
+
+    # Each of the server's connections settles on a plan after five runs.
+    for _ in range(100):
+        submit(reporter, 2000, ["A"], 1, "short")
+
+    codes = [f"P{n}" for n in range(PARTS)]
+    for at in range(0, PARTS, 25_000):
+        register(geographer, codes[at : at + 25_000], False)
+    parts = [{"district": code, "share": 1 / PARTS} for code in codes]
+    call(geographer, "POST", "/changes", {"kind": "split", "year": 2001, "from": "A", "into": parts})
+
+    submit(reporter, 2001, codes, 1, "new reports")
+    submit(reporter, 2001, codes, 2, "corrected reports")
+    submit(reporter, 2002, codes, 3, "new reports")
+    series = call(reporter, "GET", "/measures/visits/series?from=2001&to=2002&map=2000")
+    assert [point["count"] for point in series["national"]] == [2 * PARTS, 3 * PARTS]
+
+    # New reports are the yardstick, so that the machine's speed doesn't matter.
+    assert slowest["POST corrected reports"] < 5 * slowest["POST new reports"]
+
+
+with_server(run)
