@@ -17,29 +17,38 @@ def submit(reporter, year, codes, count, label):
     call(reporter, "POST", f"/measures/visits/reports/{year}", {"reports": totals}, label)
 
 
+def split_into(codes):
+    parts = [{"district": code, "share": 1 / len(codes)} for code in codes]
+    return {"kind": "split", "year": 2001, "from": "A", "into": parts}
+
+
 def run():
     geographer, reporter = add_account("geographer"), add_account("reporter", region="all")
     call(ADMIN, "PUT", "/measures/visits", {"name": "Clinic visits"})
+    codes = [f"P{n}" for n in range(PARTS)]
     register(geographer, ["A"], True)
+    register(geographer, codes[:20], False)
+    change = call(geographer, "POST", "/changes", split_into(codes[:20]), "short")
 
     # Each of the server's connections settles on a plan after five runs.
     for _ in range(100):
         submit(reporter, 2000, ["A"], 1, "short")
+        call(geographer, "PUT", f"/changes/{change['id']}", split_into(codes[:20]), "short")
 
-    codes = [f"P{n}" for n in range(PARTS)]
-    for at in range(0, PARTS, 25_000):
+    for at in range(20, PARTS, 25_000):
         register(geographer, codes[at : at + 25_000], False)
-    parts = [{"district": code, "share": 1 / PARTS} for code in codes]
-    call(geographer, "POST", "/changes", {"kind": "split", "year": 2001, "from": "A", "into": parts})
+    call(geographer, "PUT", f"/changes/{change['id']}", split_into(codes), "long split")
 
     submit(reporter, 2001, codes, 1, "new reports")
     submit(reporter, 2001, codes, 2, "corrected reports")
+    call(geographer, "PUT", f"/changes/{change['id']}", split_into(codes), "split with reports")
     submit(reporter, 2002, codes, 3, "new reports")
     series = call(reporter, "GET", "/measures/visits/series?from=2001&to=2002&map=2000")
     assert [point["count"] for point in series["national"]] == [2 * PARTS, 3 * PARTS]
 
     # New reports are the yardstick, so that the machine's speed doesn't matter.
-    assert slowest["POST corrected reports"] < 5 * slowest["POST new reports"]
+    too_slow = [label for label, seconds in slowest.items() if seconds >= 5 * slowest["POST new reports"]]
+    assert not too_slow, too_slow
 
 
 with_server(run)
