@@ -66,11 +66,15 @@ pub fn submit(reporter: Reporter, edit tx: Tx, measure: Code, year: Year, submis
   insert(edit tx, reporter, rows)
 }
 
+// Postgres would otherwise reuse the plan that it made for a short list, which searches the whole
+// list for each of the year's reports. The setting is put back, since it slows the foreign keys.
 fn delete(edit tx: Tx, reporter: Reporter, measure: Code, year: Year, codes: [Code]) {
+  tx.execute("set local plan_cache_mode = force_custom_plan")
   tx.execute("""
     delete from {access.reports_to_edit(reporter)}
     where measure = {measure} and year = {year} and district = any({codes})
     """)
+  tx.execute("set local plan_cache_mode to default")
 }
 
 fn insert(edit tx: Tx, reporter: Reporter, rows: [ReportRow]) {
