@@ -631,6 +631,15 @@ test "a series fails rather than leave out a report that was put off the map by 
   })
 }
 
+test "a map with no districts has no series, and not a national total of 0" {
+  with_server(() => {
+    _ = set_up_reporters()
+    expect register(add_account("gia", "geographer"), ["A"], is_on_first_map: false).status() == 201
+    reply = admin().get("/measures/visits/series?from=2017&to=2018")
+    expect reply.status() == 409 and reply.text_at("code") == "empty_map"
+  })
+}
+
 test "a series needs a measure, and up to 100 years in order" {
   with_server(() => {
     ana = set_up_statistics()
