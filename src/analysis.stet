@@ -147,6 +147,11 @@ fn series_of(atlas: Atlas, years: [Reports], map_year: Year) -> Series {
       and not result.national[at].is_estimate
   }
 
+  // A year that nobody has reported has no national number.
+  claim every at, reports in years {
+    if reports.counts.size == 0 { result.national[at].count is none }
+  }
+
   // Each group lists its districts in each year, and draws on just those, with no estimate.
   claim are_group_series(
     result.groups,
