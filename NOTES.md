@@ -42,7 +42,8 @@
 - A count is taken to be spread as the population is, so a district's pieces are alike in later changes.
 - A count is rounded once, however many changes it crosses. What's left over goes to the largest
   remainders, and in a tie to the first code. Dividing 0, or dividing evenly, is still an estimate.
-- A year that nobody has reported is in the series, and all of its figures are incomplete.
+- A year that nobody has reported is in the series, and all of its figures are incomplete. Until
+  a district is on the first map, a series is refused with 409.
 - A district has one name and one region, for all years. Its current region's staff may change any
   of its reports, and only the latest submission is kept.
 - Codes are 1 to 32 ASCII letters, digits, `-`, `_` or `.`, and don't begin with `.`. Case matters.

@@ -43,7 +43,13 @@ fn show_series(
   })
 
   map_year = wanted.map else wanted.to
-  http.json(200, request.compute(() => json.encode(series_of(atlas, years, map_year))))
+  http.json(200, request.compute(() => {
+    if years.any(reports => atlas.history.map_of(reports.year).is_empty()) {
+      fail error.conflict("no district is on the map yet", code: "empty_map")
+    }
+
+    json.encode(series_of(atlas, years, map_year))
+  }))
 }
 
 data CountRow is Row { district: Code, count: Count }
@@ -124,6 +130,7 @@ spec fn is_group_point(
 // This is the reply, but for its JSON.
 fn series_of(atlas: Atlas, years: [Reports], map_year: Year) -> Series {
   spec history = atlas.history
+  proved require every reports in years { history.map_of(reports.year).size > 0 }
 
   // It lists the chosen map's districts, and each has the figures that belong to its code.
   claim result.map == map_year

@@ -836,6 +836,7 @@ test "each route is open to its own role, and to no stranger" {
       ("analyst", add_account("ana", "analyst")),
     ]
 
+    expect register(callers[1].1, ["B"]).status() == 201  // A series needs a district.
     for (method, path, allowed) in routes {
       expect anonymous().call(method, path, "").status() == 401
       for (role, client) in callers {
