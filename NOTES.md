@@ -1,6 +1,12 @@
 # Notes
 
 ## Open questions about the spec
+- **Should a change that's recorded late make its districts report again?** We say no: a report of a
+  district that keeps its code stays, and is taken to be for its shape in that year. If it was for
+  the old shape, totals are wrong with no warning. Say A has reported 100 for 2020 and B hasn't, and
+  then B is merged into A as of 2020. The national total goes from incomplete to an exact 100. After
+  a late split, the new part's count is added to a report that may already include it. The
+  alternative is to refuse a change, or an edit or removal of one, until such reports are withdrawn.
 - **A share of what?** The spec gives a change "population shares", and asks for any year's map,
   which may be an earlier one. Going back needs each piece's share of the district that it joined,
   as well as of the one that it left. So a merger gives each member's share of the whole, and a
@@ -24,7 +30,7 @@
    report is for a district on its year's map, so no count is left out or counted twice.
 6. Only geographers change the map, and only a region's own staff change its reports.
 7. Once a token is revoked or replaced, no write with it begins, even if the request was already on
-   its way. A write that's running by then counts as made before.
+   its way. A write that's running by then counts as made before, and a read may still be answered.
 
 ## Other rules
 - The first account's only token is ADMIN_TOKEN. No route revokes or replaces it (409), so to end it,
@@ -36,14 +42,14 @@
 - A split's part or a merged district may keep a code from that change. A code that has ended is
   never used again.
 - A change, or an edit or removal of one, is refused if a later change or a report would be left
-  without its district. Withdraw or correct those first. Reports of a district that keeps its code
-  stay, and are taken to be for its shape in their year.
+  without its district. Withdraw or correct those first.
 - A district can't be removed while a change or a report names it.
 - A count is taken to be spread as the population is, so a district's pieces are alike in later changes.
-- A count is rounded once, however many changes it crosses. What's left over goes to the largest
-  remainders, and in a tie to the first code. Dividing 0, or dividing evenly, is still an estimate.
-- A year that nobody has reported is in the series, and all of its figures are incomplete. Until
-  a district is on the first map, a series is refused with 409.
+- A count is rounded once, however many changes it crosses, and their shares are multiplied to 18
+  places. What's left over goes to the largest remainders, and in a tie to the first code. Dividing
+  0, or dividing evenly, is still an estimate.
+- A year that nobody has reported is in the series, and all of its figures are incomplete. Until a
+  district is on the first map, a series is refused with 409.
 - A district has one name and one region, for all years. Its current region's staff may change any
   of its reports, and only the latest submission is kept.
 - Codes are 1 to 32 ASCII letters, digits, `-`, `_` or `.`, and don't begin with `.`. Case matters.

@@ -62,7 +62,7 @@ figures also list that year's `districts`. A1 gets an estimated 601 for 2017, an
 | | `POST /changes`, `PUT /changes/:id`, `DELETE /changes/:id` | See below |
 | Admin | `PUT /measures/:measure` | Adds or renames a measure |
 | | `GET /accounts`, `POST /accounts` | |
-| | `POST /accounts/:id/token`, `DELETE /accounts/:id/token` | Either one ends the account's last token |
+| | `POST /accounts/:id/token`, `DELETE /accounts/:id/token` | Either one ends the account's last token, but not ADMIN_TOKEN |
 | Anyone | `GET /healthz` | |
 
 A change's `year` is the first whose map shows it. Besides the split above, there are:
@@ -90,7 +90,8 @@ They say what a reply holds, and not that there is one. For any history, it's **
 - When all of a year's reports are in, the districts' numbers add up to exactly the same total.
 - A figure is an estimate just when it draws on a district that's divided among several. Any other
   number is the plain sum of its reports, and no number is negative.
-- A figure has no number just when it draws on a missing report, and it names just those.
+- A figure has no number just when it draws on a missing report, and it names just those. A year
+  with no reports has no national number.
 - Each district of each year is in one group. Nobody moves between groups in the series' years, and
   no smaller groups could say that. A group's figure draws on just the districts that it lists, and
   is never an estimate.
@@ -103,6 +104,9 @@ only added for a district on its year's map, as the same transaction read it, an
 succeeds if the history is then read again and the check for stranded reports passes. That check is
 proved to accept a district just when it's on every map from its first report to its last. Finding
 those districts and reports is only tested.
+
+It's **proved** that a route's transaction writes nothing until it has looked up the caller's token
+again. That the lookup refuses a revoked or replaced token is only tested, on each route that writes.
 
 These are **checked at run time**:
 - Postgres refuses any commit, even one by hand, that leaves a change's shares not adding up to 1.
@@ -121,4 +125,5 @@ The rest is **only tested**:
 - The roles. One test finds the routes by itself, so it covers new ones.
 - Size. test/large_country.py checks a century of 3,000 districts against exact fractions, and a
   split into 10,000 parts. With 10,000 districts that series takes about 3 s. One that needs over
-  2 GiB, as with 50,000, is refused with 507.
+  2 GiB, as with 50,000, is refused with 507. test/long_lists.py sends and corrects 50,000 reports,
+  and a split with as many parts.

@@ -19,7 +19,7 @@ import ./refusals
 import ./reports
 
 // Rule 5 of NOTES.md, for routes that are added later too. Only these functions can write the
-// history or a report, and each has claims of its own. Call them, and don't add to the lists.
+// history or a report, and those that add have claims. Call them, and don't add to the lists.
 claim never uses access.changes_to_edit except [changes.edit_history]
 claim never uses access.flows_to_edit except [changes.edit_history]
 claim never uses changes.write except [changes.write_and_check]
