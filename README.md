@@ -105,8 +105,9 @@ succeeds if the history is then read again and the check for stranded reports pa
 proved to accept a district just when it's on every map from its first report to its last. Finding
 those districts and reports is only tested.
 
-It's **proved** that a route's transaction writes nothing until it has looked up the caller's token
-again. That the lookup refuses a revoked or replaced token is only tested, on each route that writes.
+Each route that writes is added by `router.change`, and it's **proved** that such a route writes
+nothing until its transaction has looked up the caller's token again. That the lookup refuses a
+revoked or replaced token is only tested.
 
 These are **checked at run time**:
 - Postgres refuses any commit, even one by hand, that leaves a change's shares not adding up to 1.
