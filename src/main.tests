@@ -505,6 +505,71 @@ test "as a district moves to another region, its old staff never undo its new st
   })
 }
 
+// ## Changes that are recorded late
+
+const b_merges_into_a: Str = """
+  \{"kind": "merger", "year": 2020, "into": "A",
+   "from": [\{"district": "A", "share": 0.6}, \{"district": "B", "share": 0.4}]}
+  """
+
+fn split_in(year: Int, from: Str, larger: Str, smaller: Str) -> Text {
+  """
+    \{"kind": "split", "year": {year}, "from": "{from}",
+     "into": [\{"district": "{larger}", "share": 0.6}, \{"district": "{smaller}", "share": 0.4}]}
+    """
+}
+
+const rows_for_late_changes: Sql = """
+  insert into account (name, role, region)
+    values ('gia', 'geographer', null), ('nia', 'reporter', 'north');
+  insert into measure values ('visits', 'Clinic visits'), ('births', 'Births');
+  insert into district
+    select code, code, 'north', code in ('A', 'B', 'C') from unnest('\{A,B,C,N,P,Q}'::text[]) code
+  """
+
+// A, B and C are on the first map, and N, P and Q are registered. The scene gets the geographer and
+// their reporter.
+fn with_no_changes(scene: fn(TestClient, TestClient)) {
+  test_db.run(main, database.Migrations.steps, inserts: [rows_for_late_changes], () => {
+    scene(signed_in("gia", 2), signed_in("nia", 3))
+  })
+}
+
+// Such as `110 []`, or `? ["B"]` if B's report is missing.
+fn national_figure(year: Int) -> Text {
+  reply = admin().get("/measures/visits/series?from={year}&to={year}")
+  "{figure_at(reply, "national.0")} {reply.json_at("national.0.missing")}"
+}
+
+test "a late merger doesn't turn a missing report into a zero" {
+  with_no_changes((gia, nia) => {
+    expect submit(nia, 2020, [("A", 100), ("C", 10)]).status() == 204
+    reply = gia.post("/changes", b_merges_into_a)
+    expect national_figure(2020) == `? ["B"]`
+    expect reply.status() == 409 and reply.text_at("code") == "reshaped_reports"
+    expect reply.json_at("reports") == `[{"district":"A","first_year":2020,"last_year":2020}]`
+    expect gia.get("/changes").int_at("changes.size") == 0
+  })
+}
+
+test "a late split doesn't count the new part's visits twice" {
+  with_no_changes((gia, nia) => {
+    split = split_in(2020, "A", "A", "N")
+    expect submit(nia, 2020, [("A", 100), ("B", 50), ("C", 10)]).status() == 204
+    reply = gia.post("/changes", split)
+    too_soon = submit(nia, 2020, [("N", 40)])
+    expect national_figure(2020) == "160 []"
+    expect refusal(too_soon) == "409 not_on_map N"
+    expect reply.status() == 409 and reply.text_at("code") == "reshaped_reports"
+    expect reply.json_at("reports") == `[{"district":"A","first_year":2020,"last_year":2020}]`
+
+    expect nia.delete("/measures/visits/reports/2020/A").status() == 204
+    expect gia.post("/changes", split).status() == 201
+    expect submit(nia, 2020, [("A", 60), ("N", 40)]).status() == 204
+    expect national_figure(2020) == "160 []"
+  })
+}
+
 // ## The database's own rule
 
 // Commits the statement, as a route that forgot its checks would. Returns "saved", or why not.
