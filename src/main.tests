@@ -735,16 +735,47 @@ test "after any corrections, removals and reports, the service agrees with a pla
 ) {
   set_time_limit(120s)
   with_server(() => {
-    gia = add_account("gia", "geographer")
-    expect register(gia, office.first_map.map(code => code[..])).status() == 201
-    expect register(gia, office.spare_codes.map(code => code[..]), is_on_first_map: false).status()
-      == 201
-    (nia, sam) = set_up_reporters()
-
-    var trial = Trial { gia, reporters: [nia, sam] }
+    var trial = Trial.new()
     for action in actions { trial.act(action) }
     for map_year in office.years { check_series(trial.model, map_year) }
   })
+}
+
+// A few reports, whose districts are picked from their year's map, and then an edit of the history.
+// Actions that are drawn freely seldom put the two together.
+data LateEdit { reported: [(office.SomeYear, world.Pick); 3], action: HistoryEdit }
+
+type HistoryEdit = Action where it is :record(_) | :correct(_, _) | :change_year(_, _) | :remove(_)
+
+test "no edit of the history leaves a report standing for other ground than it was sent for" (
+  first_changes: [office.Draft; 2],
+  edits: [LateEdit; 8],
+) {
+  set_time_limit(120s)
+  with_server(() => {
+    var trial = Trial.new()
+    for draft in first_changes { trial.act(:record(draft)) }
+    for late in edits {
+      for (year, pick) in late.reported {
+        map = trial.model.map_of(year)
+        trial.submit(:north, year, [map[pick % map.size]], 100)
+      }
+
+      earlier = copy trial.model
+      trial.act(late.action)
+      expect trial.model.reshaped_since(earlier) == []
+      for (year, code) in earlier.counts.keys() { trial.withdraw(:north, year, code) }
+    }
+  })
+}
+
+fn Trial.new() -> Trial {
+  gia = add_account("gia", "geographer")
+  expect register(gia, office.first_map.map(code => code[..])).status() == 201
+  expect register(gia, office.spare_codes.map(code => code[..]), is_on_first_map: false).status()
+    == 201
+  (nia, sam) = set_up_reporters()
+  Trial { gia, reporters: [nia, sam] }
 }
 
 fn Trial.act(edit self, action: Action) {
@@ -779,13 +810,7 @@ fn Trial.act(edit self, action: Action) {
         count,
       )
     }
-    :withdraw(region, year, pick) => {
-      code = code_at(pick)
-      is_saved =
-        @model.region_of(code) == region and @model.counts.swap_remove((year, code)) is not none
-      reply = @reporters[Int(region)].delete("/measures/visits/reports/{year}/{code}")
-      expect reply.status() == if is_saved { 204 } else { 404 }
-    }
+    :withdraw(region, year, pick) => @withdraw(region, year, code_at(pick))
     :move(pick, region) => {
       body = json.object().put("name", "Moved").put("region", region.name).finish()
       expect @gia.put("/districts/{code_at(pick)}", body).status() == 204
@@ -815,6 +840,13 @@ fn Trial.submit(edit self, region: Region, year: Year, codes: [Code], most: Coun
     expect status == 204
     for (code, count) in totals { @model.counts[(year, code)] = count }
   }
+}
+
+fn Trial.withdraw(edit self, region: Region, year: Year, code: Code) {
+  is_saved =
+    @model.region_of(code) == region and @model.counts.swap_remove((year, code)) is not none
+  reply = @reporters[Int(region)].delete("/measures/visits/reports/{year}/{code}")
+  expect reply.status() == if is_saved { 204 } else { 404 }
 }
 
 fn check_series(model: Office, map_year: Year) {

@@ -9,7 +9,7 @@ pub const spare_codes: List<Code> = ["D", "E", "F", "G", "H"]
 pub const years: List<Year> = [2000, 2001, 2002]
 
 pub type Region = north | south
-type SomeYear = Int where 2000 <= it <= 2002
+pub type SomeYear = Int where 2000 <= it <= 2002
 type ChangeYear = Int where 2001 <= it <= 2002
 
 // A change, whose districts are picked from its year's map, and its new ones from `spare_codes`.
@@ -81,6 +81,36 @@ fn Office.is_sound(self) -> Bool {
   }
 
   @counts.all(((year, code), _) => @map_of(year).has(code))
+}
+
+// Who gives people to whom in a change, such as "A>A A>B B>B".
+fn links(event: Event) -> Text {
+  event.pieces.map(piece => "{piece.from}>{piece.to}").sorted().join(" ")
+}
+
+// The plots of land that a district has in a year. The first map has one in each district, and a
+// change that divides a district cuts all of its plots.
+fn Office.ground(self, code: Code, year: Year) -> List<Text> {
+  var plots = first_map.map(owner => (owner, "{owner}"))
+  for event in @events().filter(each => each.year <= year) {
+    plots = plots.flat_map(((owner, plot)) => cut(event, owner, plot))
+  }
+
+  plots.filter(((owner, _)) => owner == code).map(((_, plot)) => plot).sorted()
+}
+
+fn cut(event: Event, owner: Code, plot: Text) -> List<(Code, Text)> {
+  heirs = event.pieces.filter(piece => piece.from == owner).map(piece => piece.to)
+  if heirs.size <= 1 { return [(heirs.first() else owner, plot)] }
+  heirs.map(heir => (heir, "{plot}, {heir}'s side of {links(event)}"))
+}
+
+// The reports that now stand for other ground than they did. Moving a change past another is taken
+// to move no boundary, so that doesn't count.
+pub fn Office.reshaped_since(self, earlier: Office) -> List<(Year, Code)> {
+  (was, now) = (earlier.events().map(links), @events().map(links))
+  if was != now and was.sorted() == now.sorted() { return [] }
+  @counts.keys().filter(((year, code)) => @ground(code, year) != earlier.ground(code, year))
 }
 
 fn lists_a_district_twice(event: Event) -> Bool {
