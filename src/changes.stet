@@ -11,6 +11,7 @@ import ./atlas { Atlas, FlowRow, RecordedChange }
 import ./history { History }
 import ./redrawing { Fault, Flow, Redrawing }
 import ./refusals { about_district }
+import ./reshaping { InQuestion }
 import ./terms { Code, Year }
 
 pub fn add_routes(edit router: http.Router<Bearer>) {
@@ -62,8 +63,10 @@ fn write_and_check(edit tx: Tx, geographer: Geographer, wanted: Edit) -> Int {
   claim before write(_, _, _) { Atlas.load never called }
   claim never uses Db.write except [write]
 
+  before = atlas.all_changes(edit tx)
   (id, touched) = write(edit tx, geographer, wanted)
   check_reports(edit tx, Atlas.load(edit tx).history, touched)
+  check_unreported(edit tx, reshaping.in_question(before, atlas.all_changes(edit tx), id))
   id
 }
 
@@ -153,6 +156,33 @@ fn year_off_map(history: History, years: ReportedYears) -> Year? {
   if not history.is_on_map(years.district, years.first) { return years.first }
   if not history.is_on_map(years.district, years.last) { return years.last }
   none
+}
+
+data Reshaped is Json, Row { district: Code, first_year: Year, last_year: Year }
+
+// Refuses an edit that puts reports in question, since only a person can tell which shape of their
+// district they were sent for.
+fn check_unreported(edit tx: Tx, in_question: InQuestion) {
+  claim if succeeds { last reports_in_question returned found and found.is_empty() }
+
+  reports = reports_in_question(edit tx, in_question)
+  if reports.is_empty() { return }
+  refusal = error.conflict(
+    "some reports may be for another shape of their district",
+    code: "reshaped_reports",
+  )
+  fail refusals.with_json(refusal, "reports", json.encode(reports))
+}
+
+fn reports_in_question(edit tx: Tx, in_question: InQuestion) -> List<Reshaped> {
+  (codes, years) = (in_question.first_years.keys(), in_question.first_years.values())
+  tx.all<Reshaped>("""
+    select district, min(year) as first_year, max(year) as last_year
+    from {access.reports()}
+      join unnest({codes}::text[], {years}::int[]) reached (code, since) on district = code
+    where year >= since and ({in_question.ends}::int is null or year < {in_question.ends})
+    group by district order by district
+    """)
 }
 
 fn districts_in(flows: [Flow]) -> List<Code> {

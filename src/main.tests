@@ -8,7 +8,7 @@ import server/access_test { Customer }
 import server/db { Db, Schema }
 import server/scenarios { Call, Reply, TestClient, anonymous, as_user, wait }
 import server/test_db
-import ./office { Action, Entry, Office, Region, code_at }
+import ./office { Action, Entry, Office, Outcome, Region, code_at }
 import ./terms { Code, Count, Year }
 import ./world
 
@@ -519,6 +519,13 @@ fn split_in(year: Int, from: Str, larger: Str, smaller: Str) -> Text {
     """
 }
 
+fn transfer_in(year: Int, from: Str, to: Str) -> Text {
+  """
+    \{"kind": "transfer", "year": {year}, "from": "{from}", "to": "{to}",
+     "share_of_from": 0.1, "share_of_to": 0.1}
+    """
+}
+
 const rows_for_late_changes: Sql = """
   insert into account (name, role, region)
     values ('gia', 'geographer', null), ('nia', 'reporter', 'north');
@@ -541,6 +548,16 @@ fn national_figure(year: Int) -> Text {
   "{figure_at(reply, "national.0")} {reply.json_at("national.0.missing")}"
 }
 
+fn listed_reports(reply: Reply) -> List<office.Listed> {
+  expect reply.status() == 409 and reply.text_at("code") == "reshaped_reports"
+  json.decode_strict<List<office.Listed>>(reply.json_at("reports"))
+}
+
+// Such as "B 2020-2021, P 2023-2023".
+fn in_question(reply: Reply) -> Text {
+  listed_reports(reply).map(each => "{each.district} {each.first_year}-{each.last_year}").join(", ")
+}
+
 test "a late merger doesn't turn a missing report into a zero" {
   with_no_changes((gia, nia) => {
     expect submit(nia, 2020, [("A", 100), ("C", 10)]).status() == 204
@@ -560,13 +577,41 @@ test "a late split doesn't count the new part's visits twice" {
     too_soon = submit(nia, 2020, [("N", 40)])
     expect national_figure(2020) == "160 []"
     expect refusal(too_soon) == "409 not_on_map N"
-    expect reply.status() == 409 and reply.text_at("code") == "reshaped_reports"
-    expect reply.json_at("reports") == `[{"district":"A","first_year":2020,"last_year":2020}]`
+    expect in_question(reply) == "A 2020-2020"
 
     expect nia.delete("/measures/visits/reports/2020/A").status() == 204
     expect gia.post("/changes", split).status() == 201
     expect submit(nia, 2020, [("A", 60), ("N", 40)]).status() == 204
     expect national_figure(2020) == "160 []"
+  })
+}
+
+test "a change doesn't question earlier years' reports, or other districts'" {
+  with_no_changes((gia, nia) => {
+    expect submit(nia, 2019, [("A", 1), ("B", 1)]).status() == 204
+    expect submit(nia, 2020, [("C", 1)]).status() == 204
+    expect gia.post("/changes", transfer_in(2020, "A", "B")).status() == 201
+  })
+}
+
+test "a change questions the reports of every measure, and of its districts' later parts" {
+  with_no_changes((gia, nia) => {
+    expect gia.post("/changes", split_in(2022, "B", "P", "Q")).status() == 201
+    for year in [2019, 2020] { expect submit(nia, year, [("B", 1)]).status() == 204 }
+    expect submit(nia, 2021, [("B", 1)], measure: "births").status() == 204
+    expect submit(nia, 2023, [("P", 1), ("C", 1)]).status() == 204
+    expect in_question(gia.post("/changes", transfer_in(2020, "A", "B")))
+      == "B 2020-2021, P 2023-2023"
+  })
+}
+
+test "a change reaches a district that later takes people from its own, and not one that gives" {
+  with_no_changes((gia, nia) => {
+    (from, to, listed) = each(("C", "B", "B 2023-2023"), ("B", "C", "B 2023-2023, C 2023-2023"))
+    expect gia.post("/changes", transfer_in(2022, from, to)).status() == 201
+    expect submit(nia, 2021, [("C", 1)]).status() == 204
+    expect submit(nia, 2023, [("B", 1), ("C", 1)]).status() == 204
+    expect in_question(gia.post("/changes", transfer_in(2020, "A", "B"))) == listed
   })
 }
 
@@ -783,9 +828,9 @@ fn Trial.act(edit self, action: Action) {
     :record(draft) => {
       entry = draft.entry(@model.map_of(draft.year))
       reply = @gia.post("/changes", entry.body())
-      refused = @model.attempt(next => next.entries.push(entry))
-      expect reply.status() == (refused else 201)
-      if refused is none { @ids.push(reply.int_at("id")) }
+      outcome = @model.attempt(@ids.size, next => next.entries.push(entry))
+      check_outcome(reply, outcome, 201)
+      if outcome is :saved { @ids.push(reply.int_at("id")) }
     }
     :correct(pick, draft) => if not @ids.is_empty() {
       @correct(pick % @ids.size, draft.entry(@model.map_of(draft.year - 1)))
@@ -797,9 +842,9 @@ fn Trial.act(edit self, action: Action) {
     }
     :remove(pick) => if not @ids.is_empty() {
       at = pick % @ids.size
-      refused = @model.attempt(next => _ = next.entries.remove(at))
-      expect @gia.delete("/changes/{@ids[at]}").status() == (refused else 204)
-      if refused is none { _ = @ids.remove(at) }
+      outcome = @model.attempt(at, next => _ = next.entries.remove(at))
+      check_outcome(@gia.delete("/changes/{@ids[at]}"), outcome, 204)
+      if outcome is :saved { _ = @ids.remove(at) }
     }
     :submit_one(region, year, pick, count) => @submit(region, year, [code_at(pick)], count)
     :submit_all(region, year, count) => {
@@ -824,8 +869,17 @@ fn Trial.act(edit self, action: Action) {
 }
 
 fn Trial.correct(edit self, at: Size, entry: Entry) {
-  refused = @model.attempt(next => next.entries[at] = entry)
-  expect @gia.put("/changes/{@ids[at]}", entry.body()).status() == (refused else 204)
+  outcome = @model.attempt(at, next => next.entries[at] = entry)
+  check_outcome(@gia.put("/changes/{@ids[at]}", entry.body()), outcome, 204)
+}
+
+fn check_outcome(reply: Reply, outcome: Outcome, status_if_saved: Int) {
+  match outcome {
+    :saved => expect reply.status() == status_if_saved
+    :malformed => expect reply.status() == 400
+    :unsound => expect reply.status() == 409 and reply.text_at("code") != "reshaped_reports"
+    :reshapes(listed) => expect listed_reports(reply) == listed
+  }
 }
 
 // The districts get different counts, so that one can't pass for another.

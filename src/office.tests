@@ -1,6 +1,6 @@
 // A plain model of what the service keeps, as geographers and reporters change it. It checks every
 // rule from scratch after each action, and calls nothing of the program's.
-import json
+import json { Json }
 import ./terms { Code, Count, Fraction, Share, Year }
 import ./world { Event, PartShare, Pick, Piece, StepKind, shares_between, to_float }
 
@@ -117,14 +117,53 @@ fn lists_a_district_twice(event: Event) -> Bool {
   Set.of(event.pieces.map(piece => (piece.from, piece.to))).size < event.pieces.size
 }
 
-// Keeps the edit if it breaks no rule, and otherwise returns the status that refuses it.
-pub fn Office.attempt(edit self, change: fn(edit Office)) -> Int? {
+// Whether the entry at this position reaches a report. It goes back in time from the report, to
+// all of the districts that have given it people since that change.
+fn Office.reaches(self, at: Size, year: Year, code: Code) -> Bool {
+  var givers: List<Code> = [code]
+  in_order = List.filled_by(@entries.size, i => i).sorted_by(i => @entries[i].event.year)
+  for i in reverse in_order {
+    event = @entries[i].event
+    if event.year > year { continue }
+    taken = event.pieces.filter(piece => givers.has(piece.to))
+    if i == at { return not taken.is_empty() }
+    for piece in taken { givers.push_unique(piece.from) }
+  }
+
+  false
+}
+
+// `next` has the entry at this position recorded, corrected or removed.
+fn Office.questions(self, next: Office, at: Size, year: Year, code: Code) -> Bool {
+  if next.entries.size > @entries.size { return next.reaches(at, year, code) }
+  if next.entries.size < @entries.size { return @reaches(at, year, code) }
+  (was, now) = (@entries[at].event, next.entries[at].event)
+  is_crossed = min(was.year, now.year) <= year < max(was.year, now.year)
+  (@reaches(at, year, code) or next.reaches(at, year, code))
+    and (links(was) != links(now) or is_crossed)
+}
+
+pub data Listed is Json { district: Code, first_year: Year, last_year: Year }
+
+fn Office.in_question(self, next: Office, at: Size) -> List<Listed> {
+  (first_map + spare_codes).filter_map(code => {
+    found = years.filter(year => @counts.has((year, code)) and @questions(next, at, year, code))
+    some(Listed { district: code, first_year: try found.min(), last_year: try found.max() })
+  })
+}
+
+pub type Outcome = saved | malformed | unsound | reshapes(List<Listed>)
+
+// Keeps an edit of the entry at this position, if it breaks no rule.
+pub fn Office.attempt(edit self, at: Size, change: fn(edit Office)) -> Outcome {
   var next = copy self
   change(edit next)
-  if next.events().any(lists_a_district_twice) { return 400 }
-  if not next.is_sound() { return 409 }
+  if next.events().any(lists_a_district_twice) { return :malformed }
+  if not next.is_sound() { return :unsound }
+  listed = @in_question(next, at)
+  if not listed.is_empty() { return :reshapes(listed) }
   self = next
-  none
+  :saved
 }
 
 pub fn Draft.entry(self, map: [Code]) -> Entry {
