@@ -29,31 +29,42 @@ fn list(_: SignedIn<Bearer>, edit tx: Tx) -> ChangeList {
 
 data Recorded is Json { id: Int }
 
-fn record(geographer: Geographer, edit tx: Tx, redrawing: Redrawing) -> Created<Recorded> {
-  Created(Recorded { id: edit_history(edit tx, geographer, :record(redrawing)) })
+// A Bool in a query would also take other spellings, such as 1.
+pub type TrueOrFalse = Text where it == "true" or it == "false", "must be true or false"
+
+// Whether the geographer says that the reports in question were sent for the right shapes.
+pub data Decision is http.Query { keep_reports: TrueOrFalse = "false" }
+
+fn record(
+  geographer: Geographer,
+  edit tx: Tx,
+  redrawing: Redrawing,
+  decision: Decision,
+) -> Created<Recorded> {
+  Created(Recorded { id: edit_history(edit tx, geographer, :record(redrawing), decision) })
 }
 
-fn correct(geographer: Geographer, edit tx: Tx, id: Int, redrawing: Redrawing) {
-  _ = edit_history(edit tx, geographer, :correct(id, redrawing))
+fn correct(geographer: Geographer, edit tx: Tx, id: Int, redrawing: Redrawing, decision: Decision) {
+  _ = edit_history(edit tx, geographer, :correct(id, redrawing), decision)
 }
 
-fn remove(geographer: Geographer, edit tx: Tx, id: Int) {
-  _ = edit_history(edit tx, geographer, :remove(id))
+fn remove(geographer: Geographer, edit tx: Tx, id: Int, decision: Decision) {
+  _ = edit_history(edit tx, geographer, :remove(id), decision)
 }
 
 pub type Edit = record(Redrawing) | correct(Int, Redrawing) | remove(Int)
 
 // Every edit of the history is made here, as a claim in main.stet ensures. A refusal undoes it,
 // even if the caller catches that and goes on. Returns the change's id.
-pub fn edit_history(edit tx: Tx, geographer: Geographer, wanted: Edit) -> Int {
+pub fn edit_history(edit tx: Tx, geographer: Geographer, wanted: Edit, decision: Decision) -> Int {
   claim if succeeds { write_and_check returned _ }
 
-  tx.savepoint(same => write_and_check(edit same, geographer, wanted))
+  tx.savepoint(same => write_and_check(edit same, geographer, wanted, decision))
 }
 
 // A change may come before others that were recorded earlier, so it's written first, and then the
 // whole history is checked.
-fn write_and_check(edit tx: Tx, geographer: Geographer, wanted: Edit) -> Int {
+fn write_and_check(edit tx: Tx, geographer: Geographer, wanted: Edit, decision: Decision) -> Int {
   // No edit succeeds until the history has been read again, and the reports checked against it.
   claim if succeeds { check_reports returned _ }
   claim before check_reports(_, history, _) {
@@ -66,7 +77,10 @@ fn write_and_check(edit tx: Tx, geographer: Geographer, wanted: Edit) -> Int {
   before = atlas.all_changes(edit tx)
   (id, touched) = write(edit tx, geographer, wanted)
   check_reports(edit tx, Atlas.load(edit tx).history, touched)
-  check_unreported(edit tx, reshaping.in_question(before, atlas.all_changes(edit tx), id))
+  if decision.keep_reports == "false" {
+    check_unreported(edit tx, reshaping.in_question(before, atlas.all_changes(edit tx), id))
+  }
+
   id
 }
 

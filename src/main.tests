@@ -566,6 +566,9 @@ test "a late merger doesn't turn a missing report into a zero" {
     expect reply.status() == 409 and reply.text_at("code") == "reshaped_reports"
     expect reply.json_at("reports") == `[{"district":"A","first_year":2020,"last_year":2020}]`
     expect gia.get("/changes").int_at("changes.size") == 0
+
+    expect gia.post("/changes?keep_reports=true", b_merges_into_a).status() == 201
+    expect national_figure(2020) == "110 []"
   })
 }
 
@@ -612,6 +615,85 @@ test "a change reaches a district that later takes people from its own, and not 
     expect submit(nia, 2021, [("C", 1)]).status() == 204
     expect submit(nia, 2023, [("B", 1), ("C", 1)]).status() == 204
     expect in_question(gia.post("/changes", transfer_in(2020, "A", "B"))) == listed
+  })
+}
+
+fn stored_reports() -> List<List<Text?>> {
+  test_db.rows("select report::text from report order by measure, year, district")
+}
+
+test "a correction or a removal is refused for the reports that it questions, unless they're kept" {
+  with_no_changes((gia, nia) => {
+    expect gia.post("/changes", transfer_in(2020, "A", "B")).status() == 201
+    for year in 2019..=2023 { expect submit(nia, year, [("A", year)]).status() == 204 }
+    reports = stored_reports()
+    expect gia.put("/changes/1", transfer_in(2020, "A", "B").replace("0.1", "0.2")).status() == 204
+
+    history = gia.get("/changes").body
+    expect in_question(gia.put("/changes/1", transfer_in(2022, "A", "B"))) == "A 2020-2021"
+    expect in_question(gia.put("/changes/1", transfer_in(1000, "A", "B"))) == "A 2019-2019"
+    expect in_question(gia.put("/changes/1", transfer_in(2020, "A", "C"))) == "A 2020-2023"
+    expect in_question(gia.put("/changes/1", transfer_in(2020, "B", "A"))) == "A 2020-2023"
+    expect in_question(gia.delete("/changes/1")) == "A 2020-2023"
+    expect gia.get("/changes").body == history
+
+    expect gia.put("/changes/1?keep_reports=true", transfer_in(2020, "A", "C")).status() == 204
+    expect in_question(gia.delete("/changes/1")) == "A 2020-2023"
+    expect gia.delete("/changes/1?keep_reports=true").status() == 204
+    expect gia.get("/changes").int_at("changes.size") == 0
+    expect reports.size == 5 and stored_reports() == reports
+  })
+}
+
+test "a merger's members can be listed in another order, with other shares" {
+  with_no_changes((gia, nia) => {
+    expect gia.post("/changes", b_merges_into_a).status() == 201
+    expect submit(nia, 2020, [("A", 1)]).status() == 204
+    swapped = b_merges_into_a
+      .replace(`"A", "share": 0.6`, `"B", "share": 0.7`)
+      .replace(`"B", "share": 0.4`, `"A", "share": 0.3`)
+    expect gia.put("/changes/1", swapped).status() == 204
+  })
+}
+
+test "the other refusals come first, and keeping reports lifts none of them" {
+  with_no_changes((gia, nia) => {
+    path = "/changes{each("", "?keep_reports=true")}"
+    expect submit(nia, 2020, [("A", 1), ("B", 1)]).status() == 204
+    expect refusal(gia.post(path, b_merges_into_a)) == "409 stranded_report B"
+    expect refusal(gia.post(path, transfer_in(2020, "A", "Z"))) == "409 unknown_district Z"
+    expect refusal(gia.post(path, transfer_in(2020, "A", "N"))) == "409 not_on_map N"
+    expect refusal(gia.post(path, split_in(2020, "A", "A", "C"))) == "409 already_used C"
+    expect gia.post(path, transfer_in(2020, "A", "A")).text_at("code") == "repeated_district"
+    expect nia.post(path, transfer_in(2020, "A", "B")).status() == 403
+  })
+}
+
+test "keep_reports is true or false, and nothing else" {
+  with_no_changes((gia, nia) => {
+    transfer = transfer_in(2020, "A", "B")
+    expect gia.post("/changes?keep_reports=false", transfer).status() == 201
+    for value in ["maybe", "", "1", "0", "on", "off", "yes", "TRUE", "true&keep_reports=false"] {
+      expect gia.post("/changes?keep_reports={value}", transfer).status() == 400
+      expect gia.put("/changes/1?keep_reports={value}", transfer).status() == 400
+      expect gia.delete("/changes/1?keep_reports={value}").status() == 400
+    }
+
+    expect submit(nia, 2020, [("A", 1)]).status() == 204
+    expect in_question(gia.post("/changes?keep_reports=false", transfer)) == "A 2020-2020"
+  })
+}
+
+test "a refused change can be kept under the same idempotency key, and is recorded once" {
+  with_no_changes((geographer, nia) => {
+    (gia, transfer) = (geographer.with_header("idempotency-key", "k"), transfer_in(2020, "A", "B"))
+    expect submit(nia, 2020, [("A", 1)]).status() == 204
+    expect in_question(gia.post("/changes", transfer)) == "A 2020-2020"
+    for _ in 0..2 {
+      expect gia.post("/changes?keep_reports=true", transfer).status() == 201
+    }
+
+    expect gia.get("/changes").int_at("changes.size") == 1
   })
 }
 
@@ -771,6 +853,7 @@ data Trial {
   reporters: List<TestClient>,
   model: Office = Office {},
   ids: List<Int> = [],
+  keeps_reports: Bool = false,
 }
 
 type Actions = List<Action> where it.size <= 24
@@ -788,7 +871,11 @@ test "after any corrections, removals and reports, the service agrees with a pla
 
 // A few reports, whose districts are picked from their year's map, and then an edit of the history.
 // Actions that are drawn freely seldom put the two together.
-data LateEdit { reported: [(office.SomeYear, world.Pick); 3], action: HistoryEdit }
+data LateEdit {
+  reported: [(office.SomeYear, world.Pick); 3],
+  action: HistoryEdit,
+  is_then_kept: Bool,
+}
 
 type HistoryEdit = Action where it is :record(_) | :correct(_, _) | :change_year(_, _) | :remove(_)
 
@@ -809,6 +896,14 @@ test "no edit of the history leaves a report standing for other ground than it w
       earlier = copy trial.model
       trial.act(late.action)
       expect trial.model.reshaped_since(earlier) == []
+
+      // If it was refused, the geographer may send it again and keep the reports.
+      if late.is_then_kept and trial.model.events() == earlier.events() {
+        trial.keeps_reports = true
+        trial.act(late.action)
+        trial.keeps_reports = false
+      }
+
       for (year, code) in earlier.counts.keys() { trial.withdraw(:north, year, code) }
     }
   })
@@ -827,8 +922,8 @@ fn Trial.act(edit self, action: Action) {
   match action {
     :record(draft) => {
       entry = draft.entry(@model.map_of(draft.year))
-      reply = @gia.post("/changes", entry.body())
-      outcome = @model.attempt(@ids.size, next => next.entries.push(entry))
+      reply = @gia.post("/changes{@query()}", entry.body())
+      outcome = @model.attempt(@ids.size, @keeps_reports, next => next.entries.push(entry))
       check_outcome(reply, outcome, 201)
       if outcome is :saved { @ids.push(reply.int_at("id")) }
     }
@@ -842,8 +937,8 @@ fn Trial.act(edit self, action: Action) {
     }
     :remove(pick) => if not @ids.is_empty() {
       at = pick % @ids.size
-      outcome = @model.attempt(at, next => _ = next.entries.remove(at))
-      check_outcome(@gia.delete("/changes/{@ids[at]}"), outcome, 204)
+      outcome = @model.attempt(at, @keeps_reports, next => _ = next.entries.remove(at))
+      check_outcome(@gia.delete("/changes/{@ids[at]}{@query()}"), outcome, 204)
       if outcome is :saved { _ = @ids.remove(at) }
     }
     :submit_one(region, year, pick, count) => @submit(region, year, [code_at(pick)], count)
@@ -868,9 +963,13 @@ fn Trial.act(edit self, action: Action) {
   }
 }
 
+fn Trial.query(self) -> Str {
+  if @keeps_reports { "?keep_reports=true" } else { "" }
+}
+
 fn Trial.correct(edit self, at: Size, entry: Entry) {
-  outcome = @model.attempt(at, next => next.entries[at] = entry)
-  check_outcome(@gia.put("/changes/{@ids[at]}", entry.body()), outcome, 204)
+  outcome = @model.attempt(at, @keeps_reports, next => next.entries[at] = entry)
+  check_outcome(@gia.put("/changes/{@ids[at]}{@query()}", entry.body()), outcome, 204)
 }
 
 fn check_outcome(reply: Reply, outcome: Outcome, status_if_saved: Int) {
@@ -1030,6 +1129,8 @@ fn set_up_team(name: Str) -> Customer {
   transfer = transfer_to_c.replace(`"D"`, json.quote(a)).replace(`"C"`, json.quote(b))
   id = gia.post("/changes", transfer).int_at("id")
   expect gia.put("/changes/{id}", transfer).status() == 204
+  expect gia.post("/changes?keep_reports=true", transfer).status() == 201
+  expect gia.put("/changes/{id}?keep_reports=true", transfer).status() == 204
   expect gia.delete("/districts/spare-{name}").status() == 204
   description = json.object().put("name", name).put("region", name).finish()
   expect gia.put("/districts/idle-{name}", description).status() == 204

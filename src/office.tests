@@ -155,13 +155,18 @@ fn Office.in_question(self, next: Office, at: Size) -> List<Listed> {
 pub type Outcome = saved | malformed | unsound | reshapes(List<Listed>)
 
 // Keeps an edit of the entry at this position, if it breaks no rule.
-pub fn Office.attempt(edit self, at: Size, change: fn(edit Office)) -> Outcome {
+pub fn Office.attempt(
+  edit self,
+  at: Size,
+  keeps_reports: Bool,
+  change: fn(edit Office),
+) -> Outcome {
   var next = copy self
   change(edit next)
   if next.events().any(lists_a_district_twice) { return :malformed }
   if not next.is_sound() { return :unsound }
   listed = @in_question(next, at)
-  if not listed.is_empty() { return :reshapes(listed) }
+  if not (listed.is_empty() or keeps_reports) { return :reshapes(listed) }
   self = next
   :saved
 }
