@@ -697,6 +697,35 @@ test "a refused change can be kept under the same idempotency key, and is record
   })
 }
 
+// If the edit comes first, the reports are for the new shapes. If they do, it's refused for both.
+fn check_one_comes_first(edit_call: Call, reporter: TestClient) {
+  history = admin().get("/changes").body
+  replies = simulate(only: [], () => tasks.map_index(2, i => {
+    if i == 0 { edit_call.send() } else { submit(reporter, 2020, [("A", 1), ("B", 2)]) }
+  }))
+
+  expect replies[1].status() == 204 and saved_reports(2020) == ["A=1", "B=2"]
+  if admin().get("/changes").body == history {
+    expect in_question(replies[0]) == "A 2020-2020, B 2020-2020"
+  } else {
+    expect replies[0].status() is 201 | 204
+  }
+}
+
+test "a new change and the reports that it would question act as if one came first" {
+  with_no_changes((gia, nia) => {
+    check_one_comes_first(gia.new_request("POST", "/changes", transfer_in(2020, "A", "B")), nia)
+  })
+}
+
+test "a correction or a removal and the reports that it would question act as if one came first" {
+  with_no_changes((gia, nia) => {
+    expect gia.post("/changes", transfer_in(2020, "A", "B")).status() == 201
+    (method, body) = each(("PUT", transfer_in(2021, "A", "B")), ("DELETE", ""))
+    check_one_comes_first(gia.new_request(method, "/changes/1", body), nia)
+  })
+}
+
 // ## The database's own rule
 
 // Commits the statement, as a route that forgot its checks would. Returns "saved", or why not.
