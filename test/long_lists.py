@@ -22,6 +22,18 @@ def split_into(codes):
     return {"kind": "split", "year": 2001, "from": "A", "into": parts}
 
 
+def check_late_split(geographer, codes):
+    """A change before the long split puts the reports of all of its parts in question."""
+    register(geographer, ["N"], False)
+    late = {**split_into(["A", "N"]), "year": 2000}
+    refusal = call(geographer, "POST", "/changes", late, "late split", refused_as="reshaped_reports")
+    years = {"A": (2000, 2000), **{code: (2001, 2002) for code in sorted(codes)}}
+    assert refusal["reports"] == [
+        {"district": code, "first_year": first, "last_year": last} for code, (first, last) in years.items()
+    ]
+    call(geographer, "POST", "/changes?keep_reports=true", late, "late split, kept")
+
+
 def run():
     geographer, reporter = add_account("geographer"), add_account("reporter", region="all")
     call(ADMIN, "PUT", "/measures/visits", {"name": "Clinic visits"})
@@ -45,6 +57,7 @@ def run():
     submit(reporter, 2002, codes, 3, "new reports")
     series = call(reporter, "GET", "/measures/visits/series?from=2001&to=2002&map=2000")
     assert [point["count"] for point in series["national"]] == [2 * PARTS, 3 * PARTS]
+    check_late_split(geographer, codes)
 
     # New reports are the yardstick, so that the machine's speed doesn't matter.
     too_slow = [label for label, seconds in slowest.items() if seconds >= 5 * slowest["POST new reports"]]

@@ -13,7 +13,8 @@ ADMIN = "the-admin-token-for-this-test"
 slowest = defaultdict(float)
 
 
-def call(token, method, path, body=None, label=None):
+def call(token, method, path, body=None, label=None, refused_as=None):
+    """Returns the reply's JSON. The call has to succeed, or be refused with the code that's given."""
     request = urllib.request.Request(
         os.environ["URL"] + path,
         data=None if body is None else json.dumps(body, separators=(",", ":")).encode(),
@@ -24,8 +25,11 @@ def call(token, method, path, body=None, label=None):
     try:
         with urllib.request.urlopen(request, timeout=120) as reply:
             text = reply.read()
+        assert refused_as is None, f"{method} {path} wasn't refused"
     except urllib.error.HTTPError as refusal:
-        raise SystemExit(f"{method} {path}: {refusal.code} {refusal.read()}")
+        text = refusal.read()
+        if refused_as is None or json.loads(text).get("code") != refused_as:
+            raise SystemExit(f"{method} {path}: {refusal.code} {text}")
     label = f"{method} {label or path}"
     slowest[label] = max(slowest[label], time.monotonic() - began)
     return json.loads(text) if text else None
