@@ -71,7 +71,21 @@ fn write_and_check(edit tx: Tx, geographer: Geographer, wanted: Edit, decision: 
     last Atlas.load returned loaded and identical(history, loaded.history)
   }
 
-  claim before write(_, _, _) { Atlas.load never called }
+  // Unless the geographer keeps them, it then looks for the reports in question, by the changes as
+  // they were before the write and as they are after it.
+  claim if succeeds and decision.keep_reports != "true" { check_unreported returned _ }
+  claim before check_unreported(_, in_question) {
+    last reshaping.in_question returned found and identical(in_question, found)
+  }
+
+  claim before reshaping.in_question(was, now, edited) {
+    check_reports returned _
+      and (last write returned written and written.0 == edited)
+      and (last atlas.all_changes returned latest and latest == now)
+      and atlas.all_changes.calls[0].result == was
+  }
+
+  claim before write(_, _, _) { atlas.all_changes returned _ and Atlas.load never called }
   claim never uses Db.write except [write]
 
   before = atlas.all_changes(edit tx)

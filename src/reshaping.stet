@@ -1,6 +1,7 @@
 // Which reports an edit of the history puts in question, since they may have been sent for another
 // shape of their district. A list of changes is always in the order that they take effect.
 import ./atlas { RecordedChange }
+import ./history { gives_to }
 import ./redrawing { Flow }
 import ./terms { Code, Year }
 
@@ -62,8 +63,17 @@ pub fn in_question(before: [RecordedChange], after: [RecordedChange], id: Int) -
   }
 
   var first_years = first_years_reached(before, id)
-  for code, year in first_years_reached(after, id) {
-    first_years[code] = min(year, first_years.get(code) else year)
+  reached_after = first_years_reached(after, id)
+  for district, first in reached_after {
+    invariant every code: Code {
+      every year: Year {
+        has_begun(first_years, code, year)
+          == (reaches(before, id, before.size, code, year)
+            or (not _rest.has(code) and reaches(after, id, after.size, code, year)))
+      }
+    }
+
+    first_years[district] = min(first, first_years.get(district) else first)
   }
 
   InQuestion { first_years, ends: first_year_spared(before, after, id) }
@@ -80,18 +90,45 @@ fn first_years_reached(changes: [RecordedChange], id: Int) -> Map<Code, Year> {
   var first_years = Map<Code, Year>()
   for at, change in changes {
     invariant every code: Code {
+      if first_years.get(code) is some(first) { at > 0 and first <= changes[at - 1].year }
+    }
+
+    invariant every code: Code {
       every year: Year {
         has_begun(first_years, code, year) == reaches(changes, id, at, code, year)
       }
     }
 
     reached = change.flows.filter(flow => change.id == id or first_years.has(flow.from))
-    for flow in reached {
-      if not first_years.has(flow.to) { first_years[flow.to] = change.year }
-    }
+    add_takers(edit first_years, reached, change.year)
   }
 
   first_years
+}
+
+// A district that has already been reached keeps its earlier year.
+fn add_takers(edit first_years: Map<Code, Year>, flows: [Flow], year: Year) {
+  claim every code: Code {
+    first_years.get(code)
+      == if gives_to(flows, code) {
+        some((old first_years).get(code) else year)
+      } else {
+        (old first_years).get(code)
+      }
+  }
+
+  for at, flow in flows {
+    invariant every code: Code {
+      first_years.get(code)
+        == if gives_to(flows[..at], code) {
+          some((old first_years).get(code) else year)
+        } else {
+          (old first_years).get(code)
+        }
+    }
+
+    if not first_years.has(flow.to) { first_years[flow.to] = year }
+  }
 }
 
 fn first_year_spared(before: [RecordedChange], after: [RecordedChange], id: Int) -> Year? {
@@ -106,4 +143,10 @@ fn first_year_spared(before: [RecordedChange], after: [RecordedChange], id: Int)
 }
 
 // These are pairs because a transfer and its reverse have the same districts on each side.
-fn links(flows: [Flow]) -> Set<(Code, Code)> { Set.of(flows.map(flow => (flow.from, flow.to))) }
+fn links(flows: [Flow]) -> Set<(Code, Code)> {
+  claim every from: Code {
+    every to: Code { result.has((from, to)) == moves_people(flows, from, to) }
+  }
+
+  Set.of(flows.map(flow => (flow.from, flow.to)))
+}
