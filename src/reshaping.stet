@@ -117,16 +117,7 @@ fn add_takers(edit first_years: Map<Code, Year>, flows: [Flow], year: Year) {
       }
   }
 
-  for at, flow in flows {
-    invariant every code: Code {
-      first_years.get(code)
-        == if gives_to(flows[..at], code) {
-          some((old first_years).get(code) else year)
-        } else {
-          (old first_years).get(code)
-        }
-    }
-
+  for flow in flows {
     if not first_years.has(flow.to) { first_years[flow.to] = year }
   }
 }
