@@ -76,7 +76,9 @@ pub fn in_question(before: [RecordedChange], after: [RecordedChange], id: Int) -
     first_years[district] = min(first, first_years.get(district) else first)
   }
 
-  InQuestion { first_years, ends: first_year_spared(before, after, id) }
+  ends = first_year_spared(before, after, id)
+  if ends is some(spared) { first_years.retain((_, first) => first < spared) }
+  InQuestion { first_years, ends }
 }
 
 fn first_years_reached(changes: [RecordedChange], id: Int) -> Map<Code, Year> {

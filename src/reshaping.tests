@@ -44,7 +44,7 @@ test "in its own year, a change is only passed on by those that take effect afte
 
 test "a correction that keeps its districts only questions the years that it moves across" {
   was = [split(5, 2020, "A", "A", "N")]
-  expect questioned(was, [split(5, 2020, "A", "N", "A")]) == "A 2020, N 2020, until 2020"
+  expect questioned(was, [split(5, 2020, "A", "N", "A")]) == "until 2020"
   expect questioned(was, [split(5, 2022, "A", "A", "N")]) == "A 2020, N 2020, until 2022"
   expect questioned(was, [split(5, 2018, "A", "N", "A")]) == "A 2018, N 2018, until 2020"
 }
