@@ -1,24 +1,10 @@
 # Notes
 
 ## Open questions about the spec
-- **Should a change that's recorded late make its districts report again?** We say no: a report of a
-  district that keeps its code stays, and is taken to be for its shape in that year. If it was for
-  the old shape, totals are wrong with no warning. Say A has reported 100 for 2020 and B hasn't, and
-  then B is merged into A as of 2020. The national total goes from incomplete to an exact 100. After
-  a late split, the new part's count is added to a report that may already include it. The
-  alternative is to refuse a change, or an edit or removal of one, until such reports are withdrawn.
-- **A share of what?** The spec gives a change "population shares", and asks for any year's map,
-  which may be an earlier one. Going back needs each piece's share of the district that it joined,
-  as well as of the one that it left. So a merger gives each member's share of the whole, and a
-  transfer gives both shares.
-- **Is a count divided if its parts come together again?** We say no. If A splits and its parts
-  later merge, the merged district gets all of A's count whatever the shares were, so it's exact.
-- **Does an incomplete figure show the part that was reported?** We say no, since that number is
-  what treating the missing report as zero would give. It's null, and names the missing reports.
-- **Which years do the groups cover?** The years of the series. A change outside them doesn't make
-  a group larger, even if the chosen map is on the other side of it.
-- **Who may do what?** The spec names three jobs and no sign-in. Each job is a role, regional staff
-  report only for their own region, an admin hands out the accounts, and every role may read.
+- **Should moving a change past another put later reports in question?** We say no, as the owner's
+  rule for a correction that keeps its districts does. But the order can matter. Say B merges into A
+  in 2020, and N splits from A in 2021. Move the merger to 2022, and N has none of B's people in any
+  year, yet its reports from 2022 on aren't questioned. The alternative is to question them too.
 
 ## Rules that must always hold
 1. Putting a year's counts on another year's map never gains or loses one: the whole numbers add up
@@ -31,8 +17,13 @@
 6. Only geographers change the map, and only a region's own staff change its reports.
 7. Once a token is revoked or replaced, no write with it begins, even if the request was already on
    its way. A write that's running by then counts as made before, and a read may still be answered.
+8. The history is never edited with a report in question (README.md says which are), unless a
+   geographer has said to keep it. A report and an edit that arrive together act as if one came first.
+9. A refused request leaves the history and every report as they were.
 
 ## Other rules
+- Each job is a role. Regional staff report only for their own region, an admin hands out the
+  accounts, and every role may read.
 - The first account's only token is ADMIN_TOKEN. No route revokes or replaces it (409), so to end it,
   change that setting. Other admins' tokens go on working.
 - The first map holds for every year before the first change, so start from the earliest map that
@@ -43,7 +34,19 @@
   never used again.
 - A change, or an edit or removal of one, is refused if a later change or a report would be left
   without its district. Withdraw or correct those first.
+- Every other refusal comes before `reshaped_reports`, and `keep_reports` lifts none of them. Its
+  value is exactly `true` or `false`, so `1`, `TRUE` or an empty one gets 400.
+- In deciding what a change reaches, one in the same year is later if it takes effect after it.
+  Swapping a transfer's `from` and `to` counts as changing its districts.
 - A district can't be removed while a change or a report names it.
+- A merger gives each member's share of the whole, and a transfer gives its people's share of both
+  districts, so that counts can also be put on an earlier map.
+- A count isn't divided if its parts come together again. If A splits and its parts later merge, the
+  merged district gets all of A's count whatever the shares were, so it's exact.
+- The groups cover the years of the series. A change outside them doesn't make a group larger, even
+  if the chosen map is on the other side of it.
+- An incomplete figure doesn't show the part that was reported. It's null, and names the missing
+  reports.
 - A count is taken to be spread as the population is, so a district's pieces are alike in later changes.
 - A count is rounded once, however many changes it crosses, and their shares are multiplied to 18
   places. What's left over goes to the largest remainders, and in a tie to the first code. Dividing

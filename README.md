@@ -79,6 +79,34 @@ A2 has 25% of D's population. The people who move from D to C are 10% of D befor
 A refusal is JSON with an `error`, and often a `code` and the `district` or `field` at fault. To
 retry a write safely, send it with an `Idempotency-Key` header.
 
+## Changes that are recorded late
+A report that's already in may be for its district's old shape, and the service can't tell. A change
+*reaches* a report, of any measure, if the report's year is the change's or later, and its district
+came out of the change, or by that year has taken people from such a district through any chain of
+later changes. Both sides of a transfer come out of it. An edit puts these reports in question:
+
+| Edit | Reports in question |
+|-|-|
+| Recording a change | Those that it would reach |
+| Removing one | Those that it reaches now |
+| Correcting one | Both |
+| Correcting only its year or shares | Of both, those from the earlier of its two years up to, but not including, the later. So none, for shares alone |
+
+If there are any, the request changes nothing, and gets 409 `reshaped_reports`. That lists each of
+their districts in order of code, with its first and last year in question:
+
+```json
+"reports": [{"district": "A", "first_year": 2020, "last_year": 2021}]
+```
+
+Staff withdraw those reports, and the geographer sends the request again. Or, if they were for the
+right shape all along, the geographer sends it with `?keep_reports=true`, and no report is touched.
+That holds for the one request.
+
+**The limit:** the service takes the geographer's word for kept reports, and takes a report that's
+sent after a change to be for the new shape. If either is wrong, so are the totals, even those
+labeled exact. The same goes for edits that were stored without this check.
+
 ## What's proved, and what's tested
 The proofs of a series begin with the first map, each change's flows of people and each year's
 reports, as they were read from the database. They end with the reply, before it's written as JSON.
@@ -105,6 +133,11 @@ succeeds if the history is then read again and the check for stranded reports pa
 proved to accept a district just when it's on every map from its first report to its last. Finding
 those districts and reports is only tested.
 
+It's also **proved** that, without `keep_reports=true`, an edit only succeeds if a search for reports
+in question finds none, and that the search is given just the districts and years that the table
+above names, by the changes as they were read before and after the edit. The search itself, the
+refusal's list and that a refusal undoes the edit are only tested.
+
 Each route that writes is added by `router.change`, and it's **proved** that such a route writes
 nothing until its transaction has looked up the caller's token again. That the lookup refuses a
 revoked or replaced token is only tested.
@@ -120,6 +153,8 @@ The rest is **only tested**:
   what really happened on their land. So is that no group is empty.
 - The SQL, the JSON and the choice of a series' years. Generated runs of changes, corrections,
   removals, reports and moves between regions are sent to the server and to a plain model.
+- That no edit leaves a report standing for other land, unless it keeps the reports or only moves a
+  change past another (see NOTES.md). The model follows plots of land through generated edits.
 - Races, each in a dozen or so orders: two changes, and a report against a new change, a correction,
   a removal or its district's move to another region. Only Postgres's serializable transactions keep
   those apart, so another program that writes to the database has to use them too.
@@ -127,4 +162,4 @@ The rest is **only tested**:
 - Size. test/large_country.py checks a century of 3,000 districts against exact fractions, and a
   split into 10,000 parts. With 10,000 districts that series takes about 3 s. One that needs over
   2 GiB, as with 50,000, is refused with 507. test/long_lists.py sends and corrects 50,000 reports,
-  and a split with as many parts.
+  and a split with as many parts, and has a late change refused for all of them.
