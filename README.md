@@ -135,8 +135,8 @@ those districts and reports is only tested.
 
 It's also **proved** that, without `keep_reports=true`, an edit only succeeds if a search for reports
 in question finds none, and that the search is given just the districts and years that the table
-above names, by the changes as they were read before and after the edit. The search itself, the
-refusal's list and that a refusal undoes the edit are only tested.
+above names, by the changes as they were read before and after the edit. Taking `keep_reports` from
+the request, the search itself, the refusal's list and that a refusal undoes the edit are only tested.
 
 Each route that writes is added by `router.change`, and it's **proved** that such a route writes
 nothing until its transaction has looked up the caller's token again. That the lookup refuses a

@@ -57,7 +57,7 @@ pub type Edit = record(Redrawing) | correct(Int, Redrawing) | remove(Int)
 // Every edit of the history is made here, as a claim in main.stet ensures. A refusal undoes it,
 // even if the caller catches that and goes on. Returns the change's id.
 pub fn edit_history(edit tx: Tx, geographer: Geographer, wanted: Edit, decision: Decision) -> Int {
-  claim if succeeds { write_and_check returned _ }
+  claim if succeeds { write_and_check(_, _, _, decision) returned _ }
 
   tx.savepoint(same => write_and_check(edit same, geographer, wanted, decision))
 }
@@ -192,6 +192,7 @@ data Reshaped is Json, Row { district: Code, first_year: Year, last_year: Year }
 // district they were sent for.
 fn check_unreported(edit tx: Tx, in_question: InQuestion) {
   claim if succeeds { last reports_in_question returned found and found.is_empty() }
+  claim before reports_in_question(_, sought) { identical(sought, in_question) }
 
   reports = reports_in_question(edit tx, in_question)
   if reports.is_empty() { return }
