@@ -1,10 +1,9 @@
 # Notes
 
 ## Open questions about the spec
-- **Should moving a change past another put later reports in question?** We say no, as the owner's
-  rule for a correction that keeps its districts does. But the order can matter. Say B merges into A
-  in 2020, and N splits from A in 2021. Move the merger to 2022, and N has none of B's people in any
-  year, yet its reports from 2022 on aren't questioned. The alternative is to question them too.
+- **Should a redrawing's request be allowed over 2 MB?** We say no, since the ticket leaves that limit
+  as it is. It holds 30,000 pieces if codes have up to about 15 characters, and about 20,000 with the
+  longest codes. A larger table gets 413, and fits again if each pair's wards are added up first.
 
 ## Rules that must always hold
 1. Putting a year's counts on another year's map never gains or loses one: the whole numbers add up
@@ -20,6 +19,10 @@
 8. The history is never edited with a report in question (README.md says which are), unless a
    geographer has said to keep it. A report and an edit that arrive together act as if one came first.
 9. A refused request leaves the history and every report as they were.
+10. A redrawing links only districts that have people in common. Being in the same table never makes
+    a figure an estimate or incomplete, or a group larger.
+11. The order of a redrawing's pieces, and how a pair's people are spread over rows, never change a
+    series.
 
 ## Other rules
 - Each job is a role. Regional staff report only for their own region, an admin hands out the
@@ -30,14 +33,22 @@
   you'll need. Whether a district is on it is fixed when it's registered.
 - A change applies to its whole year. Changes may be recorded in any order of years, and those in one
   year take effect in the order they were first recorded.
-- A split's part or a merged district may keep a code from that change. A code that has ended is
-  never used again.
+- A split's part or a merged district may keep a code from that change, and a redrawing's district
+  may if it keeps some of its own people. A code that has ended is never used again.
+- A redrawing's pieces account for all of each district that they name, and take effect at once. A
+  pair with no people links nothing, and a single person links two districts.
+- A district that a redrawing leaves unchanged has to be on the map, so it can't be removed, or be
+  ended by an earlier change. Otherwise it's treated as if it weren't listed.
 - A change, or an edit or removal of one, is refused if a later change or a report would be left
   without its district. Withdraw or correct those first.
 - Every other refusal comes before `reshaped_reports`, and `keep_reports` lifts none of them. Its
   value is exactly `true` or `false`, so `1`, `TRUE` or an empty one gets 400.
 - In deciding what a change reaches, one in the same year is later if it takes effect after it.
-  Swapping a transfer's `from` and `to` counts as changing its districts.
+  Swapping a transfer's `from` and `to` counts as changing its districts. So does correcting a change
+  to another kind, even a redrawing that links the same pairs.
+- Moving a change past another doesn't put reports in question from the later of its two years on,
+  though the order can matter. Say B merges into A in 2020, and N splits from A in 2021. Move the
+  merger to 2022, and N has none of B's people in any year, yet its reports from 2022 on stand.
 - A district can't be removed while a change or a report names it.
 - A merger gives each member's share of the whole, and a transfer gives its people's share of both
   districts, so that counts can also be put on an earlier map.
@@ -51,6 +62,9 @@
 - A count is rounded once, however many changes it crosses, and their shares are multiplied to 18
   places. What's left over goes to the largest remainders, and in a tie to the first code. Dividing
   0, or dividing evenly, is still an estimate.
+- A redrawing's shares are fractions of its head counts, which add up to exactly 1, and are rounded
+  up at the 18th place as they're multiplied. So equal pieces tie, but that place may settle what
+  would be a tie between unequal ones, as when 3 is divided into 5/6 and 1/6.
 - A year that nobody has reported is in the series, and all of its figures are incomplete. Until a
   district is on the first map, a series is refused with 409.
 - A district has one name and one region, for all years. Its current region's staff may change any
