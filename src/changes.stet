@@ -9,7 +9,7 @@ import server/verbs { Verbs }
 import ./access { Bearer, Geographer }
 import ./atlas { Atlas, FlowRow, RecordedChange }
 import ./history { History }
-import ./redrawing { Fault, Flow, Redrawing }
+import ./redrawing { Description, Fault, Flow }
 import ./refusals { about_district }
 import ./reshaping { InQuestion }
 import ./terms { Code, Year }
@@ -38,21 +38,21 @@ pub data Decision is http.Query { keep_reports: TrueOrFalse = "false" }
 fn record(
   geographer: Geographer,
   edit tx: Tx,
-  redrawing: Redrawing,
+  change: Description,
   decision: Decision,
 ) -> Created<Recorded> {
-  Created(Recorded { id: edit_history(edit tx, geographer, :record(redrawing), decision) })
+  Created(Recorded { id: edit_history(edit tx, geographer, :record(change), decision) })
 }
 
-fn correct(geographer: Geographer, edit tx: Tx, id: Int, redrawing: Redrawing, decision: Decision) {
-  _ = edit_history(edit tx, geographer, :correct(id, redrawing), decision)
+fn correct(geographer: Geographer, edit tx: Tx, id: Int, change: Description, decision: Decision) {
+  _ = edit_history(edit tx, geographer, :correct(id, change), decision)
 }
 
 fn remove(geographer: Geographer, edit tx: Tx, id: Int, decision: Decision) {
   _ = edit_history(edit tx, geographer, :remove(id), decision)
 }
 
-pub type Edit = record(Redrawing) | correct(Int, Redrawing) | remove(Int)
+pub type Edit = record(Description) | correct(Int, Description) | remove(Int)
 
 // Every edit of the history is made here, as a claim in main.stet ensures. A refusal undoes it,
 // even if the caller catches that and goes on. Returns the change's id.
@@ -102,21 +102,21 @@ fn write_and_check(edit tx: Tx, geographer: Geographer, wanted: Edit, decision: 
 fn write(edit tx: Tx, geographer: Geographer, wanted: Edit) -> (Int, List<Code>) {
   rows = access.changes_to_edit(geographer)
   match wanted {
-    :record(redrawing) => {
+    :record(change) => {
       id = row.required(
         tx.execute_one<Int>(
-          "insert into {rows} (year, kind) values ({redrawing.year()}, {redrawing.kind()}) returning id"
+          "insert into {rows} (year, kind) values ({change.year()}, {change.kind()}) returning id"
         )
       )
-      (id, replace_flows(edit tx, geographer, id, flows_of(redrawing)))
+      (id, replace_flows(edit tx, geographer, id, flows_of(change)))
     }
 
     // The change keeps its id, and so its place among the changes of a year.
-    :correct(id, redrawing) => {
+    :correct(id, change) => {
       tx.must_change(
-        "update {rows} set year = {redrawing.year()}, kind = {redrawing.kind()} where id = {id}"
+        "update {rows} set year = {change.year()}, kind = {change.kind()} where id = {id}"
       )
-      (id, replace_flows(edit tx, geographer, id, flows_of(redrawing)))
+      (id, replace_flows(edit tx, geographer, id, flows_of(change)))
     }
     :remove(id) => {
       touched = replace_flows(edit tx, geographer, id, [])
@@ -126,8 +126,8 @@ fn write(edit tx: Tx, geographer: Geographer, wanted: Edit) -> (Int, List<Code>)
   }
 }
 
-fn flows_of(redrawing: Redrawing) -> List<Flow> {
-  redrawing.flows() catch fault { fail error.bad_request(explain(fault), code: "{fault}") }
+fn flows_of(change: Description) -> List<Flow> {
+  change.flows() catch fault { fail error.bad_request(explain(fault), code: "{fault}") }
 }
 
 table explain(fault: Fault) -> error.Sentence {

@@ -18,8 +18,8 @@ pub fn Flow.reversed(self) -> Flow {
   Flow { from: @to, to: @from, share_of_from: @share_of_to, share_of_to: @share_of_from }
 }
 
-pub type Redrawing = split(Split) | merger(Merger) | transfer(Transfer)
-pub Redrawing is Json { tag = :member("kind") }
+pub type Description = split(Split) | merger(Merger) | transfer(Transfer)
+pub Description is Json { tag = :member("kind") }
 
 pub data Part { district: Code, share: Share }
 
@@ -38,7 +38,7 @@ pub type Fault = too_few_parts | repeated_district | shares_do_not_add_up | nobo
 pub type Kind = split | merger | transfer
 pub Kind is Json, Row
 
-pub fn Redrawing.kind(self) -> Kind {
+pub fn Description.kind(self) -> Kind {
   match self {
     :split(_) => :split
     :merger(_) => :merger
@@ -47,7 +47,7 @@ pub fn Redrawing.kind(self) -> Kind {
 }
 
 // The first year whose map shows the change.
-pub fn Redrawing.year(self) -> Year {
+pub fn Description.year(self) -> Year {
   match self {
     :split(split) => split.year
     :merger(merger) => merger.year
@@ -55,7 +55,7 @@ pub fn Redrawing.year(self) -> Year {
   }
 }
 
-pub fn Redrawing.flows(self) -> List<Flow> {
+pub fn Description.flows(self) -> List<Flow> {
   match self {
     :split(split) => split.flows()
     :merger(merger) => merger.flows()

@@ -1,6 +1,6 @@
 import ./world { PartShare, shares_between }
 
-fn split(parts: [(Code, Share)]) -> Redrawing {
+fn split(parts: [(Code, Share)]) -> Description {
   :split(Split {
     year: 2020,
     from: "A",
@@ -8,7 +8,7 @@ fn split(parts: [(Code, Share)]) -> Redrawing {
   })
 }
 
-fn merger(parts: [(Code, Share)]) -> Redrawing {
+fn merger(parts: [(Code, Share)]) -> Description {
   :merger(Merger {
     year: 2020,
     from: parts.map(((district, share)) => Part { district, share }),
@@ -16,12 +16,12 @@ fn merger(parts: [(Code, Share)]) -> Redrawing {
   })
 }
 
-fn transfer(to: Code, share_of_from: Share, share_of_to: Share) -> Redrawing {
+fn transfer(to: Code, share_of_from: Share, share_of_to: Share) -> Description {
   :transfer(Transfer { year: 2020, from: "A", to, share_of_from, share_of_to })
 }
 
-fn shown(redrawing: Redrawing) -> List<Text> {
-  redrawing.flows().map(flow => {
+fn shown(change: Description) -> List<Text> {
+  change.flows().map(flow => {
     shares =
       [flow.share_of_from, flow.share_of_to].map(share => share.text().without_trailing_zeros())
     "{flow.from}>{flow.to} {shares.join(" ")}"

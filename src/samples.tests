@@ -1,10 +1,10 @@
 // Short ways for tests to write a change.
 import ./history { Change }
-import ./redrawing { Merger, Part, Redrawing, Split, Transfer }
+import ./redrawing { Description, Merger, Part, Split, Transfer }
 import ./terms { Code, Share, Year }
 
-fn change_of(redrawing: Redrawing) -> Change {
-  Change { year: redrawing.year(), flows: redrawing.flows() }
+fn change_of(change: Description) -> Change {
+  Change { year: change.year(), flows: change.flows() }
 }
 
 fn parts_of(shares: [(Code, Share)]) -> List<Part> {
