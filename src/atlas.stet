@@ -6,9 +6,9 @@ import sql { Row }
 import server/db { Tx }
 import ./access
 import ./history { Change, Contradiction, History }
-import ./redrawing { Flow, Kind }
+import ./redrawing { Amount, Flow, Kind, SomePeople }
 import ./refusals { about_district }
-import ./terms { Code, Name, Year }
+import ./terms { Code, Name, Share, Year }
 
 // A district that isn't on the first map is on none until a split or a merger creates it.
 pub data District is Json, Row { code: Code, name: Name, region: Code, is_on_first_map: Bool }
@@ -17,10 +17,48 @@ pub fn all_districts(edit tx: Tx) -> List<District> {
   tx.all<District>("select * from {access.districts()} order by code")
 }
 
-pub data RecordedChange is Json { id: Int, year: Year, kind: Kind, flows: List<Flow> }
+pub data RecordedChange { id: Int, year: Year, kind: Kind, flows: List<Flow> }
 
 data ChangeRow is Row { id: Int, year: Year, kind: Kind }
-pub data FlowRow is Row { change_id: Int, flow: Flow }
+pub data FlowRow is Row { change_id: Int, flow: StoredFlow }
+
+// A flow as it's stored and listed. It has either both shares or a head count.
+pub data StoredFlow is Json {
+  from: Code,
+  to: Code,
+  share_of_from: Share? = none,
+  share_of_to: Share? = none,
+  people: SomePeople? = none,
+}
+
+pub StoredFlow is Row {
+  from as "from_district"
+  to as "to_district"
+}
+
+pub fn StoredFlow.of(flow: Flow) -> StoredFlow {
+  claim result.flow() == flow
+
+  match flow.amount {
+    :shares(share_of_from, share_of_to) => StoredFlow {
+      from: flow.from,
+      to: flow.to,
+      share_of_from,
+      share_of_to,
+    }
+    :people(people) => StoredFlow { from: flow.from, to: flow.to, people }
+  }
+}
+
+pub fn StoredFlow.flow(self) -> Flow {
+  amount: Amount = match (@share_of_from, @share_of_to, @people) {
+    (some(of_from), some(of_to), none) => :shares(of_from, of_to)
+    (none, none, some(people)) => :people(people)
+    else => panic("a constraint gives a flow its shares or its people")
+  }
+
+  Flow { from: @from, to: @to, amount }
+}
 
 // In the order that they take effect.
 pub fn all_changes(edit tx: Tx) -> List<RecordedChange> {
@@ -31,7 +69,7 @@ pub fn all_changes(edit tx: Tx) -> List<RecordedChange> {
 
   for row in tx.all<FlowRow>("select * from {access.flows()} order by from_district, to_district") {
     edit change = changes.get(row.change_id) else panic("a flow's foreign key names its change")
-    change.flows.push(row.flow)
+    change.flows.push(row.flow.flow())
   }
 
   changes.values()

@@ -7,9 +7,9 @@ import server/http { Created, SignedIn }
 import server/row
 import server/verbs { Verbs }
 import ./access { Bearer, Geographer }
-import ./atlas { Atlas, FlowRow, RecordedChange }
+import ./atlas { Atlas, FlowRow, RecordedChange, StoredFlow }
 import ./history { History }
-import ./redrawing { Description, Fault, Flow }
+import ./redrawing { Description, Fault, Flow, Kind }
 import ./refusals { about_district }
 import ./reshaping { InQuestion }
 import ./terms { Code, Year }
@@ -21,10 +21,17 @@ pub fn add_routes(edit router: http.Router<Bearer>) {
   router.change("DELETE /changes/:id", remove)
 }
 
-data ChangeList is Json { changes: List<RecordedChange> }
+data ListedChange is Json { id: Int, year: Year, kind: Kind, flows: List<StoredFlow> }
+
+fn ListedChange.of(change: RecordedChange) -> ListedChange {
+  flows = change.flows.map(flow => StoredFlow.of(flow))
+  ListedChange { id: change.id, year: change.year, kind: change.kind, flows }
+}
+
+data ChangeList is Json { changes: List<ListedChange> }
 
 fn list(_: SignedIn<Bearer>, edit tx: Tx) -> ChangeList {
-  ChangeList { changes: atlas.all_changes(edit tx) }
+  ChangeList { changes: atlas.all_changes(edit tx).map(change => ListedChange.of(change)) }
 }
 
 data Recorded is Json { id: Int }
@@ -141,9 +148,10 @@ table explain(fault: Fault) -> error.Sentence {
 fn replace_flows(edit tx: Tx, geographer: Geographer, change_id: Int, flows: [Flow]) -> List<Code> {
   check_registered(edit tx, districts_in(flows))
   rows = access.flows_to_edit(geographer)
-  replaced = tx.execute_all<Flow>("delete from {rows} where change_id = {change_id} returning *")
-  _ = tx.insert_all(rows, flows.map(flow => FlowRow { change_id, flow }))
-  districts_in(replaced + flows)
+  replaced =
+    tx.execute_all<StoredFlow>("delete from {rows} where change_id = {change_id} returning *")
+  _ = tx.insert_all(rows, flows.map(flow => FlowRow { change_id, flow: StoredFlow.of(flow) }))
+  districts_in(replaced.map(stored => stored.flow()) + flows)
 }
 
 data ReportedYears is Row { district: Code, first: Year, last: Year }

@@ -3,7 +3,7 @@
 // come together again isn't divided at all.
 import ./history { Change, History, done_by, gives_to, is_there, takes_from }
 import ./redrawing { Flow }
-import ./terms { Code, Fraction, Share, Year }
+import ./terms { Code, Year }
 
 // The weight of a whole district. It holds a product of three shares exactly.
 pub const whole = 1_000_000_000_000_000_000
@@ -227,6 +227,7 @@ fn extend(edit crosswalk: Crosswalk, flows: [Flow]) {
     _ = crosswalk.swap_remove(flow.to)
   }
 
+  totals = total_proportions(flows)
   spec kept = crosswalk
   for code, by_target in products {
     invariant every each: Code {
@@ -237,7 +238,7 @@ fn extend(edit crosswalk: Crosswalk, flows: [Flow]) {
       }
     }
 
-    crosswalk[code] = portions_of(by_target)
+    crosswalk[code] = portions_of(by_target, totals[code])
   }
 
   prove every code: Code {
@@ -249,7 +250,7 @@ fn extend(edit crosswalk: Crosswalk, flows: [Flow]) {
   }
 }
 
-// For each district that the flows come from, its weight times its share, added up by target.
+// For each district that the flows come from, weight times proportion, added up by target.
 type Products = Map<Code, Map<Size, i128>>
 
 spec fn has_product(products: Products, code: Code, target: Size) -> Bool {
@@ -276,13 +277,13 @@ fn multiply(crosswalk: Crosswalk, flows: [Flow]) -> Products {
     }
 
     onward = crosswalk.get(flow.to) else panic("a history's flows only join districts on the map")
-    add_products(edit products.get_or_insert(flow.from, Map()), onward, flow.share_of_from)
+    add_products(edit products.get_or_insert(flow.from, Map()), onward, flow.proportion())
   }
 
   products
 }
 
-fn add_products(edit by_target: Map<Size, i128>, portions: [Portion], share: Share) {
+fn add_products(edit by_target: Map<Size, i128>, portions: [Portion], proportion: Int) {
   claim every target: Size {
     by_target.has(target)
       == ((old by_target).has(target) or any portion in portions { portion.target == target })
@@ -294,8 +295,15 @@ fn add_products(edit by_target: Map<Size, i128>, portions: [Portion], share: Sha
         == ((old by_target).has(target) or any done in portions[..at] { done.target == target })
     }
 
-    by_target.get_or_insert(portion.target, 0) += i128(portion.weight) * share.units
+    by_target.get_or_insert(portion.target, 0) += i128(portion.weight) * proportion
   }
+}
+
+// A flow's share of its `from` is its proportion out of this total.
+fn total_proportions(flows: [Flow]) -> Map<Code, Int> {
+  var totals = Map<Code, Int>()
+  for flow in flows { totals.get_or_insert(flow.from, 0) += flow.proportion() }
+  totals
 }
 
 spec fn has_same_targets(portions: [Portion], by_target: Map<Size, i128>) -> Bool {
@@ -304,15 +312,13 @@ spec fn has_same_targets(portions: [Portion], by_target: Map<Size, i128>) -> Boo
   }
 }
 
-fn portions_of(by_target: Map<Size, i128>) -> List<Portion> {
+fn portions_of(by_target: Map<Size, i128>, total: Int) -> List<Portion> {
   claim has_same_targets(result, by_target)
 
-  portions = by_target.map((target, product) => Portion { target, weight: weight_of(product) })
+  portions =
+    by_target.map((target, product) => Portion { target, weight: weight_of(product, total) })
   portions.sorted_by(portion => portion.target)
 }
 
 // This rounds up so that no portion vanishes, however small. A figure still draws on its report.
-fn weight_of(product: i128) -> Weight {
-  one = Fraction(1).units
-  Int((product + one - 1) / one)
-}
+fn weight_of(product: i128, total: Int) -> Weight { Int((product + total - 1) / total) }

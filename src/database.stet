@@ -100,5 +100,35 @@ pub Migrations is db.Schema {
           add constraint first_admin_stores_no_token check (id <> 1 or token_hash is null)
         """,
     ),
+    db.step(
+      "add_flow_people",
+      """
+        alter table flow
+          alter share_of_from drop not null,
+          alter share_of_to drop not null,
+          add people bigint check (people between 1 and 10000000000),
+          add constraint flows_have_shares_or_people check (
+            (share_of_from is null) = (people is not null) and (share_of_to is null) = (people is not null))
+        """,
+    ),
+
+    // The same rule, now that a redrawing's flows have head counts, whose shares can't fail to add
+    // up. It has no more subqueries than it had, since each one slows every row that's written.
+    db_rules.drop("shares_add_up"),
+    db_rules.always(
+      "shares_add_up_or_are_counted",
+      "boundary_change",
+      """
+        exists (
+          select 1 from flow where flow.change_id = boundary_change.id
+          having bool_and((people is not null) = (boundary_change.kind = 'redrawing')))
+        and not exists (
+          select 1 from flow where flow.change_id = boundary_change.id
+          group by from_district having sum(share_of_from) <> 1)
+        and not exists (
+          select 1 from flow where flow.change_id = boundary_change.id
+          group by to_district having sum(share_of_to) <> 1)
+        """,
+    ),
   ]
 }

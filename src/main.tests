@@ -753,6 +753,22 @@ test "no write can save shares that don't add up to 1" {
   })
 }
 
+test "no write can get around that rule by a head count" {
+  with_server(() => {
+    _ = set_up_history()
+    mixed: List<Sql> = [
+      "insert into flow values (1, 'A', 'D', null, null, 5)",
+      "update flow set share_of_from = null, share_of_to = null, people = 5",
+      "update boundary_change set kind = 'redrawing'",
+    ]
+
+    for statement in mixed { expect unchecked_write(statement).contains("shares_add_up") }
+
+    halfway: List<Sql> = ["update flow set people = 5", "update flow set share_of_to = null"]
+    for statement in halfway { expect unchecked_write(statement) == "a value is invalid" }
+  })
+}
+
 // ## Series
 
 // Reports every district for 2017 and 2022, and all but B for 2018. Returns an analyst.

@@ -2,20 +2,33 @@
 // and the rest of the program only knows those.
 import json { Json }
 import sql { Row }
-import ./terms { Code, Fraction, Share, Year }
+import ./terms { Code, Fraction, People, Share, Year }
 
-// The people who were in `from` before a change, and are in `to` after it. Counts go forward in
-// time by the first share, and back by the second.
-pub data Flow is Json { from: Code, to: Code, share_of_from: Share, share_of_to: Share }
+// The people who were in `from` before a change, and are in `to` after it.
+pub data Flow { from: Code, to: Code, amount: Amount }
 
-pub Flow is Row {
-  from as "from_district"
-  to as "to_district"
+// All of a change's flows are measured in the same way. A head count isn't turned into shares,
+// since thirds that are rounded wouldn't add up to a whole district again.
+pub type Amount = shares(of_from: Share, of_to: Share) | people(SomePeople)
+
+pub type SomePeople = People where it > 0
+
+// Counts go forward in time in proportion to this, among the flows that have the same `from`.
+pub fn Flow.proportion(self) -> Int {
+  match @amount {
+    :shares(of_from, _) => of_from.units
+    :people(people) => people
+  }
 }
 
 // The same people, followed back in time.
 pub fn Flow.reversed(self) -> Flow {
-  Flow { from: @to, to: @from, share_of_from: @share_of_to, share_of_to: @share_of_from }
+  amount: Amount = match @amount {
+    :shares(of_from, of_to) => :shares(of_to, of_from)
+    :people(people) => :people(people)
+  }
+
+  Flow { from: @to, to: @from, amount }
 }
 
 pub type Description = split(Split) | merger(Merger) | transfer(Transfer)
@@ -65,30 +78,20 @@ pub fn Description.flows(self) -> List<Flow> {
 
 fn Split.flows(self) -> List<Flow> {
   check_parts(@into)
-  @into.map(part => Flow {
-    from: @from,
-    to: part.district,
-    share_of_from: part.share,
-    share_of_to: 1,
-  })
+  @into.map(part => Flow { from: @from, to: part.district, amount: :shares(part.share, 1) })
 }
 
 fn Merger.flows(self) -> List<Flow> {
   check_parts(@from)
-  @from.map(part => Flow {
-    from: part.district,
-    to: @into,
-    share_of_from: 1,
-    share_of_to: part.share,
-  })
+  @from.map(part => Flow { from: part.district, to: @into, amount: :shares(1, part.share) })
 }
 
 fn Transfer.flows(self) -> List<Flow> {
   if @from == @to { fail Fault.repeated_district }
   [
-    Flow { from: @from, to: @from, share_of_from: rest_of(@share_of_from), share_of_to: 1 },
-    Flow { from: @from, to: @to, share_of_from: @share_of_from, share_of_to: @share_of_to },
-    Flow { from: @to, to: @to, share_of_from: 1, share_of_to: rest_of(@share_of_to) },
+    Flow { from: @from, to: @from, amount: :shares(rest_of(@share_of_from), 1) },
+    Flow { from: @from, to: @to, amount: :shares(@share_of_from, @share_of_to) },
+    Flow { from: @to, to: @to, amount: :shares(1, rest_of(@share_of_to)) },
   ]
 }
 

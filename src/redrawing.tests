@@ -20,10 +20,14 @@ fn transfer(to: Code, share_of_from: Share, share_of_to: Share) -> Description {
   :transfer(Transfer { year: 2020, from: "A", to, share_of_from, share_of_to })
 }
 
+fn shares_of(flow: Flow) -> [Fraction; 2] {
+  :shares(of_from, of_to) = flow.amount else panic("these changes are described by shares")
+  [of_from, of_to]
+}
+
 fn shown(change: Description) -> List<Text> {
   change.flows().map(flow => {
-    shares =
-      [flow.share_of_from, flow.share_of_to].map(share => share.text().without_trailing_zeros())
+    shares = shares_of(flow).map(share => share.text().without_trailing_zeros())
     "{flow.from}>{flow.to} {shares.join(" ")}"
   })
 }
@@ -63,7 +67,7 @@ test "a change accounts for all of each district, before and after" (
     List.filled_by(shares.size, at => (if at == 0 { "A" } else { "B{at}" }, shares[at]))
   flows = each(split(parts), merger(parts), transfer("B", share, other)).flows()
   for flow in flows {
-    expect flows.filter(f => f.from == flow.from).sum(f => Fraction(f.share_of_from)) == 1
-    expect flows.filter(f => f.to == flow.to).sum(f => Fraction(f.share_of_to)) == 1
+    expect flows.filter(f => f.from == flow.from).sum(f => shares_of(f)[0]) == 1
+    expect flows.filter(f => f.to == flow.to).sum(f => shares_of(f)[1]) == 1
   }
 }

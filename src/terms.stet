@@ -21,5 +21,9 @@ pub type Fraction = Decimal(6)
 // A part of a district's population.
 pub type Share = Fraction where 0 < it <= 1
 
+pub const max_people = 10_000_000_000
+
+pub type People = Int where 0 <= it <= max_people
+
 expect is_code("UGA.1_2-b") and is_code("a".repeat(32))
 expect ["", "..", "a b", "a/b", "é", "a".repeat(33)].all(text => not is_code(text))
