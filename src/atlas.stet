@@ -10,7 +10,7 @@ import ./redrawing { Amount, Flow, Kind, SomePeople }
 import ./refusals { about_district }
 import ./terms { Code, Name, Share, Year }
 
-// A district that isn't on the first map is on none until a split or a merger creates it.
+// A district that isn't on the first map is on none until a change creates it.
 pub data District is Json, Row { code: Code, name: Name, region: Code, is_on_first_map: Bool }
 
 pub fn all_districts(edit tx: Tx) -> List<District> {

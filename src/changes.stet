@@ -1,4 +1,4 @@
-// The routes by which geographers record splits, mergers and transfers.
+// The routes by which geographers record splits, mergers, transfers and redrawings.
 import error
 import json { Json }
 import sql { Row }
@@ -8,6 +8,7 @@ import server/row
 import server/verbs { Verbs }
 import ./access { Bearer, Geographer }
 import ./atlas { Atlas, FlowRow, RecordedChange, StoredFlow }
+import ./head_counts
 import ./history { History }
 import ./redrawing { Description, Fault, Flow, Kind }
 import ./refusals { about_district }
@@ -21,11 +22,23 @@ pub fn add_routes(edit router: http.Router<Bearer>) {
   router.change("DELETE /changes/:id", remove)
 }
 
-data ListedChange is Json { id: Int, year: Year, kind: Kind, flows: List<StoredFlow> }
+// A redrawing has `pieces`, and any other change has `flows`.
+data ListedChange is Json {
+  id: Int,
+  year: Year,
+  kind: Kind,
+  flows: List<StoredFlow>? = none,
+  pieces: List<StoredFlow>? = none,
+}
 
 fn ListedChange.of(change: RecordedChange) -> ListedChange {
   flows = change.flows.map(flow => StoredFlow.of(flow))
-  ListedChange { id: change.id, year: change.year, kind: change.kind, flows }
+  listed = ListedChange { id: change.id, year: change.year, kind: change.kind }
+  if change.kind is :redrawing {
+    ListedChange { ..listed, pieces: flows }
+  } else {
+    ListedChange { ..listed, flows }
+  }
 }
 
 data ChangeList is Json { changes: List<ListedChange> }
@@ -134,7 +147,12 @@ fn write(edit tx: Tx, geographer: Geographer, wanted: Edit) -> (Int, List<Code>)
 }
 
 fn flows_of(change: Description) -> List<Flow> {
-  change.flows() catch fault { fail error.bad_request(explain(fault), code: "{fault}") }
+  change.flows() catch e {
+    fail match e {
+      Fault(fault) => error.bad_request(explain(fault), code: "{fault}")
+      head_counts.Fault(fault) => refusal_of_table(fault)
+    }
+  }
 }
 
 table explain(fault: Fault) -> error.Sentence {
@@ -142,6 +160,25 @@ table explain(fault: Fault) -> error.Sentence {
   :repeated_district    => "a district is listed twice"
   :shares_do_not_add_up => "the shares must add up to exactly 1"
   :nobody_stays         => "a transfer's shares must be less than 1"
+}
+
+fn refusal_of_table(fault: head_counts.Fault) -> error.Error {
+  match fault {
+    :too_many_people =>
+      error.bad_request("a redrawing has at most 10^10 people", code: "too_many_people")
+    :no_people(district) => about_district(
+      error.bad_request("a district has no people on a side that names it", code: "no_people"),
+      district,
+    )
+    :nobody_stays(district) => about_district(
+      error.bad_request(
+        "a district that goes on must keep some of its people",
+        code: "nobody_stays",
+      ),
+      district,
+    )
+    :nothing_changes => error.bad_request("no district changes", code: "nothing_changes")
+  }
 }
 
 // Returns the districts of both the old flows and the new.

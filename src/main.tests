@@ -890,6 +890,172 @@ test "a series needs a measure, and up to 100 years in order" {
   })
 }
 
+// ## Redrawings
+
+// The rows are written like "A>A 6000, A>N 3000".
+fn redrawing(rows: Str, year: Int = 2020) -> Text {
+  "\{\"kind\": \"redrawing\", \"year\": {year}, \"pieces\": {pieces(rows)}}"
+}
+
+fn pieces(rows: Str) -> Text {
+  listed = rows.split_text(", ").filter(row => not row.is_empty()).map(row => {
+    [from, to, people] =
+      row.replace(">", " ").words().map(word => Text(word)) else panic("a row has three parts")
+    json.object().put("from", from).put("to", to).raw("people", people).finish()
+  })
+
+  "[{listed.join(",")}]"
+}
+
+const n_from_two_parents: Str = "A>A 6000, A>N 3000, B>B 4000, B>N 1000"
+
+// Like `with_no_changes`, with D on the first map too.
+fn with_four_districts(scene: fn(TestClient, TestClient)) {
+  with_no_changes((gia, nia) => {
+    expect register(gia, ["D"]).status() == 201
+    scene(gia, nia)
+  })
+}
+
+fn series_on(map_year: Int) -> Reply {
+  admin().get("/measures/visits/series?from=2019&to=2020&map={map_year}")
+}
+
+// Each group's districts in 2019 and in 2020, such as "A=P B+C=N".
+fn groups_in(reply: Reply) -> Text {
+  shown = List.filled_by(reply.int_at("groups.size"), i => {
+    years =
+      [0, 1].map(at => json.decode<List<Code>>(reply.json_at("groups.{i}.series.{at}.districts")))
+    years.map(codes => codes.join("+")).join("=")
+  })
+
+  shown.join(" ")
+}
+
+test "a district is carved from two parents, and the rest of the table is left exact" {
+  with_four_districts((gia, nia) => {
+    expect gia.post("/changes", redrawing("{n_from_two_parents}, D>D 500")).status() == 201
+    expect submit(nia, 2019, [("A", 1000), ("B", 501), ("C", 70), ("D", 9)]).status() == 204
+    reply = series_on(2020)
+    expect figures_in(reply, 0) == "A=~667 B=~401 C=70 D=9 N=~433"
+    expect figure_at(reply, "national.0") == "1580"
+    expect groups_in(reply) == "A+B=A+B+N C=C D=D"
+
+    expect submit(nia, 2020, [("A", 700), ("B", 400), ("N", 402)]).status() == 204
+    expect figures_in(series_on(2019), 1) == "A=~1002 B=~500 C=? D=?"
+
+    merger = """
+      \{"kind": "merger", "year": 2021, "into": "P", "from": [\{"district": "A", "share": 0.4},
+       \{"district": "B", "share": 0.3}, \{"district": "N", "share": 0.3}]}
+      """
+    expect gia.post("/changes", merger).status() == 201
+    expect figures_in(series_on(2021), 0) == "C=70 D=9 P=1501"
+  })
+}
+
+test "nobody passes through a district of a redrawing" {
+  with_four_districts((gia, nia) => {
+    chain = redrawing("C>C 4000, C>B 1000, B>B 4500, B>A 500, A>A 2000")
+    expect gia.post("/changes", chain).status() == 201
+    expect submit(nia, 2019, [("A", 200), ("B", 100)]).status() == 204
+    reply = series_on(2020)
+    expect figures_in(reply, 0) == "A=~210 B=~? C=~? D=?"
+    expect [0, 1, 2].map(at => reply.json_at("districts.{at}.series.0.missing"))
+      == ["[]", `["C"]`, `["C"]`]
+  })
+}
+
+test "a new code or a merger in a redrawing needs no estimate" {
+  with_four_districts((gia, nia) => {
+    expect gia.post("/changes", redrawing("A>P 10, B>N 5, C>N 7")).status() == 201
+    expect map_of(2020) == "D N P"
+    expect submit(nia, 2019, [("A", 11), ("B", 20), ("C", 30)]).status() == 204
+    expect figures_in(series_on(2020), 0) == "D=? N=50 P=11"
+    expect groups_in(series_on(2020)) == "A=P B+C=N D=D"
+  })
+}
+
+test "a redrawing's shares aren't cut to six places" {
+  with_four_districts((gia, nia) => {
+    expect gia.post("/changes", redrawing("A>Q 1, A>P 1, A>N 1")).status() == 201
+    expect submit(nia, 2019, [("A", 1_000_000_000_000)]).status() == 204
+    expect figures_in(series_on(2020), 0)
+      == "B=? C=? D=? N=~333333333334 P=~333333333333 Q=~333333333333"
+  })
+}
+
+test "a single person links two districts" {
+  with_four_districts((gia, nia) => {
+    expect gia.post("/changes", redrawing("A>A 1999999999, A>B 1, B>B 5")).status() == 201
+    expect submit(nia, 2019, [("B", 8)]).status() == 204
+    reply = series_on(2020)
+    expect figures_in(reply, 0) == "A=~? B=~? C=? D=?"
+    expect reply.json_at("districts.1.series.0.missing") == `["A"]`
+  })
+}
+
+test "a redrawing is listed by its pairs that have people, and empty land links nothing" {
+  with_four_districts((gia, nia) => {
+    expect gia.post("/changes", redrawing("A>N 200, A>A 600, A>N 200, A>B 0, B>B 900")).status()
+      == 201
+    expect gia.get("/changes").json_at("changes.0")
+      == `{"id":1,"year":2020,"kind":"redrawing","pieces":LIST}`.replace(
+        "LIST",
+        pieces("A>A 600, A>N 400, B>B 900"),
+      )
+    expect submit(nia, 2019, [("A", 10), ("B", 8)]).status() == 204
+    expect figures_in(series_on(2020), 0) == "A=~6 B=8 C=? D=? N=~4"
+    expect groups_in(series_on(2020)) == "A=A+N B=B C=C D=D"
+  })
+}
+
+test "a table that makes no sense gets 400, and records nothing" {
+  with_four_districts((gia, _) => {
+    expect refusal(gia.post("/changes", redrawing("A>A 5, A>N 0"))) == "400 no_people N"
+    expect refusal(gia.post("/changes", redrawing("A>B 5, B>A 5"))) == "400 nobody_stays A"
+    for (rows, code) in [
+      ("A>A 5", "nothing_changes"),
+      ("", "nothing_changes"),
+      ("Z>Z 5", "nothing_changes"),
+      ("A>N 10000000000, B>B 1", "too_many_people"),
+    ] {
+      reply = gia.post("/changes", redrawing(rows))
+      expect reply.status() == 400 and reply.text_at("code") == code
+    }
+
+    for people in ["-1", "1.5", "10000000001", "null", `"5"`] {
+      expect gia.post("/changes", redrawing("A>N {people}")).status() == 400
+    }
+
+    expect gia.get("/changes").int_at("changes.size") == 0
+    expect gia.post("/changes", redrawing("A>N 10000000000")).status() == 201
+  })
+}
+
+test "a table that doesn't fit the map or the reports gets 409, and records nothing" {
+  with_four_districts((gia, nia) => {
+    expect refusal(gia.post("/changes", redrawing("A>A 5, A>B 5"))) == "409 already_used B"
+    expect refusal(gia.post("/changes", redrawing("A>N 5, Q>Q 5"))) == "409 not_on_map Q"
+    expect refusal(gia.post("/changes", redrawing("A>Z 5"))) == "409 unknown_district Z"
+    expect submit(nia, 2020, [("A", 1)]).status() == 204
+    expect refusal(gia.post("/changes", redrawing("A>P 5"))) == "409 stranded_report A"
+    expect gia.get("/changes").int_at("changes.size") == 0
+  })
+}
+
+test "an unchanged district has to stay on the map until its redrawing is corrected or removed" {
+  with_four_districts((gia, _) => {
+    expect gia.post("/changes", redrawing("A>N 5, D>D 5")).status() == 201
+    expect refusal(gia.post("/changes", redrawing("D>P 5", 2019))) == "409 not_on_map D"
+    expect gia.delete("/districts/D").status() == 409
+
+    (method, body) = each(("PUT", split_in(2020, "A", "A", "N")), ("DELETE", ""))
+    expect gia.call(method, "/changes/1", body).status() == 204
+    expect not gia.get("/changes").contains("pieces")
+    expect gia.delete("/districts/D").status() == 204
+  })
+}
+
 // ## The whole service against a model
 
 // `ids` has the server's id for each of the model's entries.

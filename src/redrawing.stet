@@ -1,7 +1,8 @@
-// Splits, mergers and transfers, as geographers describe them. Each comes down to a list of flows,
-// and the rest of the program only knows those.
+// Splits, mergers, transfers and redrawings, as geographers describe them. Each comes down to a
+// list of flows, and the rest of the program only knows those.
 import json { Json }
 import sql { Row }
+import ./head_counts { Piece }
 import ./terms { Code, Fraction, People, Share, Year }
 
 // The people who were in `from` before a change, and are in `to` after it.
@@ -31,7 +32,7 @@ pub fn Flow.reversed(self) -> Flow {
   Flow { from: @to, to: @from, amount }
 }
 
-pub type Description = split(Split) | merger(Merger) | transfer(Transfer)
+pub type Description = split(Split) | merger(Merger) | transfer(Transfer) | redrawing(Redrawing)
 pub Description is Json { tag = :member("kind") }
 
 pub data Part { district: Code, share: Share }
@@ -46,9 +47,12 @@ pub data Merger { year: Year, from: List<Part>, into: Code }
 // of `to` as it is after.
 pub data Transfer { year: Year, from: Code, to: Code, share_of_from: Share, share_of_to: Share }
 
+// The pieces account for all of each district that they name, and take effect at once.
+pub data Redrawing { year: Year, pieces: List<Piece> }
+
 pub type Fault = too_few_parts | repeated_district | shares_do_not_add_up | nobody_stays
 
-pub type Kind = split | merger | transfer
+pub type Kind = split | merger | transfer | redrawing
 pub Kind is Json, Row
 
 pub fn Description.kind(self) -> Kind {
@@ -56,6 +60,7 @@ pub fn Description.kind(self) -> Kind {
     :split(_) => :split
     :merger(_) => :merger
     :transfer(_) => :transfer
+    :redrawing(_) => :redrawing
   }
 }
 
@@ -65,6 +70,7 @@ pub fn Description.year(self) -> Year {
     :split(split) => split.year
     :merger(merger) => merger.year
     :transfer(transfer) => transfer.year
+    :redrawing(redrawing) => redrawing.year
   }
 }
 
@@ -73,6 +79,7 @@ pub fn Description.flows(self) -> List<Flow> {
     :split(split) => split.flows()
     :merger(merger) => merger.flows()
     :transfer(transfer) => transfer.flows()
+    :redrawing(redrawing) => head_counts.flows_of(redrawing.pieces)
   }
 }
 

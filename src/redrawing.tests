@@ -53,8 +53,8 @@ fn flows_of(is_split: Bool, parts: [(Code, Share)]) -> List<Flow> {
 
 test "a transfer is between two districts that both keep some people" {
   expect transfer("A", 0.1, 0.1).flows() fails :repeated_district
-  expect transfer("B", 1, 0.1).flows() fails :nobody_stays
-  expect transfer("B", 0.1, 1).flows() fails :nobody_stays
+  expect transfer("B", 1, 0.1).flows() fails Fault.nobody_stays
+  expect transfer("B", 0.1, 1).flows() fails Fault.nobody_stays
 }
 
 test "a change accounts for all of each district, before and after" (
