@@ -1,5 +1,4 @@
 import ./history { Change }
-import ./redrawing { SomePeople }
 import ./samples { merger, split, transfer }
 
 // Such as "A: A1 0.6, A2 0.4", for each district of `year` in order.
@@ -60,15 +59,9 @@ test "a sliver of a sliver is still a portion" {
   expect portions.size == 11 and portions[0] == Portion { target: 0, weight: 1 }
 }
 
-fn counted(year: Year, pairs: [(Code, Code, SomePeople)]) -> Change {
-  Change {
-    year,
-    flows: pairs.map(((from, to, people)) => Flow { from, to, amount: :people(people) }),
-  }
-}
-
 test "a head count goes forward by its part of its old district, and back by its part of the new" {
-  history = History.of(["A", "B"], [counted(2020, [("A", "A", 7), ("A", "N", 3), ("B", "N", 9)])])
+  history =
+    History.of(["A", "B"], [samples.redrawing(2020, [("A", "A", 7), ("A", "N", 3), ("B", "N", 9)])])
   expect shown(history, 2019, 2020) == ["A: A 0.7, N 0.3", "B: N 1"]
   expect shown(history, 2020, 2019) == ["A: A 1", "N: A 0.25, B 0.75"]
 }
@@ -77,7 +70,7 @@ test "thirds keep 18 places, and make just a whole district when they merge agai
   history = History.of(
     ["A"],
     [
-      counted(2020, [("A", "N", 1), ("A", "P", 1), ("A", "Q", 1)]),
+      samples.redrawing(2020, [("A", "N", 1), ("A", "P", 1), ("A", "Q", 1)]),
       merger(2021, [("N", 0.4), ("P", 0.3), ("Q", 0.3)], "Z"),
     ],
   )

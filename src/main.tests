@@ -1009,6 +1009,27 @@ test "a redrawing is listed by its pairs that have people, and empty land links 
   })
 }
 
+test "a redrawing and its corrections question only the reports of districts that change" {
+  with_four_districts((gia, nia) => {
+    for year in [2020, 2021] {
+      expect submit(nia, year, [("A", 1), ("D", 1)]).status() == 204
+    }
+
+    rows = "{n_from_two_parents}, D>D 500"
+    expect in_question(gia.post("/changes", redrawing(rows))) == "A 2020-2021"
+    id = gia.post("/changes?keep_reports=true", redrawing(rows)).int_at("id")
+
+    expect in_question(gia.put("/changes/{id}", redrawing(rows, 2021))) == "A 2020-2020"
+    expect in_question(gia.put("/changes/{id}", redrawing("{rows}, D>N 50")))
+      == "A 2020-2021, D 2020-2021"
+    expect in_question(gia.delete("/changes/{id}")) == "A 2020-2021"
+
+    recounted = n_from_two_parents.replace("3000", "3500")
+    expect gia.put("/changes/{id}", redrawing(recounted)).status() == 204
+    expect gia.get("/changes").json_at("changes.0.pieces") == pieces(recounted)
+  })
+}
+
 test "a table that makes no sense gets 400, and records nothing" {
   with_four_districts((gia, _) => {
     expect refusal(gia.post("/changes", redrawing("A>A 5, A>N 0"))) == "400 no_people N"

@@ -7,6 +7,11 @@ import ./terms { Code, Year }
 
 // ## The rule
 
+// Whether a district keeps all of its people and takes no others. Only a redrawing lists one.
+spec fn is_unchanged(flows: [Flow], code: Code) -> Bool {
+  every flow in flows { (flow.from == code) == (flow.to == code) }
+}
+
 // Whether the change `id` reaches a district's reports for a year, by way of the first `done`
 // changes: the district came out of it, or has since taken people from one that it reached.
 spec fn reaches(changes: [RecordedChange], id: Int, done: Int, code: Code, year: Year) -> Bool {
@@ -14,12 +19,14 @@ spec fn reaches(changes: [RecordedChange], id: Int, done: Int, code: Code, year:
   change = changes[done - 1]
   reaches(changes, id, done - 1, code, year)
     or (change.year <= year and any flow in change.flows {
-      flow.to == code and (change.id == id or reaches(changes, id, done - 1, flow.from, year))
+      flow.to == code
+        and ((change.id == id and not is_unchanged(change.flows, code))
+          or reaches(changes, id, done - 1, flow.from, year))
     })
 }
 
 spec fn moves_people(flows: [Flow], from: Code, to: Code) -> Bool {
-  any flow in flows { flow.from == from and flow.to == to }
+  not is_unchanged(flows, to) and any flow in flows { flow.from == from and flow.to == to }
 }
 
 // Whether a correction changes nothing but the year and the shares.
@@ -101,11 +108,30 @@ fn first_years_reached(changes: [RecordedChange], id: Int) -> Map<Code, Year> {
       }
     }
 
-    reached = change.flows.filter(flow => change.id == id or first_years.has(flow.from))
+    reached = if change.id == id {
+      without_unchanged(change.flows)
+    } else {
+      change.flows.filter(flow => first_years.has(flow.from))
+    }
+
     add_takers(edit first_years, reached, change.year)
   }
 
   first_years
+}
+
+fn without_unchanged(flows: [Flow]) -> List<Flow> {
+  claim result == flows.filter(flow => not is_unchanged(flows, flow.to))
+
+  var unchanged = Set.of(flows.filter(flow => flow.from == flow.to).map(flow => flow.to))
+  for flow in flows {
+    if flow.from != flow.to {
+      unchanged.swap_remove(flow.from)
+      unchanged.swap_remove(flow.to)
+    }
+  }
+
+  flows.filter(flow => not unchanged.has(flow.to))
 }
 
 // A district that has already been reached keeps its earlier year.
@@ -141,5 +167,5 @@ fn links(flows: [Flow]) -> Set<(Code, Code)> {
     every to: Code { result.has((from, to)) == moves_people(flows, from, to) }
   }
 
-  Set.of(flows.map(flow => (flow.from, flow.to)))
+  Set.of(without_unchanged(flows).map(flow => (flow.from, flow.to)))
 }

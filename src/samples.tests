@@ -1,7 +1,8 @@
 // Short ways for tests to write a change.
+import ./head_counts { Piece }
 import ./history { Change }
-import ./redrawing { Description, Merger, Part, Split, Transfer }
-import ./terms { Code, Share, Year }
+import ./redrawing { Description, Merger, Part, Redrawing, Split, Transfer }
+import ./terms { Code, People, Share, Year }
 
 fn change_of(change: Description) -> Change {
   Change { year: change.year(), flows: change.flows() }
@@ -21,4 +22,9 @@ pub fn merger(year: Year, from: [(Code, Share)], into: Code) -> Change {
 
 pub fn transfer(year: Year, from: Code, to: Code, of_from: Share, of_to: Share) -> Change {
   change_of(:transfer(Transfer { year, from, to, share_of_from: of_from, share_of_to: of_to }))
+}
+
+pub fn redrawing(year: Year, rows: [(Code, Code, People)]) -> Change {
+  pieces = rows.map(((from, to, people)) => Piece { from, to, people })
+  change_of(:redrawing(Redrawing { year, pieces }))
 }
