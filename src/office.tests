@@ -2,7 +2,9 @@
 // rule from scratch after each action, and calls nothing of the program's.
 import json { Json }
 import ./terms { Code, Count, Fraction, Share, Year }
-import ./world { Event, PartShare, Pick, Piece, StepKind, shares_between, to_float }
+import ./world {
+  Event, HeadCount, PartShare, Pick, Piece, StepKind, people_in, shares_between, to_float,
+}
 
 pub const first_map: List<Code> = ["A", "B", "C"]
 pub const spare_codes: List<Code> = ["D", "E", "F", "G", "H"]
@@ -11,6 +13,7 @@ pub const years: List<Year> = [2000, 2001, 2002]
 pub type Region = north | south
 pub type SomeYear = Int where 2000 <= it <= 2002
 type ChangeYear = Int where 2001 <= it <= 2002
+type FewPeople = Int where 0 <= it <= 2
 
 // A change, whose districts are picked from its year's map, and its new ones from `spare_codes`.
 pub data Draft {
@@ -19,6 +22,7 @@ pub data Draft {
   pick: Pick,
   spare_pick: Pick,
   cuts: [PartShare; 2],
+  wards: [(Pick, Pick, FewPeople); 2],
   has_three_parts: Bool,
   keeps_code: Bool,
 }
@@ -34,10 +38,12 @@ pub type Action =
   | withdraw(Region, SomeYear, Pick)
   | move(Pick, Region)
 
-// A recorded change. `fields` has the JSON that describes it, apart from its year.
-pub data Entry { event: Event, fields: Text }
+// A recorded change. `fields` has the JSON that describes it, apart from its year and kind.
+pub data Entry { kind: StepKind, event: Event, fields: Text, is_malformed: Bool }
 
-pub fn Entry.body(self) -> Text { "\{\"year\": {@event.year}, {@fields}}" }
+pub fn Entry.body(self) -> Text {
+  "\{\"year\": {@event.year}, \"kind\": \"{@kind.name}\", {@fields}}"
+}
 
 pub data Office {
   entries: List<Entry> = [],  // In the order that they were first recorded.
@@ -71,6 +77,7 @@ fn after(map: [Code], event: Event) -> List<Code> {
 fn Office.is_sound(self) -> Bool {
   var map = copy first_map, ever_used = copy first_map
   for event in @events() {
+    if event.unchanged.any(code => not map.has(code)) { return false }
     for piece in event.pieces {
       goes_on = event.pieces.any(other => other.from == piece.to)
       if not map.has(piece.from) or (ever_used.has(piece.to) and not goes_on) { return false }
@@ -117,6 +124,14 @@ fn lists_a_district_twice(event: Event) -> Bool {
   Set.of(event.pieces.map(piece => (piece.from, piece.to))).size < event.pieces.size
 }
 
+fn is_bad_table(rows: [HeadCount]) -> Bool {
+  rows.all(((from, to, people)) => from == to or people == 0) or rows.any(((from, to, _)) => {
+    people_in(rows, from, none) == 0
+      or people_in(rows, none, to) == 0
+      or (rows.any(other => other.1 == from) and people_in(rows, from, from) == 0)
+  })
+}
+
 // Whether the entry at this position reaches a report. It goes back in time from the report, to
 // all of the districts that have given it people since that change.
 fn Office.reaches(self, at: Size, year: Year, code: Code) -> Bool {
@@ -140,7 +155,7 @@ fn Office.questions(self, next: Office, at: Size, year: Year, code: Code) -> Boo
   (was, now) = (@entries[at].event, next.entries[at].event)
   is_crossed = min(was.year, now.year) <= year < max(was.year, now.year)
   (@reaches(at, year, code) or next.reaches(at, year, code))
-    and (links(was) != links(now) or is_crossed)
+    and (@entries[at].kind != next.entries[at].kind or links(was) != links(now) or is_crossed)
 }
 
 pub data Listed is Json { district: Code, first_year: Year, last_year: Year }
@@ -163,7 +178,7 @@ pub fn Office.attempt(
 ) -> Outcome {
   var next = copy self
   change(edit next)
-  if next.events().any(lists_a_district_twice) { return :malformed }
+  if next.entries.any(entry => entry.is_malformed) { return :malformed }
   if not next.is_sound() { return :unsound }
   listed = @in_question(next, at)
   if not (listed.is_empty() or keeps_reports) { return :reshapes(listed) }
@@ -191,9 +206,35 @@ pub fn Draft.entry(self, map: [Code]) -> Entry {
       [piece(a, a, 1 - Fraction(s), 1), piece(a, b, s, t), piece(b, b, 1, 1 - Fraction(t))],
       "\"from\": \"{a}\", \"to\": \"{b}\", \"share_of_from\": {s}, \"share_of_to\": {t}",
     )
+    :redrawing => return @table_entry(taken, made)
   }
 
-  Entry { event: Event { year: @year, pieces }, fields: "\"kind\": \"{@kind.name}\", {fields}" }
+  event = Event { year: @year, pieces }
+  Entry { kind: @kind, event, fields, is_malformed: lists_a_district_twice(event) }
+}
+
+// Apart from the wards, the first district goes to `made[0]`, and the others stay as they are.
+fn Draft.table_entry(self, taken: [Code], made: [Code]) -> Entry {
+  takers = made[..2] + taken[1..]
+  var rows: List<HeadCount> =
+    @wards.map(((from, to, people)) => (taken[from % taken.size], takers[to % takers.size], people))
+  for at, code in taken {
+    rows.push((code, if at == 0 { made[0] } else { code }, @cuts[at % 2].units))
+  }
+
+  listed = rows.map(
+    ((from, to, people)) => json.object()
+      .put("from", from)
+      .put("to", to)
+      .put("people", people)
+      .finish()
+  )
+  Entry {
+    kind: :redrawing,
+    event: Event.of_table(@year, rows),
+    fields: "\"pieces\": [{listed.join(", ")}]",
+    is_malformed: is_bad_table(rows),
+  }
 }
 
 fn piece(from: Code, to: Code, of_from: Fraction, of_to: Fraction) -> Piece {

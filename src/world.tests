@@ -3,12 +3,16 @@
 // out an answer.
 import ./history { Change, History }
 import ./samples
-import ./terms { Code, Count, Fraction, Share, Year }
+import ./terms { Code, Count, Fraction, People, Share, Year }
 
 pub type Pick = Int where 0 <= it <= 7
 pub type PartShare = Fraction where 0 < it < 1
 
-// A split or a merger has two parts, and up to three more.
+// A ward that a redrawing moves, between districts that are picked from its table.
+pub data Ward { from: Pick, to: Pick, people: WardPeople }
+pub type WardPeople = Int where 0 <= it <= 1_000_000_000
+
+// A split, a merger or a redrawing has two parts, and up to three more.
 pub data Step {
   kind: StepKind,
   first: Pick,
@@ -16,11 +20,12 @@ pub data Step {
   share: PartShare,
   other_share: PartShare,
   more_parts: List<(Pick, PartShare)>,
+  wards: List<Ward>,
   keeps_code: Bool,
   ends_year: Bool,
 }
 
-pub type StepKind = split | merger | transfer
+pub type StepKind = split | merger | transfer | redrawing
 
 pub const first_year = 2000
 
@@ -29,7 +34,36 @@ pub type Ground = Map<Code, List<Int>>
 
 // A piece of `from` that ends up in `to`, with its share of each.
 pub data Piece { from: Code, to: Code, of_from: F64, of_to: F64 }
-pub data Event { year: Year, pieces: List<Piece> }
+
+// The districts that a redrawing lists, but leaves unchanged, have no pieces.
+pub data Event { year: Year, pieces: List<Piece>, unchanged: List<Code> = [] }
+
+pub type HeadCount = (Code, Code, People)
+
+pub fn people_in(rows: [HeadCount], from: Code?, to: Code?) -> Int {
+  rows.filter(row => (from else row.0) == row.0 and (to else row.1) == row.1).sum(row => row.2)
+}
+
+pub fn Event.of_table(year: Year, rows: [HeadCount]) -> Event {
+  var event = Event { year, pieces: [] }
+  for (from, to) in Set.of(rows.map(row => (row.0, row.1))) {
+    people = people_in(rows, from, to)
+    (before, after) = (people_in(rows, from, none), people_in(rows, none, to))
+    if people == 0 { continue }
+    if from == to and people == before and people == after {
+      event.unchanged.push(from)
+    } else {
+      event.pieces.push(Piece {
+        from,
+        to,
+        of_from: F64(people) / F64(before),
+        of_to: F64(people) / F64(after),
+      })
+    }
+  }
+
+  event
+}
 
 // `maps` has an entry for each year from `first_year`.
 pub data World { maps: List<Ground>, events: List<Event> = [], changes: List<Change> = [] }
@@ -74,6 +108,7 @@ fn World.redraw(edit self, edit ground: Ground, step: Step) {
     :transfer => if picked.size > 1 {
       @transfer(edit ground, picked[0], picked[1], step.share, step.other_share)
     }
+    :redrawing => @move_wards(edit ground, picked, step)
   }
 }
 
@@ -112,6 +147,35 @@ fn World.transfer(edit self, edit ground: Ground, a: Code, b: Code, of_a: Share,
   (s, t) = (to_float(of_a), to_float(of_b))
   @changes.push(samples.transfer(@next_year(), a, b, of_a, of_b))
   @note(@next_year(), [(a, a, 1.0 - s, 1.0), (a, b, s, t), (b, b, 1.0, 1.0 - t)])
+}
+
+// Each ward that has people is a plot. The rest of a district stays, unless it's the first and
+// gives up its code, in which case that goes to a neighbor or to a new district.
+fn World.move_wards(edit self, edit ground: Ground, listed: [Code], step: Step) {
+  going_on = if step.keeps_code { listed } else { listed[1..] }
+  new_codes: List<Code> = ["New{@events.size}", "new{@events.size}"]
+  takers = going_on + new_codes
+  var rows = List<HeadCount>(), redrawn = Ground()
+  for ward in step.wards.first_items(6) {
+    (from, to) = (listed[ward.from % listed.size], takers[ward.to % takers.size])
+    if ward.people == 0 and going_on.has(to) { rows.push((from, to, 0)) }
+    if ward.people == 0 or ground[from].size == 1 { continue }
+    redrawn.get_or_insert(to, []).push(ground[from].remove(0))
+    rows.push((from, to, ward.people))
+  }
+
+  for at, from in listed {
+    to = if going_on.has(from) { from } else { takers[step.second % takers.size] }
+    redrawn.get_or_insert(to, [])
+      .append(ground.swap_remove(from) else panic("it was picked from the map"))
+    rows.push((from, to, step.share.units + at))
+  }
+
+  for code, plots in redrawn { ground[code] = plots }
+  event = Event.of_table(@next_year(), rows)
+  if event.pieces.is_empty() { return }
+  @changes.push(samples.redrawing(@next_year(), rows))
+  @events.push(event)
 }
 
 fn World.note(edit self, year: Year, pieces: [(Code, Code, F64, F64)]) {
