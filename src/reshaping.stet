@@ -124,13 +124,20 @@ fn without_unchanged(flows: [Flow]) -> List<Flow> {
   claim result == flows.filter(flow => not is_unchanged(flows, flow.to))
 
   var unchanged = Set.of(flows.filter(flow => flow.from == flow.to).map(flow => flow.to))
-  for flow in flows {
+  for at, flow in flows {
+    invariant every code: Code {
+      unchanged.has(code)
+        == (is_unchanged(flows[..at], code)
+          and any each in flows { each.from == code and each.to == code })
+    }
+
     if flow.from != flow.to {
       unchanged.swap_remove(flow.from)
       unchanged.swap_remove(flow.to)
     }
   }
 
+  prove every flow in flows { unchanged.has(flow.to) == is_unchanged(flows, flow.to) }
   flows.filter(flow => not unchanged.has(flow.to))
 }
 
