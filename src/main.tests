@@ -1357,12 +1357,14 @@ fn set_up_team(name: Str) -> Customer {
   expect register(gia, [a, b, "idle-{name}"], region: name).status() == 201
   expect register(gia, ["spare-{name}"], is_on_first_map: false, region: name).status() == 201
 
-  // The test repeats these requests, and a transfer can be made any number of times.
+  // The test repeats these requests, and these changes can be made any number of times.
   transfer = transfer_to_c.replace(`"D"`, json.quote(a)).replace(`"C"`, json.quote(b))
   id = gia.post("/changes", transfer).int_at("id")
   expect gia.put("/changes/{id}", transfer).status() == 204
   expect gia.post("/changes?keep_reports=true", transfer).status() == 201
   expect gia.put("/changes/{id}?keep_reports=true", transfer).status() == 204
+  counted = redrawing("{a}>{a} 9, {a}>{b} 1, {b}>{b} 9")
+  expect gia.put("/changes/{gia.post("/changes", counted).int_at("id")}", counted).status() == 204
   expect gia.delete("/districts/spare-{name}").status() == 204
   description = json.object().put("name", name).put("region", name).finish()
   expect gia.put("/districts/idle-{name}", description).status() == 204
