@@ -1,9 +1,9 @@
 # Districts That Changed Shape
 
-An HTTP service on Postgres that follows districts through splits, mergers and transfers, so that
-counts from different years can be compared on one map. Geographers record the changes, regional
-staff submit yearly totals, and analysts get a series on any year's districts, along with the
-smallest groups of districts that need no estimation. NOTES.md has the choices behind it.
+An HTTP service on Postgres that follows districts through splits, mergers, transfers and whole
+redrawings, so that counts from different years can be compared on one map. Geographers record the
+changes, regional staff submit yearly totals, and analysts get a series on any year's districts, along
+with the smallest groups of districts that need no estimation. NOTES.md has the choices behind it.
 
 ## Running it
 It needs Postgres 14 or later. `stet build` writes the program to tmp/main.
@@ -79,11 +79,42 @@ A2 has 25% of D's population. The people who move from D to C are 10% of D befor
 A refusal is JSON with an `error`, and often a `code` and the `district` or `field` at fault. To
 retry a write safely, send it with an `Idempotency-Key` header.
 
+## Redrawings
+The fourth kind of change is a table of head counts, such as a row for each ward:
+
+```json
+{"kind": "redrawing", "year": 2020, "pieces": [
+  {"from": "A", "to": "A", "people": 6000}, {"from": "A", "to": "N", "people": 3000},
+  {"from": "B", "to": "B", "people": 4000}, {"from": "B", "to": "N", "people": 1000}]}
+```
+
+A piece is the people who were in `from` before, and are in `to` after. The pieces account for all of
+each district that they name, and those of the same pair are added together. A count goes forward by
+a pair's part of all the people in its `from`, and back by its part of all in its `to`. So N gets a
+third of A's count and a fifth of B's, and three quarters of N's goes back to A.
+
+A district that's only a `from` ends, and one that's only a `to` is new, so a lone piece changes a
+code. The table may cover the whole country. A district that keeps all of its people and takes no
+others is *unchanged*, and its figures and reports aren't affected.
+
+`people` is a whole number, 0 or more. After a malformed piece, these get 400, in this order:
+
+| Code | When |
+|-|-|
+| `too_many_people` | The pieces add up to over 10^10 |
+| `no_people` | A `district` is named as a `from`, or as a `to`, and has no people on that side |
+| `nobody_stays` | A `district` is on both sides, but keeps none of its own people |
+| `nothing_changes` | There are no pieces, or every district is unchanged |
+
+Of several districts, the first by code is named. `GET /changes` gives a redrawing `pieces` in place
+of `flows`: each pair that has people, with their sum, in order of `from` and then `to`.
+
 ## Changes that are recorded late
 A report that's already in may be for its district's old shape, and the service can't tell. A change
 *reaches* a report, of any measure, if the report's year is the change's or later, and its district
 came out of the change, or by that year has taken people from such a district through any chain of
-later changes. Both sides of a transfer come out of it. An edit puts these reports in question:
+later changes. Both sides of a transfer come out of it, and so does each `to` of a redrawing, unless
+it's unchanged. An edit puts these reports in question:
 
 | Edit | Reports in question |
 |-|-|
@@ -92,8 +123,11 @@ later changes. Both sides of a transfer come out of it. An edit puts these repor
 | Correcting one | Both |
 | Correcting only its year or shares | Of both, those from the earlier of its two years up to, but not including, the later. So none, for shares alone |
 
-If there are any, the request changes nothing, and gets 409 `reshaped_reports`. That lists each of
-their districts in order of code, with its first and last year in question:
+A redrawing's correction is of the last kind if it's still a redrawing that links the same pairs,
+leaving aside unchanged districts.
+
+If there are any reports in question, the request changes nothing, and gets 409 `reshaped_reports`.
+That lists each of their districts in order of code, with its first and last year in question:
 
 ```json
 "reports": [{"district": "A", "first_year": 2020, "last_year": 2021}]
@@ -124,7 +158,12 @@ They say what a reply holds, and not that there is one. For any history, it's **
   no smaller groups could say that. A group's figure draws on just the districts that it lists, and
   is never an estimate.
 - The function that divides a count gives each part its share by weight, rounded down or up.
-  Working out the weights from the shares is only tested.
+  Working out the weights from the shares or head counts is only tested.
+
+It's **proved** that a redrawing's table passes its own checks just when it has none of the four
+faults above. It then comes down to one flow for each pair that has people, with their sum, and no
+others, whatever the order of its rows or how a pair is spread over them. Which fault is reported,
+and storing the flows and reading them back, are only tested.
 
 One function edits the history, one adds reports and one withdraws them, and a route that takes
 those tables from src/access.stet in any other way doesn't compile. It's **proved** that a report is
@@ -143,14 +182,15 @@ nothing until its transaction has looked up the caller's token again. That the l
 revoked or replaced token is only tested.
 
 These are **checked at run time**:
-- Postgres refuses any commit, even one by hand, that leaves a change's shares not adding up to 1.
+- Postgres refuses any commit, even one by hand, that leaves a change's shares not adding up to 1,
+  or gives shares to a redrawing or head counts to any other kind.
 - A series fails with 500 if a report isn't on its year's map, as after an edit of the database by
   hand. The proof of the total relies on that check.
 
 The rest is **only tested**:
 - Turning a split, a merger or a transfer into flows, and how close an estimate is to its shares.
-  Generated countries, with up to five parts in a change, are compared with a plain model and with
-  what really happened on their land. So is that no group is empty.
+  Generated countries, with any mix of the four kinds and up to five parts in a change, are compared
+  with a plain model and with what really happened on their land. So is that no group is empty.
 - The SQL, the JSON and the choice of a series' years. Generated runs of changes, corrections,
   removals, reports and moves between regions are sent to the server and to a plain model.
 - That no edit leaves a report standing for other land, unless it keeps the reports or only moves a
@@ -163,3 +203,6 @@ The rest is **only tested**:
   split into 10,000 parts. With 10,000 districts that series takes about 3 s. One that needs over
   2 GiB, as with 50,000, is refused with 507. test/long_lists.py sends and corrects 50,000 reports,
   and a split with as many parts, and has a late change refused for all of them.
+  test/whole_redrawing.py checks 30,000 pieces among 3,000 districts against exact fractions.
+  Recording them takes about 1 s, and a ten-year series 0.2 s. Across four such tables it takes 0.5 s
+  if people only move to neighbors, and up to 6 s if they're scattered over the whole country.
