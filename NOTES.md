@@ -3,7 +3,7 @@
 ## Open questions about the spec
 - **Should a redrawing's request be allowed over 2 MB?** We say no, since the ticket leaves that limit
   as it is. It holds 30,000 pieces if codes have up to about 15 characters, and about 20,000 with the
-  longest codes. A larger table gets 413, and fits again if each pair's wards are added up first.
+  longest codes. A larger table gets 413, but may fit if each pair's wards are added up first.
 
 ## Rules that must always hold
 1. Putting a year's counts on another year's map never gains or loses one: the whole numbers add up
