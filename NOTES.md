@@ -1,9 +1,10 @@
 # Notes
 
 ## Open questions about the spec
-- **Should a redrawing's request be allowed over 2 MB?** We say no, since the ticket leaves that limit
-  as it is. It holds 30,000 pieces if codes have up to about 15 characters, and about 20,000 with the
-  longest codes. A larger table gets 413, but may fit if each pair's wards are added up first.
+- **Is a region's figure an estimate whenever one of its districts' is?** The ticket doesn't say. We
+  say no, by rule 2. If A splits and both parts are in `north`, each part is an estimate, but `north`
+  has all of A's count whatever the shares were, so it's exact. It's an estimate only if a count is
+  divided between it and another region.
 
 ## Rules that must always hold
 1. Putting a year's counts on another year's map never gains or loses one: the whole numbers add up
@@ -23,6 +24,9 @@
     a figure an estimate or incomplete, or a group larger.
 11. The order of a redrawing's pieces, and how a pair's people are spread over rows, never change a
     series.
+12. Any number that's given for a region is exactly the sum of its districts' numbers in the same
+    reply.
+13. Each district of the chosen map counts toward one region, once.
 
 ## Other rules
 - Each job is a role. Regional staff report only for their own region, an admin hands out the
@@ -71,4 +75,4 @@
   of its reports, and only the latest submission is kept.
 - Codes are 1 to 32 ASCII letters, digits, `-`, `_` or `.`, and don't begin with `.`. Case matters.
   Names have up to 200 characters, years have four digits, a count is 0 to 10^12, and a request's
-  body is at most 2 MB.
+  body is at most 2 MB, even a redrawing's.
