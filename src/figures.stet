@@ -1,5 +1,7 @@
-// Turns a year's reports into figures. Every number that an analyst sees is made by `convert`.
+// Turns a year's reports into figures. Every number that an analyst sees is made by `convert`, or
+// is a sum of those by `add_up`.
 import ./crosswalk { Portion }
+import ./regions { Regions }
 import ./terms { Code, Count }
 
 // A district's report, or none if it's missing, and the figures that it's shared among.
@@ -213,4 +215,28 @@ fn divide(count: Count, portions: [Portion]) -> List<Int> {
   parts = Whole.units(count).split_by_weights(portions.map(portion => portion.weight))
     else panic("every weight is positive")
   parts.map(part => part.units)
+}
+
+// ## Regions
+
+// Returns a figure for each region. `districts` is what `convert` made of these sources.
+pub fn add_up(districts: [Figure], sources: [Source], regions: Regions) -> List<Figure> {
+  var totals = List.filled(regions.codes.size, Figure {})
+  for at, district in districts { totals[regions.numbers[at]].reported += district.reported }
+
+  // The districts' labels won't do, since a count that's divided within a region is all there.
+  for source in sources { label(edit totals, source, regions) }
+  totals
+}
+
+fn label(edit totals: List<Figure>, source: Source, regions: Regions) {
+  first = regions.numbers[source.portions[0].target]
+  is_divided = source.portions.any(portion => regions.numbers[portion.target] != first)
+  for portion in source.portions {
+    edit total = totals[regions.numbers[portion.target]]
+    if is_divided { total.is_estimate = true }
+    if source.count is none and total.missing.last() != source.district {
+      total.missing.push(source.district)
+    }
+  }
 }
