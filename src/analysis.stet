@@ -12,6 +12,7 @@ import ./figures { Figure }
 import ./groups { Groups }
 import ./history { History }
 import ./measures
+import ./regions { Regions }
 import ./series { Reports, draws_on, needs_dividing, origins }
 import ./terms { Code, Count, Name, Year }
 
@@ -94,6 +95,7 @@ fn Point.of(year: Year, figure: Figure) -> Point {
 }
 
 data DistrictSeries is Json { code: Code, name: Name, region: Code, series: List<Point> = [] }
+data RegionSeries is Json { region: Code, series: List<Point> = [] }
 data GroupPoint is Json { point: format.Flat<Point>, districts: List<Code> }
 data GroupSeries is Json { series: List<GroupPoint> = [] }
 
@@ -101,6 +103,7 @@ data Series is Json {
   map: Year,
   national: List<Point>,
   districts: List<DistrictSeries>,
+  regions: List<RegionSeries>,
   groups: List<GroupSeries>,
 }
 
@@ -168,19 +171,24 @@ fn series_of(atlas: Atlas, years: [Reports], map_year: Year) -> Series {
   )
 
   groups = Groups.of(atlas.history, years[0].year, years[years.size - 1].year)
+  MapSeries { districts, regions } = map_series(atlas, years, map_year)
   Series {
     map: map_year,
     national: years.map(reports => Point.of(reports.year, series.national(atlas.history, reports))),
-    districts: district_series(atlas, years, map_year),
+    districts,
+    regions,
     groups: group_series(atlas.history, years, groups),
   }
 }
 
-fn district_series(atlas: Atlas, years: [Reports], map_year: Year) -> List<DistrictSeries> {
+data MapSeries { districts: List<DistrictSeries>, regions: List<RegionSeries> }
+
+// Districts and regions are worked out together, since they share each year's crosswalk.
+fn map_series(atlas: Atlas, years: [Reports], map_year: Year) -> MapSeries {
   spec history = atlas.history
   spec targets = history.map_of(map_year)
-  claim result.map(district => district.code) == targets
-  claim every district in result {
+  claim result.districts.map(district => district.code) == targets
+  claim every district in result.districts {
     district.series.size == years.size and every at, reports in years {
       is_district_point(district.series[at], history, reports, map_year, district.code)
     }
@@ -188,13 +196,16 @@ fn district_series(atlas: Atlas, years: [Reports], map_year: Year) -> List<Distr
 
   claim every at, reports in years {
     if not reports.lack_any(history.map_of(reports.year)) {
-      result.sum(district => district.series[at].count else 0) == reports.total()
+      result.districts.sum(district => district.series[at].count else 0) == reports.total()
     }
   }
 
   var districts = atlas.map_of(map_year).map(district => {
     DistrictSeries { code: district.code, name: district.name, region: district.region }
   })
+
+  regions = Regions.of(districts.map(district => district.region))
+  var totals = regions.codes.map(region => RegionSeries { region })
 
   for done, reports in years {
     invariant districts.map(district => district.code) == targets
@@ -210,9 +221,10 @@ fn district_series(atlas: Atlas, years: [Reports], map_year: Year) -> List<Distr
       }
     }
 
-    points = district_points(atlas.history, reports, map_year)
-    spec (before, added) = (districts, points)
-    add_points(edit districts, points)
+    points = map_points(atlas.history, reports, map_year, regions)
+    spec (before, added) = (districts, points.districts)
+    add_points(edit districts, points.districts)
+    add_region_points(edit totals, points.regions)
     prove every at in 0..done {
       districts.map(district => district.series[at].count else 0)
         == before.map(district => district.series[at].count else 0)
@@ -222,7 +234,7 @@ fn district_series(atlas: Atlas, years: [Reports], map_year: Year) -> List<Distr
       == added.map(point => point.count else 0)
   }
 
-  districts
+  MapSeries { districts, regions: totals }
 }
 
 fn add_points(edit districts: List<DistrictSeries>, take points: List<Point>) {
@@ -235,18 +247,24 @@ fn add_points(edit districts: List<DistrictSeries>, take points: List<Point>) {
   for at, point in take points { districts[at].series.push(point) }
 }
 
-fn district_points(history: History, reports: Reports, map_year: Year) -> List<Point> {
+fn add_region_points(edit regions: List<RegionSeries>, take points: List<Point>) {
+  for at, point in take points { regions[at].series.push(point) }
+}
+
+data MapPoints { districts: List<Point>, regions: List<Point> }
+
+fn map_points(history: History, reports: Reports, map_year: Year, regions: Regions) -> MapPoints {
   spec targets = history.map_of(map_year)
-  claim result.size == targets.size and every at, code in targets {
-    is_district_point(result[at], history, reports, map_year, code)
+  claim result.districts.size == targets.size and every at, code in targets {
+    is_district_point(result.districts[at], history, reports, map_year, code)
   }
 
   claim if not reports.lack_any(history.map_of(reports.year)) {
-    result.sum(point => point.count else 0) == reports.total()
+    result.districts.sum(point => point.count else 0) == reports.total()
   }
 
-  figures = series.on_map(history, reports, map_year)
-  points = figures.map(figure => Point.of(reports.year, figure))
+  figures = series.on_map(history, reports, map_year, regions)
+  points = figures.districts.map(figure => Point.of(reports.year, figure))
   prove if not reports.lack_any(history.map_of(reports.year)) {
     every code in targets {
       not reports.lack_any(origins(history, reports.year, map_year, code))
@@ -254,10 +272,13 @@ fn district_points(history: History, reports: Reports, map_year: Year) -> List<P
   }
 
   prove if not reports.lack_any(history.map_of(reports.year)) {
-    points.map(point => point.count else 0) == figures.map(figure => figure.known())
+    points.map(point => point.count else 0) == figures.districts.map(figure => figure.known())
   }
 
-  points
+  MapPoints {
+    districts: points,
+    regions: figures.regions.map(figure => Point.of(reports.year, figure)),
+  }
 }
 
 spec fn are_group_series(

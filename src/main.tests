@@ -1077,6 +1077,119 @@ test "an unchanged district has to stay on the map until its redrawing is correc
   })
 }
 
+// ## Regions
+
+const rows_for_regions: Sql = """
+  insert into account (name, role, region)
+    values ('gia', 'geographer', null), ('nia', 'reporter', 'north'), ('sam', 'reporter', 'south');
+  insert into measure values ('visits', 'Clinic visits');
+  insert into district values
+    ('A', 'A', 'north', true), ('B', 'B', 'north', true), ('C', 'C', 'south', true),
+    ('M', 'M', 'south', false), ('E', 'E', 'east', false)
+  """
+
+// The scene gets the geographer, and the reporters for the north and the south.
+fn with_regions(scene: fn(TestClient, TestClient, TestClient)) {
+  test_db.run(main, database.Migrations.steps, inserts: [rows_for_regions], () => {
+    scene(signed_in("gia", 2), signed_in("nia", 3), signed_in("sam", 4))
+  })
+}
+
+fn move_district(geographer: TestClient, code: Str, region: Str) {
+  body = json.object().put("name", "Moved").put("region", region).finish()
+  expect geographer.put("/districts/{code}", body).status() == 204
+}
+
+// Each region's figures, year by year, such as "north=30,~36 south=5,?".
+fn regions_in(reply: Reply) -> Text {
+  shown = List.filled_by(reply.int_at("regions.size"), i => {
+    path = "regions.{i}.series"
+    years = List.filled_by(reply.int_at("{path}.size"), at => figure_at(reply, "{path}.{at}"))
+    "{reply.text_at("regions.{i}.region")}={years.join(",")}"
+  })
+
+  shown.join(" ")
+}
+
+test "a series has each region's total, and a district that's moved takes all of its years along" {
+  with_regions((gia, nia, sam) => {
+    for (year, a, b, c) in [(2019, 10, 20, 5), (2020, 11, 0, 0)] {
+      expect submit(nia, year, [("A", a), ("B", b)]).status() == 204
+      expect submit(sam, year, [("C", c)]).status() == 204
+    }
+
+    expect regions_in(series_on(2020)) == "north=30,11 south=5,0"
+    expect series_on(2020).json_at("regions.0.series.0")
+      == `{"year":2019,"count":30,"is_estimate":false,"is_complete":true,"missing":[]}`
+
+    move_district(gia, "B", "West")
+    for client in [admin(), gia, sam, add_account("ana", "analyst")] {
+      expect regions_in(client.get("/measures/visits/series?from=2019&to=2020"))
+        == "West=20,0 north=10,11 south=5,0"
+    }
+  })
+}
+
+test "a region's districts are those of the chosen map, in every year" {
+  with_regions((gia, nia, sam) => {
+    merger = """
+      \{"kind": "merger", "year": 2020, "into": "M",
+       "from": [\{"district": "B", "share": 0.8}, \{"district": "C", "share": 0.2}]}
+      """
+    expect gia.post("/changes", merger).status() == 201
+    expect submit(nia, 2019, [("A", 10), ("B", 20)]).status() == 204
+    expect submit(sam, 2019, [("C", 5)]).status() == 204
+    expect submit(nia, 2020, [("A", 12)]).status() == 204
+    expect submit(sam, 2020, [("M", 30)]).status() == 204
+    expect regions_in(series_on(2020)) == "north=10,12 south=25,30"
+    expect regions_in(series_on(2019)) == "north=30,~36 south=5,~6"
+  })
+}
+
+test "a region's estimate is the sum of its districts' rounded numbers" {
+  with_regions((gia, nia, sam) => {
+    expect gia.post("/changes", redrawing("A>A 2, A>E 1, B>B 2, B>E 1")).status() == 201
+    expect submit(nia, 2019, [("A", 10), ("B", 10)]).status() == 204
+    expect submit(sam, 2019, [("C", 5)]).status() == 204
+    path = "/measures/visits/series?from=2019&to=2019"
+    expect regions_in(gia.get("{path}&map=2020")) == "east=~6 north=~14 south=5"
+    expect regions_in(gia.get("{path}&map=2019")) == "north=20 south=5"
+  })
+}
+
+test "a region's total may be over the most that a district can report" {
+  with_regions((gia, nia, sam) => {
+    expect submit(nia, 2019, [("A", 1_000_000_000_000), ("B", 1_000_000_000_000)]).status() == 204
+    expect submit(sam, 2019, [("C", 1)]).status() == 204
+    expect regions_in(gia.get("/measures/visits/series?from=2019&to=2019&map=2020"))
+      == "north=2000000000000 south=1"
+  })
+}
+
+test "a region that has all the parts of a divided count is exact, until one is moved out" {
+  with_regions((gia, nia, _) => {
+    move_district(gia, "E", "north")
+    expect gia.post("/changes", split_in(2020, "A", "A", "E")).status() == 201
+    expect submit(nia, 2019, [("A", 11), ("B", 20)]).status() == 204
+    expect figures_in(series_on(2020), 0) == "A=~7 B=20 C=? E=~4"
+    expect regions_in(series_on(2020)) == "north=31,? south=?,?"
+
+    move_district(gia, "E", "east")
+    expect regions_in(series_on(2020)) == "east=~4,? north=~27,? south=?,?"
+  })
+}
+
+test "a region that draws on missing reports has no number, and names each once, in order" {
+  with_regions((gia, nia, _) => {
+    expect gia.post("/changes", redrawing("A>A 1, A>M 1, C>C 1, C>M 1")).status() == 201
+    expect submit(nia, 2019, [("B", 20)]).status() == 204
+    reply = series_on(2020)
+    expect regions_in(reply) == "north=~?,? south=~?,?"
+    expect reply.json_at("regions.0.series.0.missing") == `["A"]`
+    expect reply.json_at("regions.1.series.0.missing") == `["A","C"]`
+  })
+}
+
 // ## The whole service against a model
 
 // `ids` has the server's id for each of the model's entries.
@@ -1184,8 +1297,7 @@ fn Trial.act(edit self, action: Action) {
     }
     :withdraw(region, year, pick) => @withdraw(region, year, code_at(pick))
     :move(pick, region) => {
-      body = json.object().put("name", "Moved").put("region", region.name).finish()
-      expect @gia.put("/districts/{code_at(pick)}", body).status() == 204
+      move_district(@gia, code_at(pick), region.name)
       if region is :south {
         @model.southern.add(code_at(pick))
       } else {

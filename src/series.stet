@@ -1,10 +1,11 @@
-// A year's figures: for the districts of a chosen map, for groups, and for the nation.
+// A year's figures: for the districts and regions of a chosen map, for groups, and for the nation.
 part proofs/series
 
 import ./crosswalk { Crosswalk, Portion, is_well_formed, leads_to, overlaps }
 import ./figures { Figure, Source, feeds, lacks, whole_count_for }
 import ./groups { Groups }
 import ./history { History }
+import ./regions { Regions }
 import ./terms { Code, Count, Year }
 
 // One year's reports. A district that has no entry is missing.
@@ -48,22 +49,25 @@ pub spec fn needs_dividing(history: History, year: Year, map_year: Year, distric
 
 // ## Making them
 
-// Returns a figure for each district of `history.map_of(map_year)`, in that order.
-pub fn on_map(history: History, reports: Reports, map_year: Year) -> List<Figure> {
+pub data MapFigures { districts: List<Figure>, regions: List<Figure> }
+
+// Returns a figure for each district of `history.map_of(map_year)`, in that order, and one for each
+// of that map's regions.
+pub fn on_map(history: History, reports: Reports, map_year: Year, regions: Regions) -> MapFigures {
   spec targets = history.map_of(map_year)
-  claim result.size == targets.size
+  claim result.districts.size == targets.size
 
   // Nothing that was reported is gained or lost.
-  claim result.sum(figure => figure.known()) == reports.total()
+  claim result.districts.sum(figure => figure.known()) == reports.total()
 
   // Each district's figure draws on just the districts that its people were in that year.
   claim every at, district in targets {
-    draws_on(result[at], reports, origins(history, reports.year, map_year, district))
+    draws_on(result.districts[at], reports, origins(history, reports.year, map_year, district))
   }
 
   // It's an estimate just when one of those has to be divided.
   claim every at, district in targets {
-    result[at].is_estimate == needs_dividing(history, reports.year, map_year, district)
+    result.districts[at].is_estimate == needs_dividing(history, reports.year, map_year, district)
   }
 
   routes = crosswalk.between(history, reports.year, map_year)
@@ -84,7 +88,9 @@ pub fn on_map(history: History, reports: Reports, map_year: Year) -> List<Figure
     is_divided_if_it_leads_elsewhere(routes, targets.size, code, at)
   }
 
-  carry(history, reports, routes, history.map_of(map_year).size)
+  districts = carry(history, reports, routes, regions.numbers.size)
+  totals = figures.add_up(districts, sources_of(history, reports, routes), regions)
+  MapFigures { districts, regions: totals }
 }
 
 // Returns a figure for each group. The year has to be one of those that the groups were made for.

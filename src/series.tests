@@ -11,6 +11,11 @@ fn reports_of(world: World, year: Year, scale: Int, silent: [u8]) -> Reports {
   reports
 }
 
+fn by_district(world: World, reports: Reports, map_year: Year) -> List<Figure> {
+  one_region = Regions.of(List.filled(world.ground(map_year).size, Code("all")))
+  on_map(world.history(), reports, map_year, one_region).districts
+}
+
 type Scale = Int where 0 <= it <= 1_000_000_000
 
 test "every year on every map agrees with following each district by hand" (
@@ -27,7 +32,7 @@ test "every year on every map agrees with following each district by hand" (
 }
 
 fn check_by_hand(world: World, reports: Reports, map_year: Year) {
-  found = on_map(world.history(), reports, map_year)
+  found = by_district(world, reports, map_year)
   targets = world.ground(map_year).keys().sorted()
   spreads = world.ground(reports.year)
     .keys()
@@ -59,7 +64,7 @@ test "a figure that's called exact is what really happened there" (
   world = World.of(steps)
   for year in world.years() {
     for map_year in world.years() {
-      found = on_map(world.history(), reports_of(world, year, scale, silent), map_year)
+      found = by_district(world, reports_of(world, year, scale, silent), map_year)
       for at, code in world.ground(map_year).keys().sorted() {
         if not found[at].is_estimate and found[at].count() is some(count) {
           expect count == true_count(world.ground(map_year)[code], year, scale)
@@ -79,7 +84,7 @@ test "every map has the true national total" (steps: List<Step>, scale: Scale) {
     expect national(world.history(), reports_of(world, year, scale, [0])).count() is none
 
     for map_year in world.years() {
-      found = on_map(world.history(), reports, map_year)
+      found = by_district(world, reports, map_year)
       expect found.sum(figure => figure.count() else panic("every district reported")) == total
     }
   }
