@@ -1350,6 +1350,8 @@ fn check_series(model: Office, map_year: Year) {
   reply = admin().get("/measures/visits/series?from=2000&to=2002&map={map_year}")
   targets = model.map_of(map_year)
   expect reply.int_at("districts.size") == targets.size
+  regions = Region.all.filter(region => targets.any(code => model.region_of(code) == region))
+  expect reply.int_at("regions.size") == regions.size
   for year_at, year in office.years {
     map = model.map_of(year)
     check_point(reply, "national.{year_at}", model, year, map.map(code => (code, 1.0)), 0)
@@ -1363,6 +1365,19 @@ fn check_series(model: Office, map_year: Year) {
       check_point(reply, "districts.{at}.series.{year_at}", model, year, shares, divided)
     }
 
+    for at, region in regions {
+      path = "regions.{at}.series.{year_at}"
+      members = targets.filter(code => model.region_of(code) == region)
+      feeding = spreads.filter(((_, spread)) => members.any(code => spread.has(code)))
+      missing = feeding.map(((code, _)) => code).filter(code => not model.counts.has((year, code)))
+      is_shared = feeding.any(((_, spread)) => spread.any((code, _) => not members.has(code)))
+      total = if missing.is_empty() { "{total_of(reply, members, year_at)}" } else { "?" }
+      expect reply.text_at("regions.{at}.region") == region.name
+      expect reply.int_at("{path}.year") == year
+      expect reply.json_at("{path}.missing") == json.encode(missing)
+      expect figure_at(reply, path) == if is_shared { "~{total}" } else { total }
+    }
+
     var grouped = List<Code>()
     for at in 0..reply.int_at("groups.size") {
       path = "groups.{at}.series.{year_at}"
@@ -1373,6 +1388,14 @@ fn check_series(model: Office, map_year: Year) {
 
     expect grouped.sorted() == map
   }
+}
+
+// What an analyst would get by adding up these districts' numbers in a spreadsheet.
+fn total_of(reply: Reply, codes: [Code], year_at: Int) -> Int {
+  List
+    .filled_by(reply.int_at("districts.size"), at => "districts.{at}")
+    .filter(path => codes.has(reply.text_at("{path}.code")))
+    .sum(path => reply.int_at("{path}.series.{year_at}.count"))
 }
 
 // The point has these shares of these districts' counts, of which `divided` are rounded.

@@ -74,6 +74,52 @@ test "a figure that's called exact is what really happened there" (
   }
 }
 
+// The picks put the chosen map's districts, in order, into these regions.
+const some_regions: List<Code> = ["north", "south", "West"]
+
+test "a region agrees with following each district by hand, and if exact, with what happened" (
+  steps: List<Step>,
+  scale: Scale,
+  silent: List<u8>,
+  picks: [u8; 7],
+) {
+  world = World.of(steps)
+  for map_year in world.years() {
+    placed = List.filled_by(world.ground(map_year).size, at => some_regions[picks[at % 7] % 3])
+    for year in world.years() {
+      check_regions(world, reports_of(world, year, scale, silent), map_year, placed, scale)
+    }
+  }
+}
+
+fn check_regions(world: World, reports: Reports, map_year: Year, placed: [Code], scale: Int) {
+  found = on_map(world.history(), reports, map_year, Regions.of(placed))
+  targets = world.ground(map_year).keys().sorted()
+  spreads = world.ground(reports.year)
+    .keys()
+    .sorted()
+    .map(code => (code, world.follow(code, reports.year, map_year).keys()))
+  listed = some_regions.filter(region => placed.has(region)).sorted()
+  expect found.regions.size == listed.size
+
+  for number, figure in found.regions {
+    positions = List.filled_by(targets.size, at => at).filter(at => placed[at] == listed[number])
+    members = positions.map(at => targets[at])
+    feeding = spreads.filter(((_, spread)) => spread.any(code => members.has(code)))
+    expect figure.is_estimate
+      == feeding.any(((_, spread)) => spread.any(code => not members.has(code)))
+    expect figure.missing
+      == feeding.map(((code, _)) => code).filter(code => not reports.counts.has(code))
+
+    counts = positions.filter_map(at => found.districts[at].count())
+    expect figure.count() == if counts.size < members.size { none } else { counts.sum() }
+    if not figure.is_estimate and figure.count() is some(count) {
+      land = members.flat_map(code => copy world.ground(map_year)[code])
+      expect count == true_count(land, reports.year, scale)
+    }
+  }
+}
+
 test "every map has the true national total" (steps: List<Step>, scale: Scale) {
   world = World.of(steps)
   for year in world.years() {
