@@ -1,6 +1,6 @@
 #!/usr/bin/env python3
 """Runs the built program on a large country over the longest series, and checks its figures
-against exact fractions. DISTRICTS and CHANGES set other sizes."""
+against exact fractions. DISTRICTS, CHANGES and REGIONS set other sizes."""
 import os
 import random
 from fractions import Fraction
@@ -9,6 +9,7 @@ from service import ADMIN, add_account, call, with_server
 
 DISTRICTS = int(os.environ.get("DISTRICTS", 3000))
 CHANGES = int(os.environ.get("CHANGES", 200))
+REGIONS = int(os.environ.get("REGIONS", 30))
 YEARS = range(1925, 2025)
 MAX_COUNT = 10**12
 rng = random.Random(1)
@@ -78,6 +79,24 @@ def check_series(series, reports, events, map_year):
             assert error < slack[code] if figure["is_estimate"] else error == 0, (year, code)
 
 
+def move_into_regions(geographer, codes):
+    """Gives each region a run of neighbors. Districts that have ended stay in "all"."""
+    for at, code in enumerate(codes):
+        description = {"name": code, "region": f"R{at * REGIONS // len(codes)}"}
+        call(geographer, "PUT", f"/districts/{code}", description, "region")
+
+
+def check_regions(series):
+    members = {}
+    for district in series["districts"]:
+        members.setdefault(district["region"], []).append(district["series"])
+    assert [region["region"] for region in series["regions"]] == sorted(members)
+    for region in series["regions"]:
+        for total, *figures in zip(region["series"], *members[region["region"]], strict=True):
+            assert total["count"] == sum(figure["count"] for figure in figures)
+            assert not total["is_estimate"] or any(figure["is_estimate"] for figure in figures)
+
+
 def check_many_parts(geographer, analyst, code, count):
     """Splits a district into 10,000 and merges those again, after the last of the years. Work that
     grows with the square of a change's size, as a database rule's can, would run out of time."""
@@ -130,9 +149,13 @@ def run():
     assert len(call(analyst, "GET", "/districts")["districts"]) == DISTRICTS + CHANGES
     assert len(call(analyst, "GET", f"/maps/{YEARS[-1]}")["districts"]) == len(codes)
     assert call(analyst, "GET", f"/measures/visits/reports/{YEARS[-1]}")["missing"] == []
+
+    move_into_regions(geographer, codes)
     for map_year in [YEARS[0], YEARS[-1]]:
         path = f"/measures/visits/series?from={YEARS[0]}&to={YEARS[-1]}&map={map_year}"
-        check_series(call(analyst, "GET", path), reports, events, map_year)
+        series = call(analyst, "GET", path)
+        check_series(series, reports, events, map_year)
+        check_regions(series)
 
     code, count = next((c, n) for c, n in reports[YEARS[-1]].items() if n % 10_000)
     check_many_parts(geographer, analyst, code, count)
