@@ -1,4 +1,6 @@
 // The route that gives analysts a series.
+part proofs/analysis
+
 import error
 import format
 import json { Json }
@@ -8,12 +10,14 @@ import server/http { SignedIn }
 import server/verbs { Verbs }
 import ./access { Bearer }
 import ./atlas { Atlas }
-import ./figures { Figure }
+import ./figures { Figure, has_gap_in, known_in }
 import ./groups { Groups }
 import ./history { History }
 import ./measures
-import ./regions { Regions }
-import ./series { Reports, draws_on, needs_dividing, origins }
+import ./regions { Regions, is_ascending }
+import ./series {
+  Reports, draws_on, needs_dividing, origins, region_needs_dividing, region_origins,
+}
 import ./terms { Code, Count, Name, Year }
 
 pub fn add_routes(edit router: http.Router<Bearer>) {
@@ -118,6 +122,18 @@ spec fn is_district_point(
     and point.is_estimate == needs_dividing(history, reports.year, map_year, code)
 }
 
+spec fn is_region_point(
+  point: Point,
+  history: History,
+  reports: Reports,
+  map_year: Year,
+  regions: Regions,
+  number: Int,
+) -> Bool {
+  point.draws_on(reports, region_origins(history, reports.year, map_year, regions, number))
+    and point.is_estimate == region_needs_dividing(history, reports.year, map_year, regions, number)
+}
+
 spec fn is_group_point(
   point: GroupPoint,
   history: History,
@@ -151,6 +167,27 @@ fn series_of(atlas: Atlas, years: [Reports], map_year: Year) -> Series {
     }
   }
 
+  // It lists the regions of those districts and no others, in order. So each is listed once.
+  claim is_ascending(result.regions.map(total => total.region))
+  claim every code: Code {
+    result.regions.map(total => total.region).has(code)
+      == result.districts.map(district => district.region).has(code)
+  }
+
+  // A region's figure draws on reports and is labeled as if the region were one district.
+  claim are_region_series(
+    result.regions,
+    history,
+    years,
+    map_year,
+    Regions.of(result.districts.map(district => district.region)),
+  )
+
+  // It has a number just if each of its districts has one, and that's their sum.
+  claim every total in result.regions {
+    every at in 0..years.size { is_total_of(total, result.districts, at) }
+  }
+
   // A national figure draws on the whole of its year's map, and is never an estimate.
   claim result.national.size == years.size and every at, reports in years {
     result.national[at].draws_on(reports, history.map_of(reports.year))
@@ -174,11 +211,58 @@ fn series_of(atlas: Atlas, years: [Reports], map_year: Year) -> Series {
   MapSeries { districts, regions } = map_series(atlas, years, map_year)
   Series {
     map: map_year,
-    national: years.map(reports => Point.of(reports.year, series.national(atlas.history, reports))),
+    national: national_series(atlas.history, years),
     districts,
     regions,
     groups: group_series(atlas.history, years, groups),
   }
+}
+
+fn national_series(history: History, years: [Reports]) -> List<Point> {
+  claim result.size == years.size and every at, reports in years {
+    result[at].draws_on(reports, history.map_of(reports.year)) and not result[at].is_estimate
+  }
+
+  claim every at, reports in years {
+    if reports.counts.size == 0 and history.map_of(reports.year).size > 0 {
+      result[at].count is none
+    }
+  }
+
+  years.map(reports => Point.of(reports.year, series.national(history, reports)))
+}
+
+spec fn are_region_series(
+  totals: [RegionSeries],
+  history: History,
+  years: [Reports],
+  map_year: Year,
+  regions: Regions,
+) -> Bool {
+  totals.map(total => total.region) == regions.codes and every number, total in totals {
+    total.series.size == years.size and every at, reports in years {
+      is_region_point(total.series[at], history, reports, map_year, regions, number)
+    }
+  }
+}
+
+spec fn count_at(series: [Point], at: Int) -> Int? { (try series.get(at)).count }
+
+spec fn is_total_of(total: RegionSeries, districts: [DistrictSeries], at: Int) -> Bool {
+  has_gap = any district in districts {
+    district.region == total.region and count_at(district.series, at) is none
+  }
+
+  count = count_at(total.series, at) else return has_gap
+  members = districts.filter(district => district.region == total.region)
+  not has_gap and count == members.sum(district => count_at(district.series, at) else 0)
+}
+
+// The same, where a region's districts are known by their positions.
+spec fn is_sum_in(total: Int?, counts: [Int?], regions: Regions, number: Int) -> Bool {
+  has_gap = any at, each in counts { regions.holds(number, at) and each is none }
+  count = total else return has_gap
+  not has_gap and count == regions.sum_in(number, counts.map(each => each else 0))
 }
 
 data MapSeries { districts: List<DistrictSeries>, regions: List<RegionSeries> }
@@ -200,11 +284,23 @@ fn map_series(atlas: Atlas, years: [Reports], map_year: Year) -> MapSeries {
     }
   }
 
+  claim are_region_series(
+    result.regions,
+    history,
+    years,
+    map_year,
+    Regions.of(result.districts.map(district => district.region)),
+  )
+  claim every total in result.regions {
+    every at in 0..years.size { is_total_of(total, result.districts, at) }
+  }
+
   var districts = atlas.map_of(map_year).map(district => {
     DistrictSeries { code: district.code, name: district.name, region: district.region }
   })
 
-  regions = Regions.of(districts.map(district => district.region))
+  placed = districts.map(district => district.region)
+  regions = Regions.of(placed)
   var totals = regions.codes.map(region => RegionSeries { region })
 
   for done, reports in years {
@@ -221,6 +317,19 @@ fn map_series(atlas: Atlas, years: [Reports], map_year: Year) -> MapSeries {
       }
     }
 
+    invariant districts.map(district => district.region) == placed
+    invariant are_region_series(totals, history, years[..done], map_year, regions)
+    invariant every number, total in totals {
+      every at in 0..done {
+        is_sum_in(
+          count_at(total.series, at),
+          districts.map(district => count_at(district.series, at)),
+          regions,
+          number,
+        )
+      }
+    }
+
     points = map_points(atlas.history, reports, map_year, regions)
     spec (before, added) = (districts, points.districts)
     add_points(edit districts, points.districts)
@@ -232,6 +341,19 @@ fn map_series(atlas: Atlas, years: [Reports], map_year: Year) -> MapSeries {
 
     prove districts.map(district => district.series[done].count else 0)
       == added.map(point => point.count else 0)
+    prove every at in 0..done {
+      districts.map(district => count_at(district.series, at))
+        == before.map(district => count_at(district.series, at))
+    }
+
+    prove districts.map(district => count_at(district.series, done))
+      == added.map(point => point.count)
+  }
+
+  prove every number, total in totals {
+    every at in 0..years.size { is_total_of(total, districts, at) }
+  } by {
+    positions_give_the_total(total, districts, at, regions, number)
   }
 
   MapSeries { districts, regions: totals }
@@ -241,6 +363,7 @@ fn add_points(edit districts: List<DistrictSeries>, take points: List<Point>) {
   proved require points.size == districts.size
   claim districts.size == (old districts).size and every at, district in districts {
     district.code == (old districts)[at].code
+      and district.region == (old districts)[at].region
       and district.series == (old districts)[at].series + [(old points)[at]]
   }
 
@@ -248,6 +371,12 @@ fn add_points(edit districts: List<DistrictSeries>, take points: List<Point>) {
 }
 
 fn add_region_points(edit regions: List<RegionSeries>, take points: List<Point>) {
+  proved require points.size == regions.size
+  claim regions.size == (old regions).size and every at, total in regions {
+    total.region == (old regions)[at].region
+      and total.series == (old regions)[at].series + [(old points)[at]]
+  }
+
   for at, point in take points { regions[at].series.push(point) }
 }
 
@@ -255,12 +384,21 @@ data MapPoints { districts: List<Point>, regions: List<Point> }
 
 fn map_points(history: History, reports: Reports, map_year: Year, regions: Regions) -> MapPoints {
   spec targets = history.map_of(map_year)
+  proved require regions.numbers.size == targets.size
   claim result.districts.size == targets.size and every at, code in targets {
     is_district_point(result.districts[at], history, reports, map_year, code)
   }
 
   claim if not reports.lack_any(history.map_of(reports.year)) {
     result.districts.sum(point => point.count else 0) == reports.total()
+  }
+
+  claim result.regions.size == regions.codes.size and every number, point in result.regions {
+    is_region_point(point, history, reports, map_year, regions, number)
+  }
+
+  claim every number, total in result.regions {
+    is_sum_in(total.count, result.districts.map(point => point.count), regions, number)
   }
 
   figures = series.on_map(history, reports, map_year, regions)
@@ -273,6 +411,12 @@ fn map_points(history: History, reports: Reports, map_year: Year, regions: Regio
 
   prove if not reports.lack_any(history.map_of(reports.year)) {
     points.map(point => point.count else 0) == figures.districts.map(figure => figure.known())
+  }
+
+  prove every number, total in figures.regions {
+    is_sum_in(total.count(), points.map(point => point.count), regions, number)
+  } by {
+    counts_add_up(total, figures.districts, points.map(point => point.count), regions, number)
   }
 
   MapPoints {

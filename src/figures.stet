@@ -1,5 +1,7 @@
 // Turns a year's reports into figures. Every number that an analyst sees is made by `convert`, or
 // is a sum of those by `add_up`.
+part proofs/figures
+
 import ./crosswalk { Portion }
 import ./regions { Regions }
 import ./terms { Code, Count }
@@ -38,6 +40,29 @@ pub spec fn lacks(sources: [Source], district: Code, target: Int) -> Bool {
 
 pub spec fn whole_count_for(source: Source, target: Int) -> Int {
   if feeds(source, target) { source.count else 0 } else { 0 }
+}
+
+// Whether some of the source's people are in the region.
+pub spec fn enters(source: Source, regions: Regions, number: Int) -> Bool {
+  any portion in source.portions { regions.holds(number, portion.target) }
+}
+
+// Whether some are, and some aren't.
+pub spec fn straddles(source: Source, regions: Regions, number: Int) -> Bool {
+  enters(source, regions, number)
+    and any portion in source.portions { not regions.holds(number, portion.target) }
+}
+
+pub spec fn whole_count_in(source: Source, regions: Regions, number: Int) -> Int {
+  if enters(source, regions, number) { source.count else 0 } else { 0 }
+}
+
+pub spec fn known_in(districts: [Figure], regions: Regions, number: Int) -> Int {
+  regions.sum_in(number, districts.map(figure => figure.reported))
+}
+
+pub spec fn has_gap_in(districts: [Figure], regions: Regions, number: Int) -> Bool {
+  any at, figure in districts { regions.holds(number, at) and figure.count() is none }
 }
 
 // A portion's exact share of a count is `count * weight / all_weights`. These round it both ways.
@@ -111,8 +136,27 @@ pub fn convert(sources: [Source], size: Size) -> List<Figure> {
       <= sources.sum(source => most_for(source, source.portions, target))
   }
 
+  // However counts are divided within a region, its figures add up to the sum of those counts.
+  claim every regions: Regions {
+    every number: Int {
+      if not any source in sources { straddles(source, regions, number) } {
+        known_in(result, regions, number)
+          == sources.sum(source => whole_count_in(source, regions, number))
+      }
+    }
+  }
+
   var figures = List.filled(size, Figure {})
   for at, source in sources {
+    invariant every regions: Regions {
+      every number: Int {
+        if not any done in sources[..at] { straddles(done, regions, number) } {
+          known_in(figures, regions, number)
+            == sources[..at].sum(done => whole_count_in(done, regions, number))
+        }
+      }
+    }
+
     invariant every target in 0..size {
       sources[..at].sum(done => least_for(done, done.portions, target))
         <= figures[target].reported
@@ -163,8 +207,30 @@ fn add(edit figures: List<Figure>, source: Source) {
       <= most_for(source, source.portions, target)
   }
 
+  claim every regions: Regions {
+    every number: Int {
+      if not straddles(source, regions, number) {
+        known_in(figures, regions, number)
+          == known_in(old figures, regions, number) + whole_count_in(source, regions, number)
+      }
+    }
+  }
+
   parts = if source.count is some(count) { divide(count, source.portions) } else { [] }
   for at, portion in source.portions {
+    invariant every regions: Regions {
+      every number: Int {
+        if not straddles(source, regions, number) {
+          known_in(figures, regions, number) - known_in(old figures, regions, number)
+            == if source.count is none or not enters(source, regions, number) {
+              0
+            } else {
+              parts[..at].sum()
+            }
+        }
+      }
+    }
+
     invariant every target in 0..figures.size {
       least_for(source, source.portions[..at], target)
         <= figures[target].reported - (old figures)[target].reported
@@ -180,6 +246,7 @@ fn add(edit figures: List<Figure>, source: Source) {
       })
     }
 
+    spec before = figures
     edit figure = figures[portion.target]
     if source.portions.size > 1 { figure.is_estimate = true }
     if source.count is none {
@@ -187,6 +254,8 @@ fn add(edit figures: List<Figure>, source: Source) {
     } else {
       figure.reported += parts[at]
     }
+
+    proof changes_its_own_region(before, figures, portion.target)
   }
 }
 
@@ -221,18 +290,79 @@ fn divide(count: Count, portions: [Portion]) -> List<Int> {
 
 // Returns a figure for each region. `districts` is what `convert` made of these sources.
 pub fn add_up(districts: [Figure], sources: [Source], regions: Regions) -> List<Figure> {
-  var totals = List.filled(regions.codes.size, Figure {})
-  for at, district in districts { totals[regions.numbers[at]].reported += district.reported }
+  claim result.size == regions.codes.size
+  claim every number, total in result {
+    total.reported == known_in(districts, regions, number)
+      and is_labeled(total, sources, regions, number)
+  }
+
+  sums = regions.sums_of(districts.map(figure => figure.reported))
+  var totals = sums.map(reported => Figure { reported })
 
   // The districts' labels won't do, since a count that's divided within a region is all there.
-  for source in sources { label(edit totals, source, regions) }
+  for at, source in sources {
+    invariant every number, total in totals {
+      total.reported == sums[number] and is_labeled(total, sources[..at], regions, number)
+    }
+
+    label(edit totals, source, regions)
+  }
+
   totals
 }
 
+// A region's figure is an estimate just when a count is divided between it and another region, and
+// names just the missing reports that it draws on.
+pub spec fn is_labeled(total: Figure, sources: [Source], regions: Regions, number: Int) -> Bool {
+  total.is_estimate == (any source in sources { straddles(source, regions, number) })
+    and every code: Code {
+      total.missing.has(code) == any source in sources {
+        source.district == code and source.count is none and enters(source, regions, number)
+      }
+    }
+}
+
+spec fn is_relabeled(
+  before: Figure,
+  after: Figure,
+  source: Source,
+  is_fed: Bool,
+  is_divided: Bool,
+) -> Bool {
+  after.reported == before.reported
+    and after.is_estimate == (before.is_estimate or (is_fed and is_divided))
+    and every code: Code {
+      after.missing.has(code)
+        == (before.missing.has(code)
+          or (is_fed and source.count is none and code == source.district))
+    }
+}
+
 fn label(edit totals: List<Figure>, source: Source, regions: Regions) {
+  claim totals.size == (old totals).size
+  claim every number, total in totals {
+    is_relabeled(
+      (old totals)[number],
+      total,
+      source,
+      enters(source, regions, number),
+      straddles(source, regions, number),
+    )
+  }
+
   first = regions.numbers[source.portions[0].target]
   is_divided = source.portions.any(portion => regions.numbers[portion.target] != first)
-  for portion in source.portions {
+  for at, portion in source.portions {
+    invariant every number, total in totals {
+      is_relabeled(
+        (old totals)[number],
+        total,
+        source,
+        any done in source.portions[..at] { regions.holds(number, done.target) },
+        is_divided,
+      )
+    }
+
     edit total = totals[regions.numbers[portion.target]]
     if is_divided { total.is_estimate = true }
     if source.count is none and total.missing.last() != source.district {

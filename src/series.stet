@@ -2,7 +2,10 @@
 part proofs/series
 
 import ./crosswalk { Crosswalk, Portion, is_well_formed, leads_to, overlaps }
-import ./figures { Figure, Source, feeds, lacks, whole_count_for }
+import ./figures {
+  Figure, Source, enters, feeds, has_gap_in, known_in, lacks, straddles, whole_count_for,
+  whole_count_in,
+}
 import ./groups { Groups }
 import ./history { History }
 import ./regions { Regions }
@@ -47,6 +50,46 @@ pub spec fn needs_dividing(history: History, year: Year, map_year: Year, distric
   }
 }
 
+spec fn overlaps_region(
+  history: History,
+  year: Year,
+  code: Code,
+  map_year: Year,
+  regions: Regions,
+  number: Int,
+) -> Bool {
+  any at, district in history.map_of(map_year) {
+    regions.holds(number, at) and overlaps(history, year, code, map_year, district)
+  }
+}
+
+// The districts of `year` that have people in common with any district of this region.
+pub spec fn region_origins(
+  history: History,
+  year: Year,
+  map_year: Year,
+  regions: Regions,
+  number: Int,
+) -> [Code] {
+  history.map_of(year)
+    .filter(code => overlaps_region(history, year, code, map_year, regions, number))
+}
+
+// Whether one of those also has people in common with a district of another region.
+pub spec fn region_needs_dividing(
+  history: History,
+  year: Year,
+  map_year: Year,
+  regions: Regions,
+  number: Int,
+) -> Bool {
+  any code in region_origins(history, year, map_year, regions, number) {
+    any at, other in history.map_of(map_year) {
+      not regions.holds(number, at) and overlaps(history, year, code, map_year, other)
+    }
+  }
+}
+
 // ## Making them
 
 pub data MapFigures { districts: List<Figure>, regions: List<Figure> }
@@ -55,7 +98,8 @@ pub data MapFigures { districts: List<Figure>, regions: List<Figure> }
 // of that map's regions.
 pub fn on_map(history: History, reports: Reports, map_year: Year, regions: Regions) -> MapFigures {
   spec targets = history.map_of(map_year)
-  claim result.districts.size == targets.size
+  proved require regions.numbers.size == targets.size
+  claim result.districts.size == targets.size and result.regions.size == regions.codes.size
 
   // Nothing that was reported is gained or lost.
   claim result.districts.sum(figure => figure.known()) == reports.total()
@@ -70,27 +114,96 @@ pub fn on_map(history: History, reports: Reports, map_year: Year, regions: Regio
     result.districts[at].is_estimate == needs_dividing(history, reports.year, map_year, district)
   }
 
-  routes = crosswalk.between(history, reports.year, map_year)
-  spec map = history.map_of(reports.year)
-  prove every at, district in targets {
-    feeding(map, routes, at) == origins(history, reports.year, map_year, district)
+  // The same goes for each region, taken as a whole, and it has just what its districts have.
+  claim every number, total in result.regions {
+    draws_on(total, reports, region_origins(history, reports.year, map_year, regions, number))
+      and total.is_estimate
+        == region_needs_dividing(history, reports.year, map_year, regions, number)
+      and total.known() == known_in(result.districts, regions, number)
+      and (total.count() is none) == has_gap_in(result.districts, regions, number)
   }
 
-  prove every code in map {
-    every at, district in targets {
-      if leads_to(routes, code, at) {
-        is_divided(routes, code) == any other in targets {
-          other != district and overlaps(history, reports.year, code, map_year, other)
-        }
+  routes = crosswalk.between(history, reports.year, map_year)
+  districts = carry(history, reports, routes, regions.numbers.size)
+  totals = by_region(history, reports, routes, districts, regions)
+  proof routes_give_origins(history, reports.year, map_year, routes)
+  proof routes_give_region_origins(history, reports.year, map_year, routes, regions)
+  proof gaps_are_shared(history, reports, map_year, districts, regions)
+  MapFigures { districts, regions: totals }
+}
+
+spec fn leads_into(routes: Crosswalk, code: Code, regions: Regions, number: Int) -> Bool {
+  routes.get(code) is some(portions)
+    and any portion in portions { regions.holds(number, portion.target) }
+}
+
+spec fn entering(map: [Code], routes: Crosswalk, regions: Regions, number: Int) -> [Code] {
+  map.filter(code => leads_into(routes, code, regions, number))
+}
+
+spec fn is_straddled(map: [Code], routes: Crosswalk, regions: Regions, number: Int) -> Bool {
+  any code in map {
+    leads_into(routes, code, regions, number)
+      and routes.get(code) is some(portions)
+      and any portion in portions { not regions.holds(number, portion.target) }
+  }
+}
+
+// A region that shares no count with another has the plain sum of the reports that enter it.
+spec fn keeps_undivided_counts(
+  districts: [Figure],
+  reports: Reports,
+  map: [Code],
+  routes: Crosswalk,
+) -> Bool {
+  every regions: Regions {
+    every number: Int {
+      if not is_straddled(map, routes, regions, number) {
+        known_in(districts, regions, number)
+          == reports.sum_of(entering(map, routes, regions, number))
       }
     }
-  } by {
-    is_divided_if_it_leads_elsewhere(routes, targets.size, code, at)
+  }
+}
+
+fn by_region(
+  history: History,
+  reports: Reports,
+  routes: Crosswalk,
+  districts: [Figure],
+  regions: Regions,
+) -> List<Figure> {
+  spec map = history.map_of(reports.year)
+  proved require keeps_undivided_counts(districts, reports, map, routes)
+  claim result.size == regions.codes.size
+  claim every number, total in result {
+    draws_on(total, reports, entering(map, routes, regions, number))
+      and total.is_estimate == is_straddled(map, routes, regions, number)
+      and total.known() == known_in(districts, regions, number)
   }
 
-  districts = carry(history, reports, routes, regions.numbers.size)
-  totals = figures.add_up(districts, sources_of(history, reports, routes), regions)
-  MapFigures { districts, regions: totals }
+  sources = sources_of(history, reports, routes)
+  prove every number in 0..regions.codes.size {
+    every at, code in map {
+      enters(sources[at], regions, number) == leads_into(routes, code, regions, number)
+    }
+  }
+
+  totals = figures.add_up(districts, sources, regions)
+  prove every number, total in totals {
+    every code: Code {
+      total.missing.has(code)
+        == (entering(map, routes, regions, number).has(code) and not reports.counts.has(code))
+    }
+  }
+
+  prove every number, total in totals {
+    (total.count() is none) == reports.lack_any(entering(map, routes, regions, number))
+  } by {
+    if total.missing.size > 0 { prove total.missing.has(total.missing[0]) }
+  }
+
+  totals
 }
 
 // Returns a figure for each group. The year has to be one of those that the groups were made for.
@@ -154,6 +267,8 @@ fn carry(history: History, reports: Reports, routes: Crosswalk, size: Size) -> L
       == any code in map { leads_to(routes, code, target) and is_divided(routes, code) }
   }
 
+  claim keeps_undivided_counts(result, reports, map, routes)
+
   sources = sources_of(history, reports, routes)
 
   // The steps restate what `convert` claims of the sources, in terms of the map's districts.
@@ -200,6 +315,7 @@ fn carry(history: History, reports: Reports, routes: Crosswalk, size: Size) -> L
     filter_sum(map, code => leads_to(routes, code, target), code => reports.counts.get(code) else 0)
   }
 
+  proof sources_enter_as_routes_do(sources, reports, map, routes)
   converted
 }
 
