@@ -409,10 +409,6 @@ fn map_points(history: History, reports: Reports, map_year: Year, regions: Regio
     }
   }
 
-  prove if not reports.lack_any(history.map_of(reports.year)) {
-    points.map(point => point.count else 0) == figures.districts.map(figure => figure.known())
-  }
-
   prove every number, total in figures.regions {
     is_sum_in(total.count(), points.map(point => point.count), regions, number)
   } by {

@@ -101,12 +101,6 @@ proof fn sources_enter_as_routes_do(
       } else {
         0
       })
-
-    filter_sum(
-      map,
-      code => leads_into(routes, code, regions, number),
-      code => reports.counts.get(code) else 0,
-    )
   }
 }
 
