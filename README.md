@@ -109,6 +109,14 @@ others is *unchanged*, and its figures and reports aren't affected.
 Of several districts, the first by code is named. `GET /changes` gives a redrawing `pieces` in place
 of `flows`: each pair that has people, with their sum, in order of `from` and then `to`.
 
+**A redrawing's request has to fit in 2 MB** (2,000,000 bytes), like any other, or it gets 413 and
+nothing is recorded. That holds 30,000 pieces if codes have up to about 15 characters, and about
+20,000 with the longest codes. With a larger table, try these, none of which changes a series:
+1. Add up each pair's rows into one piece, and send the JSON without spaces or line breaks.
+2. Leave out pieces with no people, and districts that are unchanged.
+3. Send it as several redrawings of the same year, if no district is in more than one of them. Never
+   cut a table anywhere else, since each is taken to account for all of every district that it names.
+
 ## Changes that are recorded late
 A report that's already in may be for its district's old shape, and the service can't tell. A change
 *reaches* a report, of any measure, if the report's year is the change's or later, and its district

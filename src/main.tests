@@ -1077,6 +1077,21 @@ test "an unchanged district has to stay on the map until its redrawing is correc
   })
 }
 
+test "a table over 2 MB gets 413, and parts that share no district give the same series" {
+  with_four_districts((gia, nia) => {
+    expect submit(nia, 2019, [("A", 1000), ("B", 501), ("C", 70), ("D", 9)]).status() == 204
+    parts = [n_from_two_parents, "C>C 2, C>P 1"]
+    whole = redrawing("{parts.join(", ")}, D>D 500, A>C 0")
+    expect gia.post("/changes", whole.pad_end(2_000_001)).status() == 413
+
+    id = gia.post("/changes", whole.pad_end(2_000_000)).int_at("id")
+    as_one = series_on(2020).body
+    expect gia.delete("/changes/{id}").status() == 204
+    for rows in parts { expect gia.post("/changes", redrawing(rows)).status() == 201 }
+    expect series_on(2020).body == as_one
+  })
+}
+
 // ## Regions
 
 const rows_for_regions: Sql = """
