@@ -21,8 +21,9 @@ import ./series {
 import ./terms { Code, Count, Name, Year }
 
 pub fn add_routes(edit router: http.Router<Bearer>) {
-  // A century of a large country's districts is millions of figures.
-  router.with(http.Options { time_limit: 60s, memory: 2 << 30 }, large => {
+  // A century of a large country's districts is millions of figures. The reply is copied out of
+  // `compute` in one step, which can take longer than the default `cpu`.
+  router.with(http.Options { time_limit: 60s, cpu: 1s, memory: 2 << 30 }, large => {
     large.read("GET /measures/:measure/series", show_series)
   })
 }
