@@ -41,8 +41,9 @@ call $nia POST /measures/visits/reports/2018 '{"reports": [{"district": "A1", "c
 call $ana GET '/measures/visits/series?from=2017&to=2018&map=2018'
 ```
 
-The series has `national`, `districts` and `groups`, each with a figure for every year. A group's
-figures also list that year's `districts`. A1 gets an estimated 601 for 2017, and A2 gets these:
+The series has `national`, `districts`, `regions` and `groups`, each with a figure for every year. A
+group's figures also list that year's `districts`. A1 gets an estimated 601 for 2017, and A2 gets
+these:
 
 ```json
 {"year":2017,"count":400,"is_estimate":true,"is_complete":true,"missing":[]}
@@ -78,6 +79,23 @@ A2 has 25% of D's population. The people who move from D to C are 10% of D befor
 
 A refusal is JSON with an `error`, and often a `code` and the `district` or `field` at fault. To
 retry a write safely, send it with an `Idempotency-Key` header.
+
+## Regions' totals
+Every series has `regions`, for every role:
+
+```json
+"regions": [{"region": "north", "series": [
+  {"year": 2017, "count": 1001, "is_estimate": false, "is_complete": true, "missing": []},
+  {"year": 2018, "count": null, "is_estimate": false, "is_complete": false, "missing": ["A2"]}]}]
+```
+
+- It lists each region that has a district on the chosen map, in order of code, with capitals first.
+- A region's districts are those that the reply lists with that `region`, in every year. So once a
+  geographer moves a district, it counts toward its new region for all years.
+- A region's number is exactly the sum of its districts' numbers. If any of those is incomplete, it
+  has none, and `missing` names each report that they lack, once, in order of code.
+- It's an estimate just when a count is divided between it and another region. In the example, A1's
+  601 and A2's 400 are estimates, but `north` has all of A's 1001 whatever the shares, so it's exact.
 
 ## Redrawings
 The fourth kind of change is a table of head counts, such as a row for each ward:
@@ -158,10 +176,15 @@ They say what a reply holds, and not that there is one. For any history, it's **
 - The reply lists the chosen map's districts. Each one's figure draws on just those districts of the
   figure's year that it has people in common with. The national figure draws on all of them.
 - When all of a year's reports are in, the districts' numbers add up to exactly the same total.
-- A figure is an estimate just when it draws on a district that's divided among several. Any other
-  number is the plain sum of its reports, and no number is negative.
+- The reply lists the regions that it gives its districts, once each and in order, and no others. A
+  region has a number just when all of its districts do, and that's their sum. It draws on just the
+  districts that they do. That a district has the region it was last given is only tested.
+- A district's figure is an estimate just when it draws on a district that's divided among several,
+  and a region's just when it draws on one that's divided among several regions. Any other number is
+  the plain sum of its reports, and no number is negative.
 - A figure has no number just when it draws on a missing report, and it names just those. A year
-  with no reports has no national number.
+  with no reports has no national number. That `missing` is in order, with no repeats, is only
+  tested.
 - Each district of each year is in one group. Nobody moves between groups in the series' years, and
   no smaller groups could say that. A group's figure draws on just the districts that it lists, and
   is never an estimate.
@@ -207,10 +230,11 @@ The rest is **only tested**:
   a removal or its district's move to another region. Only Postgres's serializable transactions keep
   those apart, so another program that writes to the database has to use them too.
 - The roles. One test finds the routes by itself, so it covers new ones.
-- Size. test/large_country.py checks a century of 3,000 districts against exact fractions, and a
-  split into 10,000 parts. With 10,000 districts that series takes about 3 s. One that needs over
-  2 GiB, as with 50,000, is refused with 507. test/long_lists.py sends and corrects 50,000 reports,
-  and a split with as many parts, and has a late change refused for all of them.
+- Size. test/large_country.py checks a century of 3,000 districts against exact fractions, its
+  30 regions' sums, and a split into 10,000 parts. With 10,000 districts that series takes 2 to 3 s.
+  One that needs over 2 GiB, as with 50,000, is refused with 507. Regions' figures count toward that
+  too, if there are many. test/long_lists.py sends and corrects 50,000 reports, and a split with as
+  many parts, and has a late change refused for all of them.
   test/whole_redrawing.py checks 30,000 pieces among 3,000 districts against exact fractions.
   Recording them takes about 1 s, and a ten-year series 0.2 s. Across four such tables it takes 0.5 s
   if people only move to neighbors, and up to 6 s if they're scattered over the whole country.
