@@ -168,49 +168,55 @@ sent after a change to be for the new shape. If either is wrong, so are the tota
 labeled exact. The same goes for edits that were stored without this check.
 
 ## What's proved, and what's tested
-The proofs of a series begin with the first map, each change's flows of people and each year's
-reports, as they were read from the database. They end with the reply, before it's written as JSON.
-They say what a reply holds, and not that there is one. For any history, it's **proved** that:
+The service stores each change as *flows*: the people who go from one district to another. Two years'
+districts have *people in common* if a chain of flows joins them. A figure *draws on* the reports
+that it needs.
+
+**A series.** The proofs take the first map, the flows and the reports as given, and end with the
+reply, before it's written as JSON. They say what a reply holds, and not that there is one. For any
+history, it's **proved** that:
 - A year's map has each district that the changes up to that year leave, once, and no others. A
   history is refused just when a change needs a district that isn't there, or reuses a code.
 - The reply lists the chosen map's districts. Each one's figure draws on just those districts of the
   figure's year that it has people in common with. The national figure draws on all of them.
 - When all of a year's reports are in, the districts' numbers add up to exactly the same total.
-- The reply lists the regions that it gives its districts, once each and in order, and no others. A
-  region has a number just when all of its districts do, and that's their sum. It draws on just the
-  districts that they do. That a district has the region it was last given is only tested.
+- The reply lists its districts' regions, once each and in order, and no others. A region has a
+  number just when all of its districts do, and that's their sum. It draws on the same reports.
 - A district's figure is an estimate just when it draws on a district that's divided among several,
   and a region's just when it draws on one that's divided among several regions. Any other number is
   the plain sum of its reports, and no number is negative.
 - A figure has no number just when it draws on a missing report, and it names just those. A year
-  with no reports has no national number. That `missing` is in order, with no repeats, is only
-  tested.
+  with no reports has no national number.
 - Each district of each year is in one group. Nobody moves between groups in the series' years, and
   no smaller groups could say that. A group's figure draws on just the districts that it lists, and
   is never an estimate.
-- The function that divides a count gives each part its share by weight, rounded down or up.
-  Working out the weights from the shares or head counts is only tested.
 
-It's **proved** that a redrawing's table passes its own checks just when it has none of the four
-faults above. It then comes down to one flow for each pair that has people, with their sum, and no
-others, whatever the order of its rows or how a pair is spread over them. Which fault is reported,
-and storing the flows and reading them back, are only tested.
+**That an estimate has the right number is only tested.** The step that divides a count is proved to
+give each part its share, rounded down or up, but not to be given the right shares. Each count is
+rounded alone, so an estimate can be off by nearly 1 for every divided count that it draws on.
 
-One function edits the history, one adds reports and one withdraws them, and a route that takes
-those tables from src/access.stet in any other way doesn't compile. It's **proved** that a report is
-only added for a district on its year's map, as the same transaction read it, and that an edit only
-succeeds if the history is then read again and the check for stranded reports passes. That check is
-proved to accept a district just when it's on every map from its first report to its last. Finding
-those districts and reports is only tested.
+It's also only tested that one year's changes take effect in the order they were recorded, that a
+district has the region it was last given, and that `missing` is in order, with no repeats.
 
-It's also **proved** that, without `keep_reports=true`, an edit only succeeds if a search for reports
-in question finds none, and that the search is given just the districts and years that the table
-above names, by the changes as they were read before and after the edit. Taking `keep_reports` from
-the request, the search itself, the refusal's list and that a refusal undoes the edit are only tested.
+**A redrawing's table.** It's **proved** that a table passes its own checks just when it has none of
+the four faults under "Redrawings". It then comes down to one flow for each pair that has people, with
+their sum, and no others, whatever the order of its rows or how a pair is spread over them. Which
+fault is reported is only tested.
 
-Each route that writes is added by `router.change`, and it's **proved** that such a route writes
-nothing until its transaction has looked up the caller's token again. That the lookup refuses a
-revoked or replaced token is only tested.
+**Writes.** One function records, corrects and removes changes, one adds reports and one withdraws
+them. A route that asks src/access.stet to write those tables in any other way doesn't compile. It's
+**proved** that:
+- A report is only added for a district on its year's map.
+- A change is only recorded, corrected or removed if the reports that were found for its districts
+  are all still on their years' maps.
+- Without `keep_reports=true`, it also takes a search for reports in question that finds none. The
+  search covers just the districts and years that "Changes that are recorded late" names.
+- A route that's added by `router.change`, as each one that writes is, writes nothing until its
+  transaction has looked up the caller's token again.
+
+These prove that the checks are made, and not that a good request gets through. What the database
+finds for them is only tested, as is that a revoked or replaced token is refused. So are reading
+`keep_reports` from the request, a refusal's list of reports, and that a refusal undoes the edit.
 
 These are **checked at run time**:
 - Postgres refuses any commit, even one by hand, that leaves a change's shares not adding up to 1,
