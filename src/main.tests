@@ -1092,6 +1092,113 @@ test "a table over 2 MB gets 413, and parts that share no district give the same
   })
 }
 
+// ## Changes that are entered twice
+
+fn half_of_a_moves(year: Int = 2020) -> Text { transfer_in(year, "A", "B").replace("0.1", "0.5") }
+
+// Like `with_no_changes`, once A and B have each reported 1,000 for 2019.
+fn with_two_reports(scene: fn(TestClient, TestClient)) {
+  with_no_changes((gia, nia) => {
+    expect submit(nia, 2019, [("A", 1000), ("B", 1000)]).status() == 204
+    scene(gia, nia)
+  })
+}
+
+// The id of the change that a refused one would have equaled.
+fn duplicated(reply: Reply) -> Int {
+  expect reply.status() == 409 and reply.text_at("code") == "duplicate_change"
+  reply.int_at("id")
+}
+
+test "a transfer that's entered twice is applied once" {
+  with_two_reports((gia, nia) => {
+    for _ in 0..2 {
+      reply = gia.with_header("idempotency-key", "k").post("/changes", half_of_a_moves())
+      expect reply.status() == 201 and reply.body == `{"id":1}`
+    }
+
+    expect duplicated(gia.post("/changes", half_of_a_moves())) == 1
+    expect submit(nia, 2020, [("A", 500)]).status() == 204
+    for query in ["", "?keep_reports=true"] {
+      expect duplicated(gia.post("/changes{query}", half_of_a_moves())) == 1
+    }
+
+    expect gia.get("/changes").int_at("changes.size") == 1
+    expect figures_in(series_on(2020), 0) == "A=~500 B=~1500 C=?"
+  })
+}
+
+test "a change can't be corrected to equal another, but may differ in its year or one share" {
+  with_two_reports((gia, _) => {
+    for year in [2020, 2021] {
+      expect gia.post("/changes", half_of_a_moves(year)).status() == 201
+    }
+
+    expect duplicated(gia.put("/changes/2", half_of_a_moves())) == 1
+    expect duplicated(gia.put("/changes/1", half_of_a_moves(2021).replace("0.5", "0.500"))) == 2
+    expect gia.put("/changes/1", half_of_a_moves()).status() == 204
+
+    near_copy = half_of_a_moves().replace(`"share_of_to": 0.5`, `"share_of_to": 0.2`)
+    expect gia.post("/changes", near_copy).status() == 201
+
+    split = split_in(2022, "A", "A", "N")
+    expect gia.post("/changes", split).status() == 201
+    expect refusal(gia.post("/changes", split)) == "409 already_used N"
+  })
+}
+
+test "a redrawing that's entered twice is applied once, however its table is laid out" {
+  with_two_reports((gia, _) => {
+    for rows in ["A>A 500, A>N 500", "A>A 250, A>N 250, N>N 500"] {
+      expect gia.post("/changes", redrawing(rows)).status() == 201
+    }
+
+    again = redrawing("N>N 500, A>N 100, B>B 7, A>A 250, A>N 150, N>A 0")
+    expect duplicated(gia.post("/changes", again)) == 2
+    expect figures_in(series_on(2020), 0) == "A=~250 B=1000 C=? N=~750"
+  })
+}
+
+test "duplicates that are already stored stay, and block no other edit" {
+  with_two_reports((gia, _) => {
+    for year in 2020..=2022 {
+      expect gia.post("/changes", half_of_a_moves(year)).status() == 201
+    }
+
+    expect unchecked_write("update boundary_change set year = 2020") == "saved"
+    expect figures_in(series_on(2020), 0) == "A=~125 B=~1875 C=?"
+
+    expect gia.post("/changes", transfer_in(2020, "B", "C")).int_at("id") == 4
+    expect gia.put("/changes/4", transfer_in(2020, "C", "B")).status() == 204
+    expect duplicated(gia.put("/changes/4", half_of_a_moves())) == 1
+    expect gia.delete("/changes/4").status() == 204
+
+    expect duplicated(gia.put("/changes/1", half_of_a_moves())) == 2
+    expect gia.delete("/changes/1").status() == 204
+    expect gia.put("/changes/3", half_of_a_moves(2021)).status() == 204
+    expect figures_in(series_on(2020), 0) == "A=~500 B=~1500 C=?"
+  })
+}
+
+test "of two requests at once that would leave two changes equal, one is saved" {
+  with_no_changes((gia, _) => {
+    for year in [2021, 2022] {
+      expect gia.post("/changes", half_of_a_moves(year)).status() == 201
+    }
+
+    calls = [1, 2].map(id => {
+      if each(false, true) {
+        gia.new_request("PUT", "/changes/{id}", half_of_a_moves())
+      } else {
+        gia.new_request("POST", "/changes", half_of_a_moves())
+      }
+    })
+
+    expect race(calls).sorted() is [201 | 204, 409]
+    expect test_db.rows("select id from boundary_change where year = 2020").size == 1
+  })
+}
+
 // ## Regions
 
 const rows_for_regions: Sql = """
