@@ -8,6 +8,7 @@ import server/row
 import server/verbs { Verbs }
 import ./access { Bearer, Geographer }
 import ./atlas { Atlas, FlowRow, RecordedChange, StoredFlow }
+import ./duplicates { is_duplicate }
 import ./head_counts
 import ./history { History }
 import ./redrawing { Description, Fault, Flow, Kind }
@@ -89,6 +90,12 @@ fn write_and_check(edit tx: Tx, geographer: Geographer, wanted: Edit, decision: 
   claim if succeeds { check_reports returned _ }
   claim before check_reports(_, history, _) {
     last Atlas.load returned loaded and identical(history, loaded.history)
+  }
+
+  // Nor does one that leaves its change equal to another, whatever the geographer has decided.
+  claim if succeeds {
+    last atlas.all_changes returned now
+      and every other in now { not is_duplicate(other, now, result) }
   }
 
   // Unless the geographer keeps them, it then looks for the reports in question, by the changes as

@@ -1376,6 +1376,29 @@ test "no edit of the history leaves a report standing for other ground than it w
   })
 }
 
+type CopyingEdit = Action
+  where it is :record_copy(_, _) | :correct_to_copy(_, _, _) | :change_year(_, _)
+
+test "a copy of a change is refused just when it equals another, and the series is as if it weren't sent" (
+  draft: office.Draft,
+  edits: [(CopyingEdit, Bool); 6],
+) {
+  set_time_limit(120s)
+  with_server(() => {
+    var trial = Trial.new()
+    trial.act(:submit_all(:north, 2000, 1_000_000))
+    for entry in draft.repeatable_entries() { trial.record(entry) }
+    expect trial.ids.size == 2
+    for how in office.Copying.all { trial.act(:record_copy(1, how)) }
+    for (action, keeps_reports) in edits {
+      trial.keeps_reports = keeps_reports
+      trial.act(action)
+    }
+
+    check_series(trial.model, 2002)
+  })
+}
+
 fn Trial.new() -> Trial {
   gia = add_account("gia", "geographer")
   expect register(gia, office.first_map.map(code => code[..])).status() == 201
@@ -1387,13 +1410,7 @@ fn Trial.new() -> Trial {
 
 fn Trial.act(edit self, action: Action) {
   match action {
-    :record(draft) => {
-      entry = draft.entry(@model.map_of(draft.year))
-      reply = @gia.post("/changes{@query()}", entry.body())
-      outcome = @model.attempt(@ids.size, @keeps_reports, next => next.entries.push(entry))
-      check_outcome(reply, outcome, 201)
-      if outcome is :saved { @ids.push(reply.int_at("id")) }
-    }
+    :record(draft) => @record(draft.entry(@model.map_of(draft.year)))
     :correct(pick, draft) => if not @ids.is_empty() {
       @correct(pick % @ids.size, draft.entry(@model.map_of(draft.year - 1)))
     }
@@ -1402,10 +1419,16 @@ fn Trial.act(edit self, action: Action) {
       entry.event.year = year
       @correct(pick % @ids.size, entry)
     }
+    :record_copy(original, how) => if not @ids.is_empty() {
+      @record(@model.entries[original % @ids.size].copied(how))
+    }
+    :correct_to_copy(pick, original, how) => if not @ids.is_empty() {
+      @correct(pick % @ids.size, @model.entries[original % @ids.size].copied(how))
+    }
     :remove(pick) => if not @ids.is_empty() {
       at = pick % @ids.size
       outcome = @model.attempt(at, @keeps_reports, next => _ = next.entries.remove(at))
-      check_outcome(@gia.delete("/changes/{@ids[at]}{@query()}"), outcome, 204)
+      @check_outcome(@gia.delete("/changes/{@ids[at]}{@query()}"), outcome, 204)
       if outcome is :saved { _ = @ids.remove(at) }
     }
     :submit_one(region, year, pick, count) => @submit(region, year, [code_at(pick)], count)
@@ -1433,16 +1456,25 @@ fn Trial.query(self) -> Str {
   if @keeps_reports { "?keep_reports=true" } else { "" }
 }
 
-fn Trial.correct(edit self, at: Size, entry: Entry) {
-  outcome = @model.attempt(at, @keeps_reports, next => next.entries[at] = entry)
-  check_outcome(@gia.put("/changes/{@ids[at]}{@query()}", entry.body()), outcome, 204)
+fn Trial.record(edit self, entry: Entry) {
+  reply = @gia.post("/changes{@query()}", entry.body())
+  outcome = @model.attempt(@ids.size, @keeps_reports, next => next.entries.push(entry))
+  @check_outcome(reply, outcome, 201)
+  if outcome is :saved { @ids.push(reply.int_at("id")) }
 }
 
-fn check_outcome(reply: Reply, outcome: Outcome, status_if_saved: Int) {
+fn Trial.correct(edit self, at: Size, entry: Entry) {
+  outcome = @model.attempt(at, @keeps_reports, next => next.entries[at] = entry)
+  @check_outcome(@gia.put("/changes/{@ids[at]}{@query()}", entry.body()), outcome, 204)
+}
+
+fn Trial.check_outcome(self, reply: Reply, outcome: Outcome, status_if_saved: Int) {
   match outcome {
     :saved => expect reply.status() == status_if_saved
     :malformed => expect reply.status() == 400
-    :unsound => expect reply.status() == 409 and reply.text_at("code") != "reshaped_reports"
+    :unsound => expect reply.status() == 409
+      and reply.text_at("code") is not "duplicate_change" | "reshaped_reports"
+    :duplicates(other) => expect duplicated(reply) == @ids[other]
     :reshapes(listed) => expect listed_reports(reply) == listed
   }
 }

@@ -1,7 +1,7 @@
 // A plain model of what the service keeps, as geographers and reporters change it. It checks every
 // rule from scratch after each action, and calls nothing of the program's.
 import json { Json }
-import ./terms { Code, Count, Fraction, Share, Year }
+import ./terms { Code, Count, Fraction, People, Share, Year }
 import ./world {
   Event, HeadCount, PartShare, Pick, Piece, StepKind, people_in, shares_between, to_float,
 }
@@ -27,11 +27,16 @@ pub data Draft {
   keeps_code: Bool,
 }
 
+// How a redrawing's table is typed in for a second time. Only `doubled` has other head counts.
+pub type Copying = reversed | spread | without_unchanged | doubled
+
 // Changes are picked by their position among those that are recorded.
 pub type Action =
   | record(Draft)
   | correct(Pick, Draft)
   | change_year(Pick, ChangeYear)
+  | record_copy(Pick, Copying)
+  | correct_to_copy(Pick, Pick, Copying)
   | remove(Pick)
   | submit_one(Region, SomeYear, Pick, Count)
   | submit_all(Region, SomeYear, Count)
@@ -39,10 +44,38 @@ pub type Action =
   | move(Pick, Region)
 
 // A recorded change. `fields` has the JSON that describes it, apart from its year and kind.
-pub data Entry { kind: StepKind, event: Event, fields: Text, is_malformed: Bool }
+pub data Entry {
+  kind: StepKind,
+  event: Event,
+  fields: Text,
+  is_malformed: Bool,
+  rows: List<HeadCount> = [],  // Only a redrawing has any.
+}
 
 pub fn Entry.body(self) -> Text {
   "\{\"year\": {@event.year}, \"kind\": \"{@kind.name}\", {@fields}}"
+}
+
+pub fn Entry.copied(self, how: Copying) -> Entry {
+  if @kind is not :redrawing { return self }
+  Entry.of_table(@event.year, match how {
+    :reversed => @rows.reversed()
+    :spread => @rows.map(((from, to, people)) => (from, to, People(people / 2)))
+      + @rows.map(((from, to, people)) => (from, to, People(people - people / 2)))
+    :without_unchanged => @rows.filter(row => not @event.unchanged.has(row.0) and row.2 > 0)
+    :doubled => @rows + @rows
+  })
+}
+
+// Its pieces' shares and head counts, in no order.
+fn Entry.moves(self) -> Set<Text> {
+  Set.of(@event.pieces.map(piece => {
+    "{piece.from}>{piece.to} {piece.of_from} {piece.of_to} {people_in(@rows, piece.from, piece.to)}"
+  }))
+}
+
+fn Entry.equals(self, other: Entry) -> Bool {
+  @event.year == other.event.year and @kind == other.kind and @moves() == other.moves()
 }
 
 pub data Office {
@@ -167,7 +200,16 @@ fn Office.in_question(self, next: Office, at: Size) -> List<Listed> {
   })
 }
 
-pub type Outcome = saved | malformed | unsound | reshapes(List<Listed>)
+// The position of the first other entry that equals the one at this position.
+fn Office.first_equal(self, at: Size) -> Size? {
+  for other, entry in @entries {
+    if other != at and entry.equals(@entries[at]) { return other }
+  }
+
+  none
+}
+
+pub type Outcome = saved | malformed | unsound | duplicates(Size) | reshapes(List<Listed>)
 
 // Keeps an edit of the entry at this position, if it breaks no rule.
 pub fn Office.attempt(
@@ -180,6 +222,8 @@ pub fn Office.attempt(
   change(edit next)
   if next.entries.any(entry => entry.is_malformed) { return :malformed }
   if not next.is_sound() { return :unsound }
+  is_removal = next.entries.size < @entries.size
+  if not is_removal and next.first_equal(at) is some(other) { return :duplicates(other) }
   listed = @in_question(next, at)
   if not (listed.is_empty() or keeps_reports) { return :reshapes(listed) }
   self = next
@@ -213,6 +257,13 @@ pub fn Draft.entry(self, map: [Code]) -> Entry {
   Entry { kind: @kind, event, fields, is_malformed: lists_a_district_twice(event) }
 }
 
+// A transfer and a redrawing that neither end nor create a district, so a copy would make sense.
+pub fn Draft.repeatable_entries(self) -> List<Entry> {
+  var rows: List<HeadCount> = [("A", "A", 2), ("A", "B", 1), ("B", "B", 1), ("C", "C", 1)]
+  for (from, to, people) in @wards { rows.push((first_map[from % 3], first_map[to % 3], people)) }
+  [Draft { ..self, kind: :transfer }.entry(first_map), Entry.of_table(@year, rows)]
+}
+
 // Apart from the wards, the first district goes to `made[0]`, and the others stay as they are.
 fn Draft.table_entry(self, taken: [Code], made: [Code]) -> Entry {
   takers = made[..2] + taken[1..]
@@ -222,6 +273,10 @@ fn Draft.table_entry(self, taken: [Code], made: [Code]) -> Entry {
     rows.push((code, if at == 0 { made[0] } else { code }, @cuts[at % 2].units))
   }
 
+  Entry.of_table(@year, rows)
+}
+
+fn Entry.of_table(year: Year, rows: [HeadCount]) -> Entry {
   listed = rows.map(
     ((from, to, people)) => json.object()
       .put("from", from)
@@ -231,9 +286,10 @@ fn Draft.table_entry(self, taken: [Code], made: [Code]) -> Entry {
   )
   Entry {
     kind: :redrawing,
-    event: Event.of_table(@year, rows),
+    event: Event.of_table(year, rows),
     fields: "\"pieces\": [{listed.join(", ")}]",
     is_malformed: is_bad_table(rows),
+    rows,
   }
 }
 

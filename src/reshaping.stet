@@ -8,7 +8,7 @@ import ./terms { Code, Year }
 // ## The rule
 
 // Whether a district keeps all of its people and takes no others. Only a redrawing lists one.
-spec fn is_unchanged(flows: [Flow], code: Code) -> Bool {
+pub spec fn is_unchanged(flows: [Flow], code: Code) -> Bool {
   every flow in flows { (flow.from == code) == (flow.to == code) }
 }
 
