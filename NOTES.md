@@ -27,6 +27,8 @@
 12. Any number that's given for a region is exactly the sum of its districts' numbers in the same
     reply.
 13. Each district of the chosen map counts toward one region, once.
+14. No request makes a change equal to another (README.md says when they are), even when two arrive
+    together.
 
 ## Other rules
 - Each job is a role. Regional staff report only for their own region, an admin hands out the
@@ -45,8 +47,9 @@
   ended by an earlier change. Otherwise it's treated as if it weren't listed.
 - A change, or an edit or removal of one, is refused if a later change or a report would be left
   without its district. Withdraw or correct those first.
-- Every other refusal comes before `reshaped_reports`, and `keep_reports` lifts none of them. Its
-  value is exactly `true` or `false`, so `1`, `TRUE` or an empty one gets 400.
+- An edit's last two refusals are `duplicate_change` and then `reshaped_reports`. `keep_reports` lifts
+  only the last. Its value is exactly `true` or `false`, so `1`, `TRUE` or an empty one gets 400.
+- Correcting a stored duplicate to just what it is gets `duplicate_change`, as it still equals another.
 - In deciding what a change reaches, one in the same year is later if it takes effect after it.
   Swapping a transfer's `from` and `to` counts as changing its districts. So does correcting a change
   to another kind, even a redrawing that links the same pairs.

@@ -135,6 +135,18 @@ nothing is recorded. That holds 30,000 pieces if codes have up to about 15 chara
 3. Send it as several redrawings of the same year, if no district is in more than one of them. Never
    cut a table anywhere else, since each is taken to account for all of every district that it names.
 
+## Changes that are entered twice
+Recording or correcting a change so that it equals another gets 409 `duplicate_change`, even with
+`keep_reports=true`. The reply has the other's `id`, or the lowest if there are several. Changes are
+equal if they have the same year and kind, and move the same shares or head counts between the same
+districts. A table's order, how a pair is spread over its rows, its empty pieces and its unchanged
+districts make no difference.
+
+**Near copies aren't caught,** and both are applied. That includes one with another year, a share
+that's rounded another way, head counts that are all doubled, or a transfer that's entered again as a
+redrawing. So look at `GET /changes` before you record one. Duplicates that are already stored go on
+being applied until a geographer removes or corrects them, and block no other edit.
+
 ## Changes that are recorded late
 A report that's already in may be for its district's old shape, and the service can't tell. A change
 *reaches* a report, of any measure, if the report's year is the change's or later, and its district

@@ -118,8 +118,14 @@ fn write_and_check(edit tx: Tx, geographer: Geographer, wanted: Edit, decision: 
   before = atlas.all_changes(edit tx)
   (id, touched) = write(edit tx, geographer, wanted)
   check_reports(edit tx, Atlas.load(edit tx).history, touched)
+  after = atlas.all_changes(edit tx)
+  if duplicates.first_of(after, id) is some(other) {
+    refusal = error.conflict("that change is already recorded", code: "duplicate_change")
+    fail refusals.with_json(refusal, "id", json.encode(other))
+  }
+
   if decision.keep_reports == "false" {
-    check_unreported(edit tx, reshaping.in_question(before, atlas.all_changes(edit tx), id))
+    check_unreported(edit tx, reshaping.in_question(before, after, id))
   }
 
   id

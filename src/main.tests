@@ -680,7 +680,8 @@ test "keep_reports is true or false, and nothing else" {
     }
 
     expect submit(nia, 2020, [("A", 1)]).status() == 204
-    expect in_question(gia.post("/changes?keep_reports=false", transfer)) == "A 2020-2020"
+    another = transfer_in(2020, "A", "C")
+    expect in_question(gia.post("/changes?keep_reports=false", another)) == "A 2020-2020"
   })
 }
 
@@ -1156,6 +1157,17 @@ test "a redrawing that's entered twice is applied once, however its table is lai
     again = redrawing("N>N 500, A>N 100, B>B 7, A>A 250, A>N 150, N>A 0")
     expect duplicated(gia.post("/changes", again)) == 2
     expect figures_in(series_on(2020), 0) == "A=~250 B=1000 C=? N=~750"
+  })
+}
+
+test "a correction that would strand a report is refused for that, and not as a duplicate" {
+  with_no_changes((gia, nia) => {
+    for change in [half_of_a_moves(), split_in(2020, "C", "C", "N")] {
+      expect gia.post("/changes", change).status() == 201
+    }
+
+    expect submit(nia, 2020, [("N", 1)]).status() == 204
+    expect refusal(gia.put("/changes/2", half_of_a_moves())) == "409 stranded_report N"
   })
 }
 
@@ -1646,14 +1658,16 @@ fn set_up_team(name: Str) -> Customer {
   expect register(gia, [a, b, "idle-{name}"], region: name).status() == 201
   expect register(gia, ["spare-{name}"], is_on_first_map: false, region: name).status() == 201
 
-  // The test repeats these requests, and these changes can be made any number of times.
+  // The test repeats these requests, so no change is left as it was recorded.
   transfer = transfer_to_c.replace(`"D"`, json.quote(a)).replace(`"C"`, json.quote(b))
   id = gia.post("/changes", transfer).int_at("id")
-  expect gia.put("/changes/{id}", transfer).status() == 204
-  expect gia.post("/changes?keep_reports=true", transfer).status() == 201
-  expect gia.put("/changes/{id}?keep_reports=true", transfer).status() == 204
+  expect gia.put("/changes/{id}", transfer.replace("2022", "2023")).status() == 204
+  kept = gia.post("/changes?keep_reports=true", transfer).int_at("id")
+  expect gia.put("/changes/{kept}?keep_reports=true", transfer.replace("2022", "2024")).status()
+    == 204
   counted = redrawing("{a}>{a} 9, {a}>{b} 1, {b}>{b} 9")
-  expect gia.put("/changes/{gia.post("/changes", counted).int_at("id")}", counted).status() == 204
+  redrawn = gia.post("/changes", counted).int_at("id")
+  expect gia.put("/changes/{redrawn}", counted.replace("2020", "2021")).status() == 204
   expect gia.delete("/districts/spare-{name}").status() == 204
   description = json.object().put("name", name).put("region", name).finish()
   expect gia.put("/districts/idle-{name}", description).status() == 204

@@ -120,7 +120,7 @@ fn first_years_reached(changes: [RecordedChange], id: Int) -> Map<Code, Year> {
   first_years
 }
 
-fn without_unchanged(flows: [Flow]) -> List<Flow> {
+pub fn without_unchanged(flows: [Flow]) -> List<Flow> {
   claim result == flows.filter(flow => not is_unchanged(flows, flow.to))
 
   var unchanged = Set.of(flows.filter(flow => flow.from == flow.to).map(flow => flow.to))
