@@ -1211,6 +1211,32 @@ test "of two requests at once that would leave two changes equal, one is saved" 
   })
 }
 
+// ## A series' query
+
+fn field_at_fault(query: Str) -> Text {
+  reply = admin().get("/measures/visits/series?{query}")
+  expect reply.status() == 400
+  reply.text_at("field")
+}
+
+test "a slip in a series' query is refused, and doesn't give another map" {
+  with_two_reports((gia, _) => {
+    expect gia.post("/changes", half_of_a_moves()).status() == 201
+    for (more, map_year) in [("", 2020), ("&", 2020), ("&map=2019", 2019), ("&m%61p=2019", 2019)] {
+      expect gia.get("/measures/visits/series?from=2019&to=2020{more}").int_at("map") == map_year
+    }
+
+    for (slip, field) in [
+      ("Map=2019", "Map"),
+      ("mpa=2019", "mpa"),
+      ("map=", "map"),
+      ("map", "map"),
+    ] {
+      expect field_at_fault("from=2019&to=2020&{slip}") == field
+    }
+  })
+}
+
 // ## Regions
 
 const rows_for_regions: Sql = """
