@@ -1237,6 +1237,29 @@ test "a slip in a series' query is refused, and doesn't give another map" {
   })
 }
 
+type UnknownName = Text where it.size <= 200 and it is not "from" | "to" | "map"
+
+test "a series passes over no part of its query, and names the part that it can't use" (
+  drawn: [UnknownName; 3],
+) {
+  with_no_changes((_, _) => {
+    parts: List<Text> = ["from=2019", "to=2020", "map=2019"]
+    for at, name in ["from", "to", "map"] {
+      others = parts.filter(part => part != parts[at]).join("&")
+      for empty in ["{name}", "{name}=", "{name}=&{parts[at]}", "{parts[at]}&{name}="] {
+        expect field_at_fault("{others}&{empty}") == name
+      }
+
+      misspelled: List<Text> = ["", name.upper_ascii(), "{name} ", "{name}[]", "{name}.year"]
+      for unknown in misspelled + drawn.map(text => Text(text)) {
+        sent = unknown.bytes.percent_encode()
+        expect field_at_fault("{sent}=2019&{others}") == unknown
+        expect field_at_fault("{parts.join("&")}&{sent}=") == unknown
+      }
+    }
+  })
+}
+
 // ## Regions
 
 const rows_for_regions: Sql = """
