@@ -53,7 +53,7 @@ these:
 ## Routes
 | Who | Route | |
 |-|-|-|
-| Any role | `GET /measures/:measure/series?from=&to=&map=` | Up to 100 years. `map` is `to` if it's left out |
+| Any role | `GET /measures/:measure/series?from=&to=&map=` | Up to 100 years. `map` is `to` if it's left out. An unknown name or an empty value gets 400, with its `field` |
 | | `GET /measures/:measure/reports/:year` | The reports, and the districts that are missing |
 | | `GET /maps/:year`, `/districts`, `/changes`, `/measures` | |
 | Reporter | `POST /measures/:measure/reports/:year` | Adds or replaces totals in their region, all or none |

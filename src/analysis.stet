@@ -5,6 +5,7 @@ import error
 import format
 import json { Json }
 import sql { Row }
+import url
 import server/db { Tx }
 import server/http { SignedIn }
 import server/verbs { Verbs }
@@ -14,6 +15,7 @@ import ./figures { Figure, has_gap_in, known_in }
 import ./groups { Groups }
 import ./history { History }
 import ./measures
+import ./refusals
 import ./regions { Regions, is_ascending }
 import ./series {
   Reports, draws_on, needs_dividing, origins, region_needs_dividing, region_origins,
@@ -30,14 +32,29 @@ pub fn add_routes(edit router: http.Router<Bearer>) {
 
 const max_years = 100
 
-data Wanted is http.Query { from: Year, to: Year, map: Year? = none }
+data Wanted { from: Year, to: Year, map: Year? = none }
+Wanted is http.Query { null_is_none = false }
+
+// The library skips an unknown name, so a misspelled `map` would give the last year's.
+fn check_names(request: http.Request) {
+  for param in url.parse_query(request.target().cut('?').1 else "") {
+    if param.name is not "from" | "to" | "map" {
+      fail refusals.about_field(
+        error.bad_request("a series only takes from, to and map", code: "unknown_parameter"),
+        param.name,
+      )
+    }
+  }
+}
 
 fn show_series(
   _: SignedIn<Bearer>,
   request: http.Request,
   measure: Code,
-  wanted: Wanted,
+  query: http.Later<Wanted>,
 ) -> http.Response {
+  check_names(request)
+  wanted = query.read()
   error.check(wanted.from <= wanted.to, "from is after to")
   error.check(wanted.to - wanted.from < max_years, "a series has at most {max_years} years")
 

@@ -8,6 +8,11 @@ pub fn about_district(take refusal: error.Error, district: Str) -> error.Error {
   error.with_sentence(refusal, `{district}`, [("district", district)])
 }
 
+// The same for a name that the caller sent, which may be any text.
+pub fn about_field(take refusal: error.Error, field: Str) -> error.Error {
+  error.with_sentence(refusal, `{field}`, [("field", field)])
+}
+
 // Adds a field to the reply, whose value is already JSON. It isn't logged either.
 pub fn with_json(take refusal: error.Error, name: Str, take value: Text) -> error.Error {
   error.with_attachment(refusal, name, value.into_bytes())
