@@ -1,18 +1,56 @@
 #!/usr/bin/env python3
-"""Redraws a whole country every year, from tables of 30,000 pieces. RINGS sets how many there are."""
+"""Redraws a whole country every year, from tables of 30,000 pieces. Then it calls every route that
+reads the history or takes a long list, many at once. RINGS sets how many tables there are."""
 import os
+from concurrent.futures import ThreadPoolExecutor
 
-from country import ring, set_up
+from country import CODES, REGIONS, ring, set_up, upload
 from service import call, with_server
 
 YEARS = range(2000, 2000 + int(os.environ.get("RINGS", 25)))
 
 
+def at_once(send, items):
+    with ThreadPoolExecutor(len(items)) as pool:
+        return list(pool.map(send, items))
+
+
+def check_other_routes(geographer, reporters):
+    def get(path):
+        return call(geographer, "GET", path)
+
+    year = YEARS[-2]
+    at_once(lambda region: upload(reporters, region, year), REGIONS)
+    for reply in at_once(get, [f"/measures/visits/reports/{year}"] * 4):
+        assert len(reply["reports"]) == len(CODES) and reply["missing"] == []
+    for reply in at_once(get, [f"/maps/{year}"] * 4):
+        assert [district["code"] for district in reply["districts"]] == sorted(CODES)
+    for reply in at_once(get, [f"/measures/visits/series?from={year}&to={year + 1}"] * 4):
+        assert [district["series"][0]["count"] for district in reply["districts"]] == [1000] * len(CODES)
+
+    listed = [(change["year"], len(change["pieces"])) for change in get("/changes")["changes"]]
+    assert listed == [(each, 30_000) for each in YEARS]
+
+
+def check_longest_lists(geographer):
+    def register(batch):
+        entries = [{"code": f"N{batch}.{n}", "name": "N", "region": "R0", "is_on_first_map": False} for n in range(28_000)]
+        call(geographer, "POST", "/districts", {"districts": entries})
+
+    at_once(register, range(12))
+    assert len(call(geographer, "GET", "/districts")["districts"]) == len(CODES) + 12 * 28_000
+
+
 def run():
     geographer, reporters = set_up()
     ids = [call(geographer, "POST", "/changes", ring(year))["id"] for year in YEARS]
+    check_other_routes(geographer, reporters)
     call(geographer, "PUT", f"/changes/{ids[1]}", ring(YEARS[1]), "the second")
+    copy = call(geographer, "POST", "/changes", ring(YEARS[0]), "a copy", refused_as="duplicate_change")
+    assert copy["id"] == ids[0]
+    call(geographer, "DELETE", f"/changes/{ids[0]}", label="the first", refused_as="reshaped_reports")
     call(geographer, "DELETE", f"/changes/{ids[-1]}", label="the last")
+    check_longest_lists(geographer)
 
 
 with_server(run)
