@@ -62,28 +62,55 @@ pub fn StoredFlow.flow(self) -> Flow {
 
 // In the order that they take effect.
 pub fn all_changes(edit tx: Tx) -> List<RecordedChange> {
-  var changes = Map<Int, RecordedChange>()
-  for row in tx.all<ChangeRow>("select * from {access.changes()} order by year, id") {
-    changes[row.id] = RecordedChange { id: row.id, year: row.year, kind: row.kind, flows: [] }
+  var changes = List<RecordedChange>(), positions = Map<Int, Size>()
+  for at, row in tx.all<ChangeRow>("select * from {access.changes()} order by year, id") {
+    changes.push(RecordedChange { id: row.id, year: row.year, kind: row.kind, flows: [] })
+    positions[row.id] = at
   }
 
-  for row in tx.all<FlowRow>("select * from {access.flows()} order by from_district, to_district") {
-    edit change = changes.get(row.change_id) else panic("a flow's foreign key names its change")
-    change.flows.push(row.flow.flow())
+  var last: FlowRow? = none
+  loop {
+    rows = flows_after(edit tx, last)
+    for row in rows {
+      at = positions.get(row.change_id) else panic("a flow's foreign key names its change")
+      changes[at].flows.push(row.flow.flow())
+    }
+
+    if rows.size < flows_at_a_time { return changes }
+    last = rows.last()
+  }
+}
+
+// A long history is read in parts, which saves memory and lets other requests run in between.
+const flows_at_a_time = 20_000
+
+fn flows_after(edit tx: Tx, last: FlowRow?) -> List<FlowRow> {
+  (id, from, to): (Int, Text, Text) = if last is some(row) {
+    (row.change_id, row.flow.from, row.flow.to)
+  } else {
+    (Int.min_value(), "", "")
   }
 
-  changes.values()
+  tx.all<FlowRow>("""
+    select * from {access.flows()} where (change_id, from_district, to_district) > ({id}, {from}, {to})
+    order by change_id, from_district, to_district limit {flows_at_a_time}
+    """)
 }
 
 pub type Atlas { districts: Map<Code, District>, pub readonly history: History }
   claim every code, district in @districts { district.code == code }
 
-// Fails with 409 if the changes contradict each other. Every write to them loads the atlas before
+pub fn Atlas.load(edit tx: Tx) -> Atlas { Atlas.of(all_districts(edit tx), all_changes(edit tx)) }
+
+// Fails with 409 if the changes contradict each other. Every write to them makes the atlas before
 // it commits, so only that write can meet this.
-pub fn Atlas.load(edit tx: Tx) -> Atlas {
-  districts = all_districts(edit tx)
+pub fn Atlas.of(districts: [District], take recorded: List<RecordedChange>) -> Atlas {
   first_map = districts.filter(district => district.is_on_first_map).map(district => district.code)
-  changes = all_changes(edit tx).map(change => Change { year: change.year, flows: change.flows })
+  var changes = List<Change>()
+  for change in take recorded {
+    changes.push(Change { year: change.year, flows: take change.flows })
+  }
+
   history = History.of(first_map, changes) catch e { fail refusal_of(e) }
   Atlas { districts: Map.of(districts, district => (district.code, district)), history }
 }

@@ -89,7 +89,13 @@ fn write_and_check(edit tx: Tx, geographer: Geographer, wanted: Edit, decision: 
   // No edit succeeds until the history has been read again, and the reports checked against it.
   claim if succeeds { check_reports returned _ }
   claim before check_reports(_, history, _) {
-    last Atlas.load returned loaded and identical(history, loaded.history)
+    last Atlas.of returned made and identical(history, made.history)
+  }
+
+  claim before Atlas.of(districts, recorded) {
+    (last atlas.all_districts returned registered and registered == districts)
+      and (last atlas.all_changes returned latest and latest == recorded)
+      and atlas.all_changes.calls.size == 2
   }
 
   // Nor does one that leaves its change equal to another, whatever the geographer has decided.
@@ -112,13 +118,16 @@ fn write_and_check(edit tx: Tx, geographer: Geographer, wanted: Edit, decision: 
       and atlas.all_changes.calls[0].result == was
   }
 
-  claim before write(_, _, _) { atlas.all_changes returned _ and Atlas.load never called }
+  claim before write(_, _, _) {
+    atlas.all_changes returned _ and atlas.all_changes.calls.size == 1
+  }
+
   claim never uses Db.write except [write]
 
   before = atlas.all_changes(edit tx)
   (id, touched) = write(edit tx, geographer, wanted)
-  check_reports(edit tx, Atlas.load(edit tx).history, touched)
   after = atlas.all_changes(edit tx)
+  check_reports(edit tx, Atlas.of(atlas.all_districts(edit tx), after).history, touched)
   if duplicates.first_of(after, id) is some(other) {
     refusal = error.conflict("that change is already recorded", code: "duplicate_change")
     fail refusals.with_json(refusal, "id", json.encode(other))

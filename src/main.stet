@@ -29,12 +29,17 @@ claim never uses access.reports_to_edit except [reports.submit, reports.withdraw
 claim before Db.write inside db.change { access.current_account returned _ }
 
 fn add_routes(edit router: http.Router<Bearer>) {
-  accounts.add_routes(edit router)
-  districts.add_routes(edit router)
-  changes.add_routes(edit router)
-  measures.add_routes(edit router)
-  reports.add_routes(edit router)
-  analysis.add_routes(edit router)
+  // Nothing limits the size of the history, and a request that's stopped for its CPU time or its
+  // memory gets 500. So only the time limit ends these, and each needs a token.
+  router.with(http.Options { cpu: 60s, memory: system.no_limit }, signed_in => {
+    accounts.add_routes(edit signed_in)
+    districts.add_routes(edit signed_in)
+    changes.add_routes(edit signed_in)
+    measures.add_routes(edit signed_in)
+    reports.add_routes(edit signed_in)
+    analysis.add_routes(edit signed_in)
+  })
+
   router.health("/healthz", () => true)
 }
 
@@ -56,6 +61,9 @@ fn main() {
   // Transactions behave as if they ran one at a time, across all copies of the server. So what a
   // handler has checked is still true when it commits.
   var opened = db.open_from_settings(db.all_serializable())
+
+  // Working through a long history can keep a transaction from its next statement for some seconds.
+  opened.idle_transaction_timeout = http_config.time_limit
   opened.migrate<database.Migrations>()
 
   // Up to four cores serve requests. They share what's created above, and the database's
