@@ -1,0 +1,57 @@
+#!/usr/bin/env python3
+"""Edits a large history while ten regions keep sending their reports, one request after another."""
+import itertools
+import threading
+import time
+from concurrent.futures import ThreadPoolExecutor
+
+from country import CODES, REGIONS, ring, set_up, upload, upload_all
+from service import call, slowest, with_server
+
+YEARS = range(2015, 2025)
+
+
+def during_uploads(reporters, edit):
+    is_done = threading.Event()
+
+    def keep_uploading(at, region):
+        for year in itertools.islice(itertools.cycle(YEARS), at, None):
+            upload(reporters, region, year)
+            if is_done.is_set():
+                return
+
+    with ThreadPoolExecutor(10) as pool:
+        staff = [pool.submit(keep_uploading, at, region) for at, region in enumerate(list(REGIONS)[:10])]
+        try:
+            time.sleep(1)
+            edit()
+        finally:
+            is_done.set()
+    for each in staff:
+        each.result()
+
+
+def edit_history(geographer, ids):
+    for staying in [2000, 3000, 4000]:
+        call(geographer, "PUT", f"/changes/{ids[2019]}", ring(2019, staying), "correction")
+    call(geographer, "POST", "/changes", ring(2029), "new ring")
+
+    history = call(geographer, "GET", "/changes")
+    refusal = call(geographer, "POST", "/changes", ring(2024), "late ring", refused_as="reshaped_reports")
+    assert refusal["reports"] == [{"district": code, "first_year": 2024, "last_year": 2024} for code in sorted(CODES)]
+    assert call(geographer, "GET", "/changes") == history
+
+
+def run():
+    geographer, reporters = set_up()
+    upload_all(reporters, YEARS)
+    ids = {year: call(geographer, "POST", "/changes?keep_reports=true", ring(year))["id"] for year in YEARS[2::2]}
+    during_uploads(reporters, lambda: edit_history(geographer, ids))
+
+    # The ticket allows 10 s. On a busy machine, a ring with no uploads is the yardstick.
+    limit = max(10, 6 * slowest["POST /changes?keep_reports=true"])
+    too_slow = [label for label, seconds in slowest.items() if seconds >= limit]
+    assert not too_slow, too_slow
+
+
+with_server(run)
