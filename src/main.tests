@@ -505,6 +505,27 @@ test "as a district moves to another region, its old staff never undo its new st
   })
 }
 
+test "a report that's withdrawn as it's replaced is found, whichever comes first" {
+  with_a_split((_, nia) => {
+    expect submit(nia, 2017, [("B", 1)]).status() == 204
+    withdrawal = nia.new_request("DELETE", "/measures/visits/reports/2017/B", "")
+    expect race([submission(nia, 2017, "B", 2), withdrawal]) == [204, 204]
+    expect saved_reports(2017).join(" ") is "" | "B=2"
+  })
+}
+
+test "of two admins who revoke each other's tokens at once, one is left" {
+  with_server(() => {
+    (eve, ida) = (add_account("eve", "admin"), add_account("ida", "admin"))
+    statuses = race([
+      eve.new_request("DELETE", "/accounts/3/token", ""),
+      ida.new_request("DELETE", "/accounts/2/token", ""),
+    ])
+
+    expect statuses.sorted() == [204, 401]
+  })
+}
+
 // ## Changes that are recorded late
 
 const b_merges_into_a: Str = """

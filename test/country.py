@@ -28,9 +28,9 @@ def ring(year, staying=1000):
     return {"kind": "redrawing", "year": year, "pieces": pieces}
 
 
-def upload(reporters, region, year):
+def upload(reporters, region, year, copy=0):
     totals = [{"district": code, "count": 1000} for code in REGIONS[region]]
-    call(reporters[region], "POST", f"/measures/visits/reports/{year}", {"reports": totals}, "reports")
+    call(reporters[region], "POST", f"/measures/visits/reports/{year}", {"reports": totals}, "reports", copy=copy)
 
 
 def upload_all(reporters, years):

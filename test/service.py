@@ -13,10 +13,18 @@ ADMIN = "the-admin-token-for-this-test"
 slowest = defaultdict(float)
 
 
-def call(token, method, path, body=None, label=None, refused_as=None):
+def port_of(copy):
+    return int(os.environ["PORT"]) + copy
+
+
+def url_of(copy):
+    return f"{os.environ['URL'].rsplit(':', 1)[0]}:{port_of(copy)}"
+
+
+def call(token, method, path, body=None, label=None, refused_as=None, copy=0):
     """Returns the reply's JSON. The call has to succeed, or be refused with the code that's given."""
     request = urllib.request.Request(
-        os.environ["URL"] + path,
+        url_of(copy) + path,
         data=None if body is None else json.dumps(body, separators=(",", ":")).encode(),
         method=method,
         headers={"authorization": f"Bearer {token}", "content-type": "application/json"},
@@ -35,11 +43,11 @@ def call(token, method, path, body=None, label=None, refused_as=None):
     return json.loads(text) if text else None
 
 
-def wait_until_up(server):
+def wait_until_up(server, copy):
     for _ in range(600):
         assert server.poll() is None, "the server exited"
         try:
-            return urllib.request.urlopen(os.environ["URL"] + "/healthz", timeout=5).close()
+            return urllib.request.urlopen(url_of(copy) + "/healthz", timeout=5).close()
         except OSError:
             time.sleep(0.1)
     raise SystemExit("the server didn't start")
@@ -50,13 +58,19 @@ def add_account(role, **more):
     return call(ADMIN, "POST", f"/accounts/{account['id']}/token", label="token")["token"]
 
 
-def with_server(run):
-    server = subprocess.Popen([os.environ["PROGRAM"]], env={**os.environ, "ADMIN_TOKEN": ADMIN})
+def with_server(run, copies=1):
+    """The copies share one database."""
+    servers = [
+        subprocess.Popen([os.environ["PROGRAM"]], env={**os.environ, "ADMIN_TOKEN": ADMIN, "PORT": str(port_of(copy))})
+        for copy in range(copies)
+    ]
     try:
-        wait_until_up(server)
+        for copy, server in enumerate(servers):
+            wait_until_up(server, copy)
         run()
     finally:
-        server.terminate()
-        server.wait()
+        for server in servers:
+            server.terminate()
+            server.wait()
         for label, seconds in slowest.items():
             print(f"{seconds:6.2f} s  {label}")

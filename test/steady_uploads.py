@@ -1,5 +1,6 @@
 #!/usr/bin/env python3
-"""Edits a large history while ten regions keep sending their reports, one request after another."""
+"""Edits a large history while ten regions keep sending their reports, one request after another.
+Half of them send to a second copy of the server."""
 import itertools
 import threading
 import time
@@ -16,7 +17,7 @@ def during_uploads(reporters, edit):
 
     def keep_uploading(at, region):
         for year in itertools.islice(itertools.cycle(YEARS), at, None):
-            upload(reporters, region, year)
+            upload(reporters, region, year, copy=at % 2)
             if is_done.is_set():
                 return
 
@@ -42,11 +43,26 @@ def edit_history(geographer, ids):
     assert call(geographer, "GET", "/changes") == history
 
 
+def make_other_edits(geographer, ids):
+    """These have to look at the very reports that are being replaced, or change whose they may be."""
+    new = {"code": "N", "name": "N", "region": "R0", "is_on_first_map": False}
+    call(geographer, "POST", "/districts", {"districts": [new]})
+    carved = ring(2016)
+    carved["pieces"].append({"from": "D0", "to": "N", "people": 1})
+    change = call(geographer, "POST", "/changes?keep_reports=true", carved, "early ring")
+    call(geographer, "PUT", "/districts/N", {"name": "N", "region": "R1"})
+    call(geographer, "PUT", f"/changes/{ids[2021]}?keep_reports=true", ring(2020), "new year")
+    call(geographer, "DELETE", f"/changes/{change['id']}?keep_reports=true", label="removal")
+    call(geographer, "DELETE", "/districts/N")
+    assert [change["year"] for change in call(geographer, "GET", "/changes")["changes"]] == [2017, 2019, 2020, 2023, 2029]
+
+
 def run():
     geographer, reporters = set_up()
     upload_all(reporters, YEARS)
     ids = {year: call(geographer, "POST", "/changes?keep_reports=true", ring(year))["id"] for year in YEARS[2::2]}
     during_uploads(reporters, lambda: edit_history(geographer, ids))
+    during_uploads(reporters, lambda: make_other_edits(geographer, ids))
 
     # The ticket allows 10 s. On a busy machine, a ring with no uploads is the yardstick.
     limit = max(10, 6 * slowest["POST /changes?keep_reports=true"])
@@ -54,4 +70,4 @@ def run():
     assert not too_slow, too_slow
 
 
-with_server(run)
+with_server(run, copies=2)
