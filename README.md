@@ -14,6 +14,10 @@ It needs Postgres 14 or later. `stet build` writes the program to tmp/main.
 That serves http://127.0.0.1:8080 on a development database. For your own, set DATABASE_URL and run
 the program by itself. It creates its tables. HOST, PORT and HOSTS set its address and its names.
 
+Any number of copies can share a database. A geographer's edit waits for the uploads and edits ahead
+of it, and later ones wait for it, which takes a second or two for a large redrawing. Builds from
+before src/turns.stet don't take those turns, so stop them before this one gets any writes.
+
 ## An example
 In a shell that has the same ADMIN_TOKEN:
 

@@ -11,6 +11,7 @@ import server/http { SignedIn, Staff }
 import server/tables
 import server/verbs
 import ./terms { Code }
+import ./turns { Turn }
 
 // ## Callers
 
@@ -61,12 +62,23 @@ pub fn current_account(edit tx: Tx, by: SignedIn<Bearer>) -> Account {
     else fail error.new(401, "the token was revoked or replaced", code: "token_ended")
 }
 
+// Each caller who may write waits for a turn before their handler reads anything. The token may
+// also end during that wait.
+fn take_turn(edit tx: Tx, by: SignedIn<Bearer>, turn: Turn) {
+  claim if succeeds {
+    turns.wait_for(_, turn) returned _ and current_account returned _
+  }
+
+  turns.wait_for(edit tx, turn)
+  _ = current_account(edit tx, by)
+}
+
 pub check Admin { staff: Staff<Bearer> }
 
 pub Admin is verbs.Caller<Bearer> {
   checks = ["admin"]
   fn admit(take by: Staff<Bearer>, _given: (), edit tx: Tx) -> Admin {
-    _ = current_account(edit tx, http.caller_of_staff(by))
+    take_turn(edit tx, http.caller_of_staff(by), :admin)
     Admin { staff: by }
   }
 }
@@ -78,6 +90,7 @@ pub Geographer is verbs.Caller<Bearer> {
   fn admit(take by: SignedIn<Bearer>, _given: (), edit tx: Tx) -> Geographer {
     account = current_account(edit tx, by)
     if account.role != :geographer { fail error.forbidden("only a geographer may do that") }
+    take_turn(edit tx, by, :edit_map)
     Geographer {}
   }
 }
@@ -89,6 +102,7 @@ pub Reporter is verbs.Caller<Bearer> {
   fn admit(take by: SignedIn<Bearer>, _given: (), edit tx: Tx) -> Reporter {
     account = current_account(edit tx, by)
     if account.role != :reporter { fail error.forbidden("only regional staff may do that") }
+    take_turn(edit tx, by, :hold_map)
     Reporter {
       id: account.id,
       region: account.region else panic("a constraint gives a reporter a region"),

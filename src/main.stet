@@ -17,6 +17,7 @@ import ./districts
 import ./measures
 import ./refusals
 import ./reports
+import ./turns
 
 // Rule 5 of NOTES.md, for routes that are added later too. Only these functions can write the
 // history or a report, and those that add have claims. Call them, and don't add to the lists.
@@ -27,6 +28,15 @@ claim never uses access.reports_to_edit except [reports.submit, reports.withdraw
 
 // Rule 7. A change writes nothing until its own transaction has found its caller's token in force.
 claim before Db.write inside db.change { access.current_account returned _ }
+
+// Rules 8 and 14. Nor does it write until it has waited for a turn.
+claim before Db.write inside db.change { turns.wait_for returned _ }
+
+claim before access.reports_to_edit(reporter) inside db.change {
+  any turns.wait_for(_, turn) returned _ {
+    turn is :edit_reports(region, _, _) and region == reporter.region
+  }
+}
 
 fn add_routes(edit router: http.Router<Bearer>) {
   // Nothing limits the size of the history, and a request that's stopped for its CPU time or its
@@ -58,9 +68,9 @@ fn main() {
   // Check the settings first, since a migration can't be undone.
   http_config.validate(host)
 
-  // Transactions behave as if they ran one at a time, across all copies of the server. So what a
-  // handler has checked is still true when it commits.
-  var opened = db.open_from_settings(db.all_serializable())
+  // Only the locks in turns.stet keep writes apart. They need this level, since a serializable
+  // transaction doesn't see what was committed while it waited.
+  var opened = db.open_from_settings(db.all_read_committed())
 
   // Working through a long history can keep a transaction from its next statement for some seconds.
   opened.idle_transaction_timeout = http_config.time_limit

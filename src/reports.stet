@@ -10,6 +10,7 @@ import ./atlas { Atlas }
 import ./measures
 import ./refusals { about_district }
 import ./terms { Code, Count, Year }
+import ./turns
 
 pub fn add_routes(edit router: http.Router<Bearer>) {
   router.query("GET /measures/:measure/reports/:year", list)
@@ -50,6 +51,7 @@ pub fn submit(reporter: Reporter, edit tx: Tx, measure: Code, year: Year, submis
   codes = submission.reports.map(total => total.district)
   check_districts(reporter, Atlas.load(edit tx), year, codes)
 
+  turns.wait_for(edit tx, :edit_reports(reporter.region, measure, year))
   submitted_at = Clock.now()
   rows = submission.reports.map(total => ReportRow {
     measure,
@@ -112,6 +114,7 @@ fn check_districts(reporter: Reporter, atlas: Atlas, year: Year, codes: [Code]) 
 
 // The report is missing again afterward. Another region's gets 404.
 pub fn withdraw(reporter: Reporter, edit tx: Tx, measure: Code, year: Year, district: Code) {
+  turns.wait_for(edit tx, :edit_reports(reporter.region, measure, year))
   tx.must_change("""
     delete from {access.reports_to_edit(reporter)}
     where measure = {measure} and year = {year} and district = {district}

@@ -2,17 +2,11 @@
 """Redraws a whole country every year, from tables of 30,000 pieces. Then it calls every route that
 reads the history or takes a long list, many at once. RINGS sets how many tables there are."""
 import os
-from concurrent.futures import ThreadPoolExecutor
 
 from country import CODES, REGIONS, ring, set_up, upload
-from service import call, with_server
+from service import at_once, call, with_server
 
 YEARS = range(2000, 2000 + int(os.environ.get("RINGS", 25)))
-
-
-def at_once(send, items):
-    with ThreadPoolExecutor(len(items)) as pool:
-        return list(pool.map(send, items))
 
 
 def check_other_routes(geographer, reporters):

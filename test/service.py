@@ -6,6 +6,7 @@ import time
 import urllib.error
 import urllib.request
 from collections import defaultdict
+from concurrent.futures import ThreadPoolExecutor
 
 ADMIN = "the-admin-token-for-this-test"
 
@@ -41,6 +42,11 @@ def call(token, method, path, body=None, label=None, refused_as=None, copy=0):
     label = f"{method} {label or path}"
     slowest[label] = max(slowest[label], time.monotonic() - began)
     return json.loads(text) if text else None
+
+
+def at_once(send, items):
+    with ThreadPoolExecutor(len(items)) as pool:
+        return list(pool.map(send, items))
 
 
 def wait_until_up(server, copy):
