@@ -23,7 +23,7 @@ def url_of(copy):
 
 
 def call(token, method, path, body=None, label=None, refused_as=None, copy=0):
-    """Returns the reply's JSON. The call has to succeed, or be refused with the code that's given."""
+    """Returns the reply's JSON. The call has to succeed, or be refused with the given code or status."""
     request = urllib.request.Request(
         url_of(copy) + path,
         data=None if body is None else json.dumps(body, separators=(",", ":")).encode(),
@@ -37,7 +37,7 @@ def call(token, method, path, body=None, label=None, refused_as=None, copy=0):
         assert refused_as is None, f"{method} {path} wasn't refused"
     except urllib.error.HTTPError as refusal:
         text = refusal.read()
-        if refused_as is None or json.loads(text).get("code") != refused_as:
+        if refused_as is None or refused_as not in [json.loads(text).get("code"), refusal.code]:
             raise SystemExit(f"{method} {path}: {refusal.code} {text}")
     label = f"{method} {label or path}"
     slowest[label] = max(slowest[label], time.monotonic() - began)

@@ -44,5 +44,9 @@ def run():
     for group in series["groups"]:
         check_gaps(group["series"], group["series"][0]["districts"])
 
+    # Only its memory may stop a larger one, and the server goes on.
+    call(geographer, "GET", "/measures/visits/series?from=1925&to=2024", refused_as=507)
+    assert call(geographer, "GET", "/measures/visits/series?from=2015&to=2024") == reported
+
 
 with_server(run)
