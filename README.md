@@ -183,6 +183,18 @@ That holds for the one request.
 sent after a change to be for the new shape. If either is wrong, so are the totals, even those
 labeled exact. The same goes for edits that were stored without this check.
 
+## Large requests
+A series that needs over 2 GiB gets 507, and one that takes over 60 s gets 504. **Missing reports
+count toward those limits,** since each figure names all that it lacks. With 3,000 districts whose
+people are scattered over the country, an unreported year adds about 65 MB to the reply, and a dozen
+such years fit. Leave out the years that nobody has reported, ask for fewer years at a time with the
+same `map`, or choose a map nearer to them. The groups are those of the years that you ask for.
+`GET /measures/:measure/reports/:year` names a year's missing reports once each.
+
+Nothing limits the size of the history, but a request that needs a map reads all of it. With 25 tables
+of 30,000 pieces, that adds about 0.3 s, and twice that to an edit. Any request but a series has 30 s,
+including its wait for a turn, and after that a write gets 503 and a read 504.
+
 ## What's proved, and what's tested
 The service stores each change as *flows*: the people who go from one district to another. Two years'
 districts have *people in common* if a chain of flows joins them. A figure *draws on* the reports

@@ -11,7 +11,7 @@ import server/http { SignedIn }
 import server/verbs { Verbs }
 import ./access { Bearer }
 import ./atlas { Atlas }
-import ./figures { Figure, has_gap_in, known_in }
+import ./figures { Figure, Missing, has_gap_in, known_in }
 import ./groups { Groups }
 import ./history { History }
 import ./measures
@@ -23,9 +23,8 @@ import ./series {
 import ./terms { Code, Count, Name, Year }
 
 pub fn add_routes(edit router: http.Router<Bearer>) {
-  // A century of a large country's districts is millions of figures. The reply is copied out of
-  // `compute` in one step, which can take longer than the default `cpu`.
-  router.with(http.Options { time_limit: 60s, cpu: 1s, memory: 2 << 30 }, large => {
+  // A century of a large country's districts is millions of figures.
+  router.with(http.Options { time_limit: 60s, memory: 2 << 30 }, large => {
     large.read("GET /measures/:measure/series", show_series)
   })
 }
@@ -86,7 +85,7 @@ fn load_reports(edit tx: Tx, measure: Code, year: Year) -> Reports {
   Reports { year, counts: Map.of(rows, row => (row.district, row.count)) }
 }
 
-data Point { year: Year, count: Int?, is_estimate: Bool, is_complete: Bool, missing: List<Code> }
+data Point { year: Year, count: Int?, is_estimate: Bool, is_complete: Bool, missing: Missing }
 Point is Json { writes_null = true }
 
 // A point that draws on these districts names those that haven't reported, and is complete and has
@@ -96,7 +95,7 @@ spec fn Point.draws_on(self, reports: Reports, districts: [Code]) -> Bool {
     and @is_complete == not reports.lack_any(districts)
     and @is_complete == (@count is not none)
     and every code: Code {
-      @missing.has(code) == (districts.has(code) and not reports.counts.has(code))
+      @missing.has(Frozen.of(code)) == (districts.has(code) and not reports.counts.has(code))
     }
     and if @count is some(count) {
       count >= 0 and (@is_estimate or count == reports.sum_of(districts))

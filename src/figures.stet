@@ -9,11 +9,19 @@ import ./terms { Code, Count }
 // A district's report, or none if it's missing, and the figures that it's shared among.
 pub data Source { district: Code, count: Count?, portions: List<Portion> } where portions.size > 0
 
+// The districts whose reports a figure lacks. Thousands of figures may lack the same one, so they
+// share its code.
+pub type Missing = List<Frozen<Code>>
+
+fn Source.code_if_missing(self) -> Frozen<Code>? {
+  if @count is none { Frozen.of(@district) } else { none }
+}
+
 // `reported` is private, so that the known part of an incomplete figure can't pass for all of it.
 pub type Figure {
   reported: Int = 0,
   pub readonly is_estimate: Bool = false,
-  pub readonly missing: List<Code> = [],  // The districts whose reports it lacks.
+  pub readonly missing: Missing = [],
 }
   // No figure is negative.
   claim @reported >= 0
@@ -118,7 +126,7 @@ pub fn convert(sources: [Source], size: Size) -> List<Figure> {
   // It names those reports, and no others.
   claim every target in 0..size {
     every code: Code {
-      result[target].missing.has(code) == lacks(sources, code, target)
+      result[target].missing.has(Frozen.of(code)) == lacks(sources, code, target)
     }
   }
 
@@ -183,7 +191,7 @@ pub fn convert(sources: [Source], size: Size) -> List<Figure> {
 
     invariant every target in 0..size {
       every code: Code {
-        figures[target].missing.has(code) == lacks(sources[..at], code, target)
+        figures[target].missing.has(Frozen.of(code)) == lacks(sources[..at], code, target)
       }
     }
 
@@ -217,6 +225,7 @@ fn add(edit figures: List<Figure>, source: Source) {
   }
 
   parts = if source.count is some(count) { divide(count, source.portions) } else { [] }
+  lacking = source.code_if_missing()
   for at, portion in source.portions {
     invariant every regions: Regions {
       every number: Int {
@@ -249,8 +258,8 @@ fn add(edit figures: List<Figure>, source: Source) {
     spec before = figures
     edit figure = figures[portion.target]
     if source.portions.size > 1 { figure.is_estimate = true }
-    if source.count is none {
-      figure.missing.push(source.district)
+    if lacking is some(district) {
+      figure.missing.push(district)
     } else {
       figure.reported += parts[at]
     }
@@ -263,8 +272,8 @@ spec fn is_updated(before: Figure, after: Figure, source: Source, is_fed: Bool) 
   after.is_estimate == (before.is_estimate or (is_fed and source.portions.size > 1))
     and (after.missing.size > 0) == (before.missing.size > 0 or (is_fed and source.count is none))
     and every code: Code {
-      after.missing.has(code)
-        == (before.missing.has(code)
+      after.missing.has(Frozen.of(code))
+        == (before.missing.has(Frozen.of(code))
           or (is_fed and source.count is none and code == source.district))
     }
     and (after.is_estimate
@@ -316,7 +325,7 @@ pub fn add_up(districts: [Figure], sources: [Source], regions: Regions) -> List<
 pub spec fn is_labeled(total: Figure, sources: [Source], regions: Regions, number: Int) -> Bool {
   total.is_estimate == (any source in sources { straddles(source, regions, number) })
     and every code: Code {
-      total.missing.has(code) == any source in sources {
+      total.missing.has(Frozen.of(code)) == any source in sources {
         source.district == code and source.count is none and enters(source, regions, number)
       }
     }
@@ -332,8 +341,8 @@ spec fn is_relabeled(
   after.reported == before.reported
     and after.is_estimate == (before.is_estimate or (is_fed and is_divided))
     and every code: Code {
-      after.missing.has(code)
-        == (before.missing.has(code)
+      after.missing.has(Frozen.of(code))
+        == (before.missing.has(Frozen.of(code))
           or (is_fed and source.count is none and code == source.district))
     }
 }
@@ -352,6 +361,7 @@ fn label(edit totals: List<Figure>, source: Source, regions: Regions) {
 
   first = regions.numbers[source.portions[0].target]
   is_divided = source.portions.any(portion => regions.numbers[portion.target] != first)
+  lacking = source.code_if_missing()
   for at, portion in source.portions {
     invariant every number, total in totals {
       is_relabeled(
@@ -365,8 +375,8 @@ fn label(edit totals: List<Figure>, source: Source, regions: Regions) {
 
     edit total = totals[regions.numbers[portion.target]]
     if is_divided { total.is_estimate = true }
-    if source.count is none and total.missing.last() != source.district {
-      total.missing.push(source.district)
+    if lacking is some(district) and total.missing.last() != district {
+      total.missing.push(district)
     }
   }
 }

@@ -10,7 +10,12 @@ fn source(district: Code, count: Count?, weights: [(Size, Weight)]) -> Source {
 
 // An estimate begins with ~, and an incomplete figure shows the reports that it lacks.
 fn text_of(figure: Figure) -> Text {
-  number = if figure.count() is some(count) { "{count}" } else { "?{figure.missing.join("?")}" }
+  number = if figure.count() is some(count) {
+    "{count}"
+  } else {
+    "?{figure.missing.map(code => code.value).join("?")}"
+  }
+
   if figure.is_estimate { "~{number}" } else { number }
 }
 

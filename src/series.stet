@@ -31,7 +31,7 @@ pub spec fn Reports.sum_of(self, districts: [Code]) -> Int {
 pub spec fn draws_on(figure: Figure, reports: Reports, districts: [Code]) -> Bool {
   (figure.count() is none) == reports.lack_any(districts)
     and every code: Code {
-      figure.missing.has(code) == (districts.has(code) and not reports.counts.has(code))
+      figure.missing.has(Frozen.of(code)) == (districts.has(code) and not reports.counts.has(code))
     }
     and (figure.is_estimate or figure.known() == reports.sum_of(districts))
 }
@@ -192,7 +192,7 @@ fn by_region(
   totals = figures.add_up(districts, sources, regions)
   prove every number, total in totals {
     every code: Code {
-      total.missing.has(code)
+      total.missing.has(Frozen.of(code))
         == (entering(map, routes, regions, number).has(code) and not reports.counts.has(code))
     }
   }
@@ -292,7 +292,7 @@ fn carry(history: History, reports: Reports, routes: Crosswalk, size: Size) -> L
   converted = figures.convert(sources, size)
   prove every target in 0..size {
     every code: Code {
-      converted[target].missing.has(code)
+      converted[target].missing.has(Frozen.of(code))
         == (feeding(map, routes, target).has(code) and not reports.counts.has(code))
     }
   }

@@ -44,7 +44,7 @@ fn check_by_hand(world: World, reports: Reports, map_year: Year) {
     feeding = spreads.filter(((_, spread)) => spread.has(target))
     divided = feeding.count(((_, spread)) => spread.size > 1)
     expect found[at].is_estimate == (divided > 0)
-    expect found[at].missing
+    expect found[at].missing.map(code => code.value)
       == feeding.map(((code, _)) => code).filter(code => not reports.counts.has(code))
 
     count = found[at].count() else continue
@@ -108,7 +108,7 @@ fn check_regions(world: World, reports: Reports, map_year: Year, placed: [Code],
     feeding = spreads.filter(((_, spread)) => spread.any(code => members.has(code)))
     expect figure.is_estimate
       == feeding.any(((_, spread)) => spread.any(code => not members.has(code)))
-    expect figure.missing
+    expect figure.missing.map(code => code.value)
       == feeding.map(((code, _)) => code).filter(code => not reports.counts.has(code))
 
     counts = positions.filter_map(at => found.districts[at].count())
