@@ -1,4 +1,5 @@
 """Starts the built program for a script, and calls it."""
+import fcntl
 import json
 import os
 import subprocess
@@ -65,7 +66,8 @@ def add_account(role, **more):
 
 
 def with_server(run, copies=1):
-    """The copies share one database."""
+    """The copies share one database. Scripts take turns, since several need all the cores, and time their calls."""
+    fcntl.flock(os.open(__file__, os.O_RDONLY), fcntl.LOCK_EX)
     servers = [
         subprocess.Popen([os.environ["PROGRAM"]], env={**os.environ, "ADMIN_TOKEN": ADMIN, "PORT": str(port_of(copy))})
         for copy in range(copies)
