@@ -20,6 +20,7 @@ import ./regions { Regions, is_ascending }
 import ./series {
   Reports, draws_on, needs_dividing, origins, region_needs_dividing, region_origins,
 }
+import ./shared_codes { SharedCodes }
 import ./terms { Code, Count, Name, Year }
 
 pub fn add_routes(edit router: http.Router<Bearer>) {
@@ -59,9 +60,11 @@ fn show_series(
 
   (atlas, years) = db.snapshot(tx => {
     measures.check_exists(edit tx, measure)
+    whole = Atlas.load(edit tx)
+    codes = SharedCodes.of(whole.codes())
     var loaded = List<Reports>()
-    for year in wanted.from..=wanted.to { loaded.push(load_reports(edit tx, measure, year)) }
-    (Atlas.load(edit tx), loaded)
+    for year in wanted.from..=wanted.to { loaded.push(load_reports(edit tx, measure, year, codes)) }
+    (whole, loaded)
   })
 
   map_year = wanted.map else wanted.to
@@ -77,12 +80,12 @@ fn show_series(
 data CountRow is Row { district: Code, count: Count }
 
 // A statement for each year lets other requests run in between, however long the series is.
-fn load_reports(edit tx: Tx, measure: Code, year: Year) -> Reports {
+fn load_reports(edit tx: Tx, measure: Code, year: Year, codes: SharedCodes) -> Reports {
   rows = tx.all<CountRow>(
     "select district, count from {access.reports()} where measure = {measure} and year = {year}"
   )
 
-  Reports { year, counts: Map.of(rows, row => (row.district, row.count)) }
+  Reports { year, counts: Map.of(rows, row => (row.district, row.count)), codes }
 }
 
 data Point { year: Year, count: Int?, is_estimate: Bool, is_complete: Bool, missing: Missing }

@@ -131,6 +131,8 @@ fn refusal_of(contradiction: Contradiction) -> error.Error {
   }
 }
 
+pub fn Atlas.codes(self) -> List<Code> { @districts.keys() }
+
 // That year's districts, in order of code.
 pub fn Atlas.map_of(self, year: Year) -> List<District> {
   claim result.map(district => district.code) == @history.map_of(year)

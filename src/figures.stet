@@ -7,15 +7,11 @@ import ./regions { Regions }
 import ./terms { Code, Count }
 
 // A district's report, or none if it's missing, and the figures that it's shared among.
-pub data Source { district: Code, count: Count?, portions: List<Portion> } where portions.size > 0
+pub data Source { district: Frozen<Code>, count: Count?, portions: List<Portion> }
+  where portions.size > 0
 
-// The districts whose reports a figure lacks. Thousands of figures may lack the same one, so they
-// share its code.
+// The districts whose reports a figure lacks.
 pub type Missing = List<Frozen<Code>>
-
-fn Source.code_if_missing(self) -> Frozen<Code>? {
-  if @count is none { Frozen.of(@district) } else { none }
-}
 
 // `reported` is private, so that the known part of an incomplete figure can't pass for all of it.
 pub type Figure {
@@ -42,7 +38,7 @@ pub spec fn feeds(source: Source, target: Int) -> Bool {
 
 pub spec fn lacks(sources: [Source], district: Code, target: Int) -> Bool {
   any source in sources {
-    source.district == district and source.count is none and feeds(source, target)
+    source.district.value == district and source.count is none and feeds(source, target)
   }
 }
 
@@ -225,7 +221,6 @@ fn add(edit figures: List<Figure>, source: Source) {
   }
 
   parts = if source.count is some(count) { divide(count, source.portions) } else { [] }
-  lacking = source.code_if_missing()
   for at, portion in source.portions {
     invariant every regions: Regions {
       every number: Int {
@@ -258,8 +253,8 @@ fn add(edit figures: List<Figure>, source: Source) {
     spec before = figures
     edit figure = figures[portion.target]
     if source.portions.size > 1 { figure.is_estimate = true }
-    if lacking is some(district) {
-      figure.missing.push(district)
+    if source.count is none {
+      figure.missing.push(source.district)
     } else {
       figure.reported += parts[at]
     }
@@ -274,7 +269,7 @@ spec fn is_updated(before: Figure, after: Figure, source: Source, is_fed: Bool) 
     and every code: Code {
       after.missing.has(Frozen.of(code))
         == (before.missing.has(Frozen.of(code))
-          or (is_fed and source.count is none and code == source.district))
+          or (is_fed and source.count is none and code == source.district.value))
     }
     and (after.is_estimate
       or after.reported == before.reported + if is_fed { source.count else 0 } else { 0 })
@@ -326,7 +321,7 @@ pub spec fn is_labeled(total: Figure, sources: [Source], regions: Regions, numbe
   total.is_estimate == (any source in sources { straddles(source, regions, number) })
     and every code: Code {
       total.missing.has(Frozen.of(code)) == any source in sources {
-        source.district == code and source.count is none and enters(source, regions, number)
+        source.district.value == code and source.count is none and enters(source, regions, number)
       }
     }
 }
@@ -343,7 +338,7 @@ spec fn is_relabeled(
     and every code: Code {
       after.missing.has(Frozen.of(code))
         == (before.missing.has(Frozen.of(code))
-          or (is_fed and source.count is none and code == source.district))
+          or (is_fed and source.count is none and code == source.district.value))
     }
 }
 
@@ -361,7 +356,6 @@ fn label(edit totals: List<Figure>, source: Source, regions: Regions) {
 
   first = regions.numbers[source.portions[0].target]
   is_divided = source.portions.any(portion => regions.numbers[portion.target] != first)
-  lacking = source.code_if_missing()
   for at, portion in source.portions {
     invariant every number, total in totals {
       is_relabeled(
@@ -375,8 +369,8 @@ fn label(edit totals: List<Figure>, source: Source, regions: Regions) {
 
     edit total = totals[regions.numbers[portion.target]]
     if is_divided { total.is_estimate = true }
-    if lacking is some(district) and total.missing.last() != district {
-      total.missing.push(district)
+    if source.count is none and total.missing.last() != source.district {
+      total.missing.push(source.district)
     }
   }
 }

@@ -2,7 +2,7 @@ import ./crosswalk { Weight }
 
 fn source(district: Code, count: Count?, weights: [(Size, Weight)]) -> Source {
   Source {
-    district,
+    district: Frozen.of(district),
     count,
     portions: weights.map(((target, weight)) => Portion { target, weight }),
   }

@@ -9,10 +9,15 @@ import ./figures {
 import ./groups { Groups }
 import ./history { History }
 import ./regions { Regions }
+import ./shared_codes { SharedCodes }
 import ./terms { Code, Count, Year }
 
-// One year's reports. A district that has no entry is missing.
-pub data Reports { year: Year, counts: Map<Code, Count> = Map() }
+// One year's reports. A district that has no entry is missing, and figures name it from `codes`.
+pub data Reports {
+  year: Year,
+  counts: Map<Code, Count> = Map(),
+  codes: SharedCodes = SharedCodes.of([]),
+}
 
 // ## What the figures should be
 
@@ -325,7 +330,7 @@ fn sources_of(history: History, reports: Reports, routes: Crosswalk) -> List<Sou
 
   // Each district on the year's map is a source exactly once, with its own report and portions.
   claim result.size == map.size and every at, code in map {
-    result[at].district == code
+    result[at].district.value == code
       and result[at].count == reports.counts.get(code)
       and routes.get(code) == some(result[at].portions)
   }
@@ -338,7 +343,11 @@ fn sources_of(history: History, reports: Reports, routes: Crosswalk) -> List<Sou
   }
 
   proof counts_each_once(reports.counts.entry_list(), map)
-  history.map_of(reports.year).map(district => {
-    Source { district, count: reports.counts.get(district), portions: routes[district] }
+  history.map_of(reports.year).map(code => {
+    Source {
+      district: reports.codes.get(code),
+      count: reports.counts.get(code),
+      portions: routes[code],
+    }
   })
 }
