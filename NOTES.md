@@ -1,15 +1,13 @@
 # Notes
 
 ## Open questions about the spec
-- **Is a region's figure an estimate whenever one of its districts' is?** The ticket doesn't say. We
-  say no, by rule 2. If A splits and both parts are in `north`, each part is an estimate, but `north`
-  has all of A's count whatever the shares were, so it's exact. It's an estimate only if a count is
-  divided between it and another region.
+None.
 
 ## Rules that must always hold
 1. Putting a year's counts on another year's map never gains or loses one: the whole numbers add up
    to the same national total, and none is negative.
-2. A figure that depends on dividing a count is labeled an estimate, and no other figure is.
+2. A figure that depends on dividing a count is labeled an estimate, and no other figure is. A
+   region's figure is an estimate only if a count is divided between it and another region.
 3. A figure that draws on a missing report is incomplete and has no number. A reported 0 is a number.
 4. A group covers the same ground in every year of the series, and no smaller group would.
 5. The history always makes sense, a change's shares add up to 1 for each of its districts, and every
@@ -29,6 +27,7 @@
 13. Each district of the chosen map counts toward one region, once.
 14. No request makes a change equal to another (README.md says when they are), even when two arrive
     together.
+15. A valid request within README.md's limits never gets 500 for its size or the history's.
 
 ## Other rules
 - Each job is a role. Regional staff report only for their own region, an admin hands out the
@@ -74,6 +73,8 @@
   would be a tie between unequal ones, as when 3 is divided into 5/6 and 1/6.
 - A year that nobody has reported is in the series, and all of its figures are incomplete. Until a
   district is on the first map, a series is refused with 409.
+- A series' unknown name is refused before any other fault in its query, with `unknown_parameter`.
+  Other routes ignore unknown names in a query, so a misspelled `keep_reports` keeps nothing.
 - A district has one name and one region, for all years. Its current region's staff may change any
   of its reports, and only the latest submission is kept.
 - Codes are 1 to 32 ASCII letters, digits, `-`, `_` or `.`, and don't begin with `.`. Case matters.

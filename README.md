@@ -183,6 +183,27 @@ That holds for the one request.
 sent after a change to be for the new shape. If either is wrong, so are the totals, even those
 labeled exact. The same goes for edits that were stored without this check.
 
+## What to watch for
+The service gives no warning of these.
+- **Moving a change past another can leave reports standing for other land.** Say B merges into A in
+  2020, and N splits from A in 2021. Move the merger to 2022, and N has none of B's people, yet its
+  reports from 2022 on aren't questioned. Have staff check the later reports of both changes'
+  districts, and resend any that were for another shape.
+- **Many small counts can all round the same way,** since each is rounded alone. If 100 districts each
+  report 1, and give 51% to X and 49% to Y, X gets an estimated 100 and Y gets 0. Regions add up the
+  same errors. For rare events, use `groups`, which are never estimates, or each year's own map.
+- **Kept reports carry no mark,** so a figure that uses one may look exact and complete. If in doubt,
+  have staff withdraw and resend them. If you do keep them, give analysts the refusal's list.
+- **Removing a district that never reported closes its gaps,** in every year, so an incomplete total
+  can become exact. Only remove one that was registered by mistake. If it ended, record the change
+  that ended it. Registering it again, on the first map, brings the gaps back.
+- **A change that's recorded late goes last in its year,** and the order can change estimates.
+  `GET /changes` lists them as they take effect. To put one earlier, remove those that should follow
+  it, last first, and record them again after it. Swapping two by `PUT` gets `duplicate_change`.
+- **A table that forgets who stays ends that district.** With A→B and B→B but no A→A, A leaves the
+  map, and B gets all of its count, as an exact figure. Give each district that goes on a piece to
+  itself, check `GET /maps/:year` afterward, and correct a slip with `PUT /changes/:id`.
+
 ## Large requests
 A series that needs over 2 GiB gets 507, and one that takes over 60 s gets 504. **Missing reports
 count toward those limits,** since each figure names all that it lacks. With 3,000 districts whose
@@ -193,7 +214,9 @@ same `map`, or choose a map nearer to them. The groups are those of the years th
 
 Nothing limits the size of the history, but a request that needs a map reads all of it. With 25 tables
 of 30,000 pieces, that adds about 0.3 s, and twice that to an edit. Any request but a series has 30 s,
-including its wait for a turn, and after that a write gets 503 and a read 504.
+including its wait for a turn, and after that a write gets 503 and a read 504. Each request
+holds its own copy of the history, so give the server memory to match. With 100 such tables and 30
+regions uploading at once, it used 5 GB.
 
 ## What's proved, and what's tested
 The service stores each change as *flows*: the people who go from one district to another. Two years'
@@ -237,10 +260,12 @@ them. A route that asks src/access.stet to write those tables in any other way d
 - A report is only added for a district on its year's map.
 - A change is only recorded, corrected or removed if the reports that were found for its districts
   are all still on their years' maps.
-- Without `keep_reports=true`, it also takes a search for reports in question that finds none. The
+- No edit succeeds if, in the history that it reads back, its change equals another. The search for
+  one finds the lowest id of those that are equal, and no other.
+- Without `keep_reports=true`, an edit also takes a search for reports in question that finds none. The
   search covers just the districts and years that "Changes that are recorded late" names.
 - A route that's added by `router.change`, as each one that writes is, writes nothing until its
-  transaction has looked up the caller's token again.
+  transaction has looked up the caller's token again, and has waited for a lock.
 
 These prove that the checks are made, and not that a good request gets through. What the database
 finds for them is only tested, as is that a revoked or replaced token is refused. So are reading
@@ -256,13 +281,15 @@ The rest is **only tested**:
 - Turning a split, a merger or a transfer into flows, and how close an estimate is to its shares.
   Generated countries, with any mix of the four kinds and up to five parts in a change, are compared
   with a plain model and with what really happened on their land. So is that no group is empty.
-- The SQL, the JSON and the choice of a series' years. Generated runs of changes, corrections,
+- The SQL, the JSON and the choice of a series' years. Generated runs of changes, copies, corrections,
   removals, reports and moves between regions are sent to the server and to a plain model.
 - That no edit leaves a report standing for other land, unless it keeps the reports or only moves a
   change past another (see NOTES.md). The model follows plots of land through generated edits.
 - Races, each in a dozen or so orders: two changes, and a report against a new change, a correction,
-  a removal or its district's move to another region. Only Postgres's serializable transactions keep
-  those apart, so another program that writes to the database has to use them too.
+  a removal or its district's move to another region. test/close_races.py races uploads, and admins,
+  on two copies. Only the locks in src/turns.stet keep those apart, so another program that writes to
+  the database has to take them too. That they're the right locks isn't proved.
+- That a series refuses an unknown name or an empty value in its query.
 - The roles. One test finds the routes by itself, so it covers new ones.
 - Size. test/large_country.py checks a century of 3,000 districts against exact fractions, its
   30 regions' sums, and a split into 10,000 parts. With 10,000 districts that series takes 2 to 3 s.
@@ -272,3 +299,5 @@ The rest is **only tested**:
   test/whole_redrawing.py checks 30,000 pieces among 3,000 districts against exact fractions.
   Recording them takes about 1 s, and a ten-year series 0.2 s. Across four such tables it takes 0.5 s
   if people only move to neighbors, and up to 6 s if they're scattered over the whole country.
+  test/steady_uploads.py edits those while ten regions upload, test/unreported_years.py checks a
+  reply with 260 MB of `missing`, and test/long_history.py calls the routes with 25 such tables.
