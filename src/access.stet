@@ -69,6 +69,8 @@ fn take_turn(edit tx: Tx, by: SignedIn<Bearer>, turn: Turn) {
     turns.wait_for(_, turn) returned _ and current_account returned _
   }
 
+  claim before current_account(_, _) { turns.wait_for returned _ }
+
   turns.wait_for(edit tx, turn)
   _ = current_account(edit tx, by)
 }
