@@ -284,7 +284,7 @@ The rest is **only tested**:
 - The SQL, the JSON and the choice of a series' years. Generated runs of changes, copies, corrections,
   removals, reports and moves between regions are sent to the server and to a plain model.
 - That no edit leaves a report standing for other land, unless it keeps the reports or only moves a
-  change past another (see NOTES.md). The model follows plots of land through generated edits.
+  change past another (see "What to watch for"). The model follows plots of land through generated edits.
 - Races, each in a dozen or so orders: two changes, and a report against a new change, a correction,
   a removal or its district's move to another region. test/close_races.py races uploads, and admins,
   on two copies. Only the locks in src/turns.stet keep those apart, so another program that writes to

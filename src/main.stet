@@ -29,7 +29,7 @@ claim never uses access.reports_to_edit except [reports.submit, reports.withdraw
 // Rule 7. A change writes nothing until its own transaction has found its caller's token in force.
 claim before Db.write inside db.change { access.current_account returned _ }
 
-// Rules 8 and 14. Nor does it write until it has waited for a turn.
+// Rules 8 and 13. Nor does it write until it has waited for a turn.
 claim before Db.write inside db.change { turns.wait_for returned _ }
 
 claim before access.reports_to_edit(reporter) inside db.change {
