@@ -9,6 +9,7 @@ import server/db { Db, Schema }
 import server/scenarios { Call, Reply, TestClient, anonymous, as_user, wait }
 import server/test_db
 import ./office { Action, Entry, Office, Outcome, Region, code_at }
+import ./scenes/bodies { merger, pieces, redrawing, split, transfer }
 import ./terms { Code, Count, Year }
 import ./world
 
@@ -157,20 +158,9 @@ test "a geographer registers districts, all or none" {
 
 // ## Changes
 
-const split_of_a: Str = """
-  \{"kind": "split", "year": 2018, "from": "A",
-   "into": [\{"district": "A1", "share": 0.6}, \{"district": "A2", "share": 0.4}]}
-  """
-
-const merger_into_d: Str = """
-  \{"kind": "merger", "year": 2020, "into": "D",
-   "from": [\{"district": "A2", "share": 0.25}, \{"district": "B", "share": 0.75}]}
-  """
-
-const transfer_to_c: Str = """
-  \{"kind": "transfer", "year": 2022, "from": "D", "to": "C",
-   "share_of_from": 0.1, "share_of_to": 0.2}
-  """
+const split_of_a: Text = split(2018, "A", "A1 0.6, A2 0.4")
+const merger_into_d: Text = merger(2020, "A2 0.25, B 0.75", "D")
+const transfer_to_c: Text = transfer(2022, "D", "C", "0.1", "0.2")
 
 // Registers the districts that those changes need, and returns the geographer. C and E are in the
 // south, and the rest in the north.
@@ -216,14 +206,15 @@ test "recorded changes give each year its map" {
 test "a change that makes no sense is refused, and leaves nothing behind" {
   with_server(() => {
     gia = set_up_districts()
-    expect gia.post("/changes", split_of_a.replace("0.4", "0.3")).text_at("code")
+    expect gia.post("/changes", split(2018, "A", "A1 0.6, A2 0.3")).text_at("code")
       == "shares_do_not_add_up"
     for share in ["0", "-0.1", "1", "1.5", "0.1000001"] {
-      expect gia.post("/changes", transfer_to_c.replace("0.1", share)).status() == 400
+      expect gia.post("/changes", transfer(2022, "D", "C", share, "0.2")).status() == 400
     }
 
-    expect refusal(gia.post("/changes", split_of_a.replace("A2", "Z"))) == "409 unknown_district Z"
-    expect refusal(gia.post("/changes", split_of_a.replace("A2", "B"))) == "409 already_used B"
+    expect refusal(gia.post("/changes", split(2018, "A", "A1 0.6, Z 0.4")))
+      == "409 unknown_district Z"
+    expect refusal(gia.post("/changes", split(2018, "A", "A1 0.6, B 0.4"))) == "409 already_used B"
     expect refusal(gia.post("/changes", merger_into_d)) == "409 not_on_map A2"
     expect gia.get("/changes").int_at("changes.size") == 0
   })
@@ -232,7 +223,7 @@ test "a change that makes no sense is refused, and leaves nothing behind" {
 test "of two changes at once that contradict each other, one is recorded" {
   with_server(() => {
     gia = set_up_districts()
-    rivals = [split_of_a, merger_into_d.replace("A2", "A")]
+    rivals = [split_of_a, merger(2020, "A 0.25, B 0.75", "D")]
     statuses =
       simulate(only: [], () => tasks.map_index(2, i => gia.post("/changes", rivals[i]).status()))
     expect statuses.sorted() == [201, 409]
@@ -243,9 +234,9 @@ test "of two changes at once that contradict each other, one is recorded" {
 test "a transfer that's sent again with its key is recorded once, even if a reply was lost" {
   with_server(() => {
     gia = set_up_districts().with_header("idempotency-key", "k")
-    transfer = transfer_to_c.replace(`"D"`, `"B"`)
-    _ = simulate(only: [:lost_reply], () => gia.post("/changes", transfer))
-    expect gia.post("/changes", transfer).status() == 201
+    change = transfer(2022, "B", "C", "0.1", "0.2")
+    _ = simulate(only: [:lost_reply], () => gia.post("/changes", change))
+    expect gia.post("/changes", change).status() == 201
     expect gia.get("/changes").int_at("changes.size") == 1
   })
 }
@@ -293,7 +284,7 @@ test "a submission with one bad total saves none" {
     expect submit(nia, 2017, [("B", 1), ("A", 1_000_000_000_001)]).status() == 400
     expect submit(nia, 2017, [("B", 1)], measure: "vists").status() == 404
     for count in ["null", "1.5"] {
-      body = `{"reports": [{"district": "A", "count": N}]}`.replace("N", count)
+      body = `{"reports": [{"district": "A", "count": ` + count + "}]}"
       expect nia.post("/measures/visits/reports/2017", body).status() == 400
     }
 
@@ -364,12 +355,13 @@ test "a change can be corrected or removed, unless a later change or a report re
     (nia, _) = set_up_reporters()
     expect submit(nia, 2019, [("A1", 5)]).status() == 204
 
-    expect gia.put("/changes/1", split_of_a.replace("2018", "2016")).status() == 204
+    expect gia.put("/changes/1", split(2016, "A", "A1 0.6, A2 0.4")).status() == 204
     expect map_of(2016) == "A1 A2 B C E"
-    expect refusal(gia.put("/changes/1", split_of_a.replace("2018", "2021"))) == "409 not_on_map A2"
-    expect refusal(gia.put("/changes/1", split_of_a.replace("2018", "2020")))
+    expect refusal(gia.put("/changes/1", split(2021, "A", "A1 0.6, A2 0.4"))) == "409 not_on_map A2"
+    expect refusal(gia.put("/changes/1", split(2020, "A", "A1 0.6, A2 0.4")))
       == "409 stranded_report A1"
-    expect refusal(gia.put("/changes/1", split_of_a.replace("A1", "A"))) == "409 stranded_report A1"
+    expect refusal(gia.put("/changes/1", split(2018, "A", "A 0.6, A2 0.4")))
+      == "409 stranded_report A1"
     expect gia.put("/changes/9", split_of_a).status() == 404
     expect gia.delete("/changes/9").status() == 404
 
@@ -445,14 +437,14 @@ fn check_one_is_saved(edit_call: Call, reporter: TestClient, year: Int, code: St
 
 test "of a report and a correction that would end its district sooner, one is saved" {
   with_a_split((gia, nia) => {
-    sooner = gia.new_request("PUT", "/changes/1", split_of_a.replace("2018", "2017"))
+    sooner = gia.new_request("PUT", "/changes/1", split(2017, "A", "A1 0.6, A2 0.4"))
     check_one_is_saved(sooner, nia, 2017, "A")
   })
 }
 
 test "of a report and a correction that would leave out its district, one is saved" {
   with_a_split((gia, nia) => {
-    without_it = gia.new_request("PUT", "/changes/1", split_of_a.replace("A1", "D"))
+    without_it = gia.new_request("PUT", "/changes/1", split(2018, "A", "D 0.6, A2 0.4"))
     check_one_is_saved(without_it, nia, 2018, "A1")
   })
 }
@@ -528,24 +520,7 @@ test "of two admins who revoke each other's tokens at once, one is left" {
 
 // ## Changes that are recorded late
 
-const b_merges_into_a: Str = """
-  \{"kind": "merger", "year": 2020, "into": "A",
-   "from": [\{"district": "A", "share": 0.6}, \{"district": "B", "share": 0.4}]}
-  """
-
-fn split_in(year: Int, from: Str, larger: Str, smaller: Str) -> Text {
-  """
-    \{"kind": "split", "year": {year}, "from": "{from}",
-     "into": [\{"district": "{larger}", "share": 0.6}, \{"district": "{smaller}", "share": 0.4}]}
-    """
-}
-
-fn transfer_in(year: Int, from: Str, to: Str) -> Text {
-  """
-    \{"kind": "transfer", "year": {year}, "from": "{from}", "to": "{to}",
-     "share_of_from": 0.1, "share_of_to": 0.1}
-    """
-}
+const b_merges_into_a: Text = merger(2020, "A 0.6, B 0.4", "A")
 
 const rows_for_late_changes: Sql = """
   insert into account (name, role, region)
@@ -595,16 +570,16 @@ test "a late merger doesn't turn a missing report into a zero" {
 
 test "a late split doesn't count the new part's visits twice" {
   with_no_changes((gia, nia) => {
-    split = split_in(2020, "A", "A", "N")
+    change = split(2020, "A", "A 0.6, N 0.4")
     expect submit(nia, 2020, [("A", 100), ("B", 50), ("C", 10)]).status() == 204
-    reply = gia.post("/changes", split)
+    reply = gia.post("/changes", change)
     too_soon = submit(nia, 2020, [("N", 40)])
     expect national_figure(2020) == "160 []"
     expect refusal(too_soon) == "409 not_on_map N"
     expect in_question(reply) == "A 2020-2020"
 
     expect nia.delete("/measures/visits/reports/2020/A").status() == 204
-    expect gia.post("/changes", split).status() == 201
+    expect gia.post("/changes", change).status() == 201
     expect submit(nia, 2020, [("A", 60), ("N", 40)]).status() == 204
     expect national_figure(2020) == "160 []"
   })
@@ -614,28 +589,27 @@ test "a change doesn't question earlier years' reports, or other districts'" {
   with_no_changes((gia, nia) => {
     expect submit(nia, 2019, [("A", 1), ("B", 1)]).status() == 204
     expect submit(nia, 2020, [("C", 1)]).status() == 204
-    expect gia.post("/changes", transfer_in(2020, "A", "B")).status() == 201
+    expect gia.post("/changes", transfer(2020, "A", "B")).status() == 201
   })
 }
 
 test "a change questions the reports of every measure, and of its districts' later parts" {
   with_no_changes((gia, nia) => {
-    expect gia.post("/changes", split_in(2022, "B", "P", "Q")).status() == 201
+    expect gia.post("/changes", split(2022, "B", "P 0.6, Q 0.4")).status() == 201
     for year in [2019, 2020] { expect submit(nia, year, [("B", 1)]).status() == 204 }
     expect submit(nia, 2021, [("B", 1)], measure: "births").status() == 204
     expect submit(nia, 2023, [("P", 1), ("C", 1)]).status() == 204
-    expect in_question(gia.post("/changes", transfer_in(2020, "A", "B")))
-      == "B 2020-2021, P 2023-2023"
+    expect in_question(gia.post("/changes", transfer(2020, "A", "B"))) == "B 2020-2021, P 2023-2023"
   })
 }
 
 test "a change reaches a district that later takes people from its own, and not one that gives" {
   with_no_changes((gia, nia) => {
     (from, to, listed) = each(("C", "B", "B 2023-2023"), ("B", "C", "B 2023-2023, C 2023-2023"))
-    expect gia.post("/changes", transfer_in(2022, from, to)).status() == 201
+    expect gia.post("/changes", transfer(2022, from, to)).status() == 201
     expect submit(nia, 2021, [("C", 1)]).status() == 204
     expect submit(nia, 2023, [("B", 1), ("C", 1)]).status() == 204
-    expect in_question(gia.post("/changes", transfer_in(2020, "A", "B"))) == listed
+    expect in_question(gia.post("/changes", transfer(2020, "A", "B"))) == listed
   })
 }
 
@@ -645,20 +619,20 @@ fn stored_reports() -> List<List<Text?>> {
 
 test "a correction or a removal is refused for the reports that it questions, unless they're kept" {
   with_no_changes((gia, nia) => {
-    expect gia.post("/changes", transfer_in(2020, "A", "B")).status() == 201
+    expect gia.post("/changes", transfer(2020, "A", "B")).status() == 201
     for year in 2019..=2023 { expect submit(nia, year, [("A", year)]).status() == 204 }
     reports = stored_reports()
-    expect gia.put("/changes/1", transfer_in(2020, "A", "B").replace("0.1", "0.2")).status() == 204
+    expect gia.put("/changes/1", transfer(2020, "A", "B", "0.2", "0.2")).status() == 204
 
     history = gia.get("/changes").body
-    expect in_question(gia.put("/changes/1", transfer_in(2022, "A", "B"))) == "A 2020-2021"
-    expect in_question(gia.put("/changes/1", transfer_in(1000, "A", "B"))) == "A 2019-2019"
-    expect in_question(gia.put("/changes/1", transfer_in(2020, "A", "C"))) == "A 2020-2023"
-    expect in_question(gia.put("/changes/1", transfer_in(2020, "B", "A"))) == "A 2020-2023"
+    expect in_question(gia.put("/changes/1", transfer(2022, "A", "B"))) == "A 2020-2021"
+    expect in_question(gia.put("/changes/1", transfer(1000, "A", "B"))) == "A 2019-2019"
+    expect in_question(gia.put("/changes/1", transfer(2020, "A", "C"))) == "A 2020-2023"
+    expect in_question(gia.put("/changes/1", transfer(2020, "B", "A"))) == "A 2020-2023"
     expect in_question(gia.delete("/changes/1")) == "A 2020-2023"
     expect gia.get("/changes").body == history
 
-    expect gia.put("/changes/1?keep_reports=true", transfer_in(2020, "A", "C")).status() == 204
+    expect gia.put("/changes/1?keep_reports=true", transfer(2020, "A", "C")).status() == 204
     expect in_question(gia.delete("/changes/1")) == "A 2020-2023"
     expect gia.delete("/changes/1?keep_reports=true").status() == 204
     expect gia.get("/changes").int_at("changes.size") == 0
@@ -670,10 +644,7 @@ test "a merger's members can be listed in another order, with other shares" {
   with_no_changes((gia, nia) => {
     expect gia.post("/changes", b_merges_into_a).status() == 201
     expect submit(nia, 2020, [("A", 1)]).status() == 204
-    swapped = b_merges_into_a
-      .replace(`"A", "share": 0.6`, `"B", "share": 0.7`)
-      .replace(`"B", "share": 0.4`, `"A", "share": 0.3`)
-    expect gia.put("/changes/1", swapped).status() == 204
+    expect gia.put("/changes/1", merger(2020, "B 0.7, A 0.3", "A")).status() == 204
   })
 }
 
@@ -682,37 +653,37 @@ test "the other refusals come first, and keeping reports lifts none of them" {
     path = "/changes{each("", "?keep_reports=true")}"
     expect submit(nia, 2020, [("A", 1), ("B", 1)]).status() == 204
     expect refusal(gia.post(path, b_merges_into_a)) == "409 stranded_report B"
-    expect refusal(gia.post(path, transfer_in(2020, "A", "Z"))) == "409 unknown_district Z"
-    expect refusal(gia.post(path, transfer_in(2020, "A", "N"))) == "409 not_on_map N"
-    expect refusal(gia.post(path, split_in(2020, "A", "A", "C"))) == "409 already_used C"
-    expect gia.post(path, transfer_in(2020, "A", "A")).text_at("code") == "repeated_district"
-    expect nia.post(path, transfer_in(2020, "A", "B")).status() == 403
+    expect refusal(gia.post(path, transfer(2020, "A", "Z"))) == "409 unknown_district Z"
+    expect refusal(gia.post(path, transfer(2020, "A", "N"))) == "409 not_on_map N"
+    expect refusal(gia.post(path, split(2020, "A", "A 0.6, C 0.4"))) == "409 already_used C"
+    expect gia.post(path, transfer(2020, "A", "A")).text_at("code") == "repeated_district"
+    expect nia.post(path, transfer(2020, "A", "B")).status() == 403
   })
 }
 
 test "keep_reports is true or false, and nothing else" {
   with_no_changes((gia, nia) => {
-    transfer = transfer_in(2020, "A", "B")
-    expect gia.post("/changes?keep_reports=false", transfer).status() == 201
+    change = transfer(2020, "A", "B")
+    expect gia.post("/changes?keep_reports=false", change).status() == 201
     for value in ["maybe", "", "1", "0", "on", "off", "yes", "TRUE", "true&keep_reports=false"] {
-      expect gia.post("/changes?keep_reports={value}", transfer).status() == 400
-      expect gia.put("/changes/1?keep_reports={value}", transfer).status() == 400
+      expect gia.post("/changes?keep_reports={value}", change).status() == 400
+      expect gia.put("/changes/1?keep_reports={value}", change).status() == 400
       expect gia.delete("/changes/1?keep_reports={value}").status() == 400
     }
 
     expect submit(nia, 2020, [("A", 1)]).status() == 204
-    another = transfer_in(2020, "A", "C")
+    another = transfer(2020, "A", "C")
     expect in_question(gia.post("/changes?keep_reports=false", another)) == "A 2020-2020"
   })
 }
 
 test "a refused change can be kept under the same idempotency key, and is recorded once" {
   with_no_changes((geographer, nia) => {
-    (gia, transfer) = (geographer.with_header("idempotency-key", "k"), transfer_in(2020, "A", "B"))
+    (gia, change) = (geographer.with_header("idempotency-key", "k"), transfer(2020, "A", "B"))
     expect submit(nia, 2020, [("A", 1)]).status() == 204
-    expect in_question(gia.post("/changes", transfer)) == "A 2020-2020"
+    expect in_question(gia.post("/changes", change)) == "A 2020-2020"
     for _ in 0..2 {
-      expect gia.post("/changes?keep_reports=true", transfer).status() == 201
+      expect gia.post("/changes?keep_reports=true", change).status() == 201
     }
 
     expect gia.get("/changes").int_at("changes.size") == 1
@@ -736,14 +707,14 @@ fn check_one_comes_first(edit_call: Call, reporter: TestClient) {
 
 test "a new change and the reports that it would question act as if one came first" {
   with_no_changes((gia, nia) => {
-    check_one_comes_first(gia.new_request("POST", "/changes", transfer_in(2020, "A", "B")), nia)
+    check_one_comes_first(gia.new_request("POST", "/changes", transfer(2020, "A", "B")), nia)
   })
 }
 
 test "a correction or a removal and the reports that it would question act as if one came first" {
   with_no_changes((gia, nia) => {
-    expect gia.post("/changes", transfer_in(2020, "A", "B")).status() == 201
-    (method, body) = each(("PUT", transfer_in(2021, "A", "B")), ("DELETE", ""))
+    expect gia.post("/changes", transfer(2020, "A", "B")).status() == 201
+    (method, body) = each(("PUT", transfer(2021, "A", "B")), ("DELETE", ""))
     check_one_comes_first(gia.new_request(method, "/changes/1", body), nia)
   })
 }
@@ -870,7 +841,7 @@ test "a series comes with the smallest groups for its years, whatever the map" {
 test "a series follows a corrected share, and keeps measures apart" {
   with_server(() => {
     ana = set_up_statistics()
-    evenly = split_of_a.replace("0.6", "0.5").replace("0.4", "0.5")
+    evenly = split(2018, "A", "A1 0.5, A2 0.5")
     expect add_account("geo", "geographer").put("/changes/1", evenly).status() == 204
     expect admin().put("/measures/births", `{"name": "Births"}`).status() == 204
 
@@ -914,21 +885,6 @@ test "a series needs a measure, and up to 100 years in order" {
 
 // ## Redrawings
 
-// The rows are written like "A>A 6000, A>N 3000".
-fn redrawing(rows: Str, year: Int = 2020) -> Text {
-  "\{\"kind\": \"redrawing\", \"year\": {year}, \"pieces\": {pieces(rows)}}"
-}
-
-fn pieces(rows: Str) -> Text {
-  listed = rows.split_text(", ").filter(row => not row.is_empty()).map(row => {
-    [from, to, people] =
-      row.replace(">", " ").words().map(word => Text(word)) else panic("a row has three parts")
-    json.object().put("from", from).put("to", to).raw("people", people).finish()
-  })
-
-  "[{listed.join(",")}]"
-}
-
 const n_from_two_parents: Str = "A>A 6000, A>N 3000, B>B 4000, B>N 1000"
 
 // Like `with_no_changes`, with D on the first map too.
@@ -956,7 +912,7 @@ fn groups_in(reply: Reply) -> Text {
 
 test "a district is carved from two parents, and the rest of the table is left exact" {
   with_four_districts((gia, nia) => {
-    expect gia.post("/changes", redrawing("{n_from_two_parents}, D>D 500")).status() == 201
+    expect gia.post("/changes", redrawing(2020, "{n_from_two_parents}, D>D 500")).status() == 201
     expect submit(nia, 2019, [("A", 1000), ("B", 501), ("C", 70), ("D", 9)]).status() == 204
     reply = series_on(2020)
     expect figures_in(reply, 0) == "A=~667 B=~401 C=70 D=9 N=~433"
@@ -966,18 +922,14 @@ test "a district is carved from two parents, and the rest of the table is left e
     expect submit(nia, 2020, [("A", 700), ("B", 400), ("N", 402)]).status() == 204
     expect figures_in(series_on(2019), 1) == "A=~1002 B=~500 C=? D=?"
 
-    merger = """
-      \{"kind": "merger", "year": 2021, "into": "P", "from": [\{"district": "A", "share": 0.4},
-       \{"district": "B", "share": 0.3}, \{"district": "N", "share": 0.3}]}
-      """
-    expect gia.post("/changes", merger).status() == 201
+    expect gia.post("/changes", merger(2021, "A 0.4, B 0.3, N 0.3", "P")).status() == 201
     expect figures_in(series_on(2021), 0) == "C=70 D=9 P=1501"
   })
 }
 
 test "nobody passes through a district of a redrawing" {
   with_four_districts((gia, nia) => {
-    chain = redrawing("C>C 4000, C>B 1000, B>B 4500, B>A 500, A>A 2000")
+    chain = redrawing(2020, "C>C 4000, C>B 1000, B>B 4500, B>A 500, A>A 2000")
     expect gia.post("/changes", chain).status() == 201
     expect submit(nia, 2019, [("A", 200), ("B", 100)]).status() == 204
     reply = series_on(2020)
@@ -989,7 +941,7 @@ test "nobody passes through a district of a redrawing" {
 
 test "a new code or a merger in a redrawing needs no estimate" {
   with_four_districts((gia, nia) => {
-    expect gia.post("/changes", redrawing("A>P 10, B>N 5, C>N 7")).status() == 201
+    expect gia.post("/changes", redrawing(2020, "A>P 10, B>N 5, C>N 7")).status() == 201
     expect map_of(2020) == "D N P"
     expect submit(nia, 2019, [("A", 11), ("B", 20), ("C", 30)]).status() == 204
     expect figures_in(series_on(2020), 0) == "D=? N=50 P=11"
@@ -999,7 +951,7 @@ test "a new code or a merger in a redrawing needs no estimate" {
 
 test "a redrawing's shares aren't cut to six places" {
   with_four_districts((gia, nia) => {
-    expect gia.post("/changes", redrawing("A>Q 1, A>P 1, A>N 1")).status() == 201
+    expect gia.post("/changes", redrawing(2020, "A>Q 1, A>P 1, A>N 1")).status() == 201
     expect submit(nia, 2019, [("A", 1_000_000_000_000)]).status() == 204
     expect figures_in(series_on(2020), 0)
       == "B=? C=? D=? N=~333333333334 P=~333333333333 Q=~333333333333"
@@ -1008,7 +960,7 @@ test "a redrawing's shares aren't cut to six places" {
 
 test "a single person links two districts" {
   with_four_districts((gia, nia) => {
-    expect gia.post("/changes", redrawing("A>A 1999999999, A>B 1, B>B 5")).status() == 201
+    expect gia.post("/changes", redrawing(2020, "A>A 1999999999, A>B 1, B>B 5")).status() == 201
     expect submit(nia, 2019, [("B", 8)]).status() == 204
     reply = series_on(2020)
     expect figures_in(reply, 0) == "A=~? B=~? C=? D=?"
@@ -1018,13 +970,13 @@ test "a single person links two districts" {
 
 test "a redrawing is listed by its pairs that have people, and empty land links nothing" {
   with_four_districts((gia, nia) => {
-    expect gia.post("/changes", redrawing("A>N 200, A>A 600, A>N 200, A>B 0, B>B 900")).status()
+    expect gia.post("/changes", redrawing(2020, "A>N 200, A>A 600, A>N 200, A>B 0, B>B 900"))
+        .status()
       == 201
     expect gia.get("/changes").json_at("changes.0")
-      == `{"id":1,"year":2020,"kind":"redrawing","pieces":LIST}`.replace(
-        "LIST",
-        pieces("A>A 600, A>N 400, B>B 900"),
-      )
+      == `{"id":1,"year":2020,"kind":"redrawing","pieces":`
+        + pieces("A>A 600, A>N 400, B>B 900")
+        + "}"
     expect submit(nia, 2019, [("A", 10), ("B", 8)]).status() == 204
     expect figures_in(series_on(2020), 0) == "A=~6 B=8 C=? D=? N=~4"
     expect groups_in(series_on(2020)) == "A=A+N B=B C=C D=D"
@@ -1038,61 +990,61 @@ test "a redrawing and its corrections question only the reports of districts tha
     }
 
     rows = "{n_from_two_parents}, D>D 500"
-    expect in_question(gia.post("/changes", redrawing(rows))) == "A 2020-2021"
-    id = gia.post("/changes?keep_reports=true", redrawing(rows)).int_at("id")
+    expect in_question(gia.post("/changes", redrawing(2020, rows))) == "A 2020-2021"
+    id = gia.post("/changes?keep_reports=true", redrawing(2020, rows)).int_at("id")
 
-    expect in_question(gia.put("/changes/{id}", redrawing(rows, 2021))) == "A 2020-2020"
-    expect in_question(gia.put("/changes/{id}", redrawing("{rows}, D>N 50")))
+    expect in_question(gia.put("/changes/{id}", redrawing(2021, rows))) == "A 2020-2020"
+    expect in_question(gia.put("/changes/{id}", redrawing(2020, "{rows}, D>N 50")))
       == "A 2020-2021, D 2020-2021"
     expect in_question(gia.delete("/changes/{id}")) == "A 2020-2021"
 
-    recounted = n_from_two_parents.replace("3000", "3500")
-    expect gia.put("/changes/{id}", redrawing(recounted)).status() == 204
+    recounted = "A>A 6000, A>N 3500, B>B 4000, B>N 1000"
+    expect gia.put("/changes/{id}", redrawing(2020, recounted)).status() == 204
     expect gia.get("/changes").json_at("changes.0.pieces") == pieces(recounted)
   })
 }
 
 test "a table that makes no sense gets 400, and records nothing" {
   with_four_districts((gia, _) => {
-    expect refusal(gia.post("/changes", redrawing("A>A 5, A>N 0"))) == "400 no_people N"
-    expect refusal(gia.post("/changes", redrawing("A>B 5, B>A 5"))) == "400 nobody_stays A"
+    expect refusal(gia.post("/changes", redrawing(2020, "A>A 5, A>N 0"))) == "400 no_people N"
+    expect refusal(gia.post("/changes", redrawing(2020, "A>B 5, B>A 5"))) == "400 nobody_stays A"
     for (rows, code) in [
       ("A>A 5", "nothing_changes"),
       ("", "nothing_changes"),
       ("Z>Z 5", "nothing_changes"),
       ("A>N 10000000000, B>B 1", "too_many_people"),
     ] {
-      reply = gia.post("/changes", redrawing(rows))
+      reply = gia.post("/changes", redrawing(2020, rows))
       expect reply.status() == 400 and reply.text_at("code") == code
     }
 
     for people in ["-1", "1.5", "10000000001", "null", `"5"`] {
-      expect gia.post("/changes", redrawing("A>N {people}")).status() == 400
+      expect gia.post("/changes", redrawing(2020, "A>N {people}")).status() == 400
     }
 
     expect gia.get("/changes").int_at("changes.size") == 0
-    expect gia.post("/changes", redrawing("A>N 10000000000")).status() == 201
+    expect gia.post("/changes", redrawing(2020, "A>N 10000000000")).status() == 201
   })
 }
 
 test "a table that doesn't fit the map or the reports gets 409, and records nothing" {
   with_four_districts((gia, nia) => {
-    expect refusal(gia.post("/changes", redrawing("A>A 5, A>B 5"))) == "409 already_used B"
-    expect refusal(gia.post("/changes", redrawing("A>N 5, Q>Q 5"))) == "409 not_on_map Q"
-    expect refusal(gia.post("/changes", redrawing("A>Z 5"))) == "409 unknown_district Z"
+    expect refusal(gia.post("/changes", redrawing(2020, "A>A 5, A>B 5"))) == "409 already_used B"
+    expect refusal(gia.post("/changes", redrawing(2020, "A>N 5, Q>Q 5"))) == "409 not_on_map Q"
+    expect refusal(gia.post("/changes", redrawing(2020, "A>Z 5"))) == "409 unknown_district Z"
     expect submit(nia, 2020, [("A", 1)]).status() == 204
-    expect refusal(gia.post("/changes", redrawing("A>P 5"))) == "409 stranded_report A"
+    expect refusal(gia.post("/changes", redrawing(2020, "A>P 5"))) == "409 stranded_report A"
     expect gia.get("/changes").int_at("changes.size") == 0
   })
 }
 
 test "an unchanged district has to stay on the map until its redrawing is corrected or removed" {
   with_four_districts((gia, _) => {
-    expect gia.post("/changes", redrawing("A>N 5, D>D 5")).status() == 201
-    expect refusal(gia.post("/changes", redrawing("D>P 5", 2019))) == "409 not_on_map D"
+    expect gia.post("/changes", redrawing(2020, "A>N 5, D>D 5")).status() == 201
+    expect refusal(gia.post("/changes", redrawing(2019, "D>P 5"))) == "409 not_on_map D"
     expect gia.delete("/districts/D").status() == 409
 
-    (method, body) = each(("PUT", split_in(2020, "A", "A", "N")), ("DELETE", ""))
+    (method, body) = each(("PUT", split(2020, "A", "A 0.6, N 0.4")), ("DELETE", ""))
     expect gia.call(method, "/changes/1", body).status() == 204
     expect not gia.get("/changes").contains("pieces")
     expect gia.delete("/districts/D").status() == 204
@@ -1103,20 +1055,23 @@ test "a table over 2 MB gets 413, and parts that share no district give the same
   with_four_districts((gia, nia) => {
     expect submit(nia, 2019, [("A", 1000), ("B", 501), ("C", 70), ("D", 9)]).status() == 204
     parts = [n_from_two_parents, "C>C 2, C>P 1"]
-    whole = redrawing("{parts.join(", ")}, D>D 500, A>C 0")
+    whole = redrawing(2020, "{parts.join(", ")}, D>D 500, A>C 0")
     expect gia.post("/changes", whole.pad_end(2_000_001)).status() == 413
 
     id = gia.post("/changes", whole.pad_end(2_000_000)).int_at("id")
     as_one = series_on(2020).body
     expect gia.delete("/changes/{id}").status() == 204
-    for rows in parts { expect gia.post("/changes", redrawing(rows)).status() == 201 }
+    for rows in parts {
+      expect gia.post("/changes", redrawing(2020, rows)).status() == 201
+    }
+
     expect series_on(2020).body == as_one
   })
 }
 
 // ## Changes that are entered twice
 
-fn half_of_a_moves(year: Int = 2020) -> Text { transfer_in(year, "A", "B").replace("0.1", "0.5") }
+fn half_of_a_moves(year: Int = 2020) -> Text { transfer(year, "A", "B", "0.5", "0.5") }
 
 // Like `with_no_changes`, once A and B have each reported 1,000 for 2019.
 fn with_two_reports(scene: fn(TestClient, TestClient)) {
@@ -1157,25 +1112,25 @@ test "a change can't be corrected to equal another, but may differ in its year o
     }
 
     expect duplicated(gia.put("/changes/2", half_of_a_moves())) == 1
-    expect duplicated(gia.put("/changes/1", half_of_a_moves(2021).replace("0.5", "0.500"))) == 2
+    expect duplicated(gia.put("/changes/1", transfer(2021, "A", "B", "0.500", "0.500"))) == 2
     expect gia.put("/changes/1", half_of_a_moves()).status() == 204
 
-    near_copy = half_of_a_moves().replace(`"share_of_to": 0.5`, `"share_of_to": 0.2`)
+    near_copy = transfer(2020, "A", "B", "0.5", "0.2")
     expect gia.post("/changes", near_copy).status() == 201
 
-    split = split_in(2022, "A", "A", "N")
-    expect gia.post("/changes", split).status() == 201
-    expect refusal(gia.post("/changes", split)) == "409 already_used N"
+    change = split(2022, "A", "A 0.6, N 0.4")
+    expect gia.post("/changes", change).status() == 201
+    expect refusal(gia.post("/changes", change)) == "409 already_used N"
   })
 }
 
 test "a redrawing that's entered twice is applied once, however its table is laid out" {
   with_two_reports((gia, _) => {
     for rows in ["A>A 500, A>N 500", "A>A 250, A>N 250, N>N 500"] {
-      expect gia.post("/changes", redrawing(rows)).status() == 201
+      expect gia.post("/changes", redrawing(2020, rows)).status() == 201
     }
 
-    again = redrawing("N>N 500, A>N 100, B>B 7, A>A 250, A>N 150, N>A 0")
+    again = redrawing(2020, "N>N 500, A>N 100, B>B 7, A>A 250, A>N 150, N>A 0")
     expect duplicated(gia.post("/changes", again)) == 2
     expect figures_in(series_on(2020), 0) == "A=~250 B=1000 C=? N=~750"
   })
@@ -1183,7 +1138,7 @@ test "a redrawing that's entered twice is applied once, however its table is lai
 
 test "a correction that would strand a report is refused for that, and not as a duplicate" {
   with_no_changes((gia, nia) => {
-    for change in [half_of_a_moves(), split_in(2020, "C", "C", "N")] {
+    for change in [half_of_a_moves(), split(2020, "C", "C 0.6, N 0.4")] {
       expect gia.post("/changes", change).status() == 201
     }
 
@@ -1201,8 +1156,8 @@ test "duplicates that are already stored stay, and block no other edit" {
     expect unchecked_write("update boundary_change set year = 2020") == "saved"
     expect figures_in(series_on(2020), 0) == "A=~125 B=~1875 C=?"
 
-    expect gia.post("/changes", transfer_in(2020, "B", "C")).int_at("id") == 4
-    expect gia.put("/changes/4", transfer_in(2020, "C", "B")).status() == 204
+    expect gia.post("/changes", transfer(2020, "B", "C")).int_at("id") == 4
+    expect gia.put("/changes/4", transfer(2020, "C", "B")).status() == 204
     expect duplicated(gia.put("/changes/4", half_of_a_moves())) == 1
     expect gia.delete("/changes/4").status() == 204
 
@@ -1336,11 +1291,7 @@ test "a series has each region's total, and a district that's moved takes all of
 
 test "a region's districts are those of the chosen map, in every year" {
   with_regions((gia, nia, sam) => {
-    merger = """
-      \{"kind": "merger", "year": 2020, "into": "M",
-       "from": [\{"district": "B", "share": 0.8}, \{"district": "C", "share": 0.2}]}
-      """
-    expect gia.post("/changes", merger).status() == 201
+    expect gia.post("/changes", merger(2020, "B 0.8, C 0.2", "M")).status() == 201
     expect submit(nia, 2019, [("A", 10), ("B", 20)]).status() == 204
     expect submit(sam, 2019, [("C", 5)]).status() == 204
     expect submit(nia, 2020, [("A", 12)]).status() == 204
@@ -1352,7 +1303,7 @@ test "a region's districts are those of the chosen map, in every year" {
 
 test "a region's estimate is the sum of its districts' rounded numbers" {
   with_regions((gia, nia, sam) => {
-    expect gia.post("/changes", redrawing("A>A 2, A>E 1, B>B 2, B>E 1")).status() == 201
+    expect gia.post("/changes", redrawing(2020, "A>A 2, A>E 1, B>B 2, B>E 1")).status() == 201
     expect submit(nia, 2019, [("A", 10), ("B", 10)]).status() == 204
     expect submit(sam, 2019, [("C", 5)]).status() == 204
     path = "/measures/visits/series?from=2019&to=2019"
@@ -1373,7 +1324,7 @@ test "a region's total may be over the most that a district can report" {
 test "a region that has all the parts of a divided count is exact, until one is moved out" {
   with_regions((gia, nia, _) => {
     move_district(gia, "E", "north")
-    expect gia.post("/changes", split_in(2020, "A", "A", "E")).status() == 201
+    expect gia.post("/changes", split(2020, "A", "A 0.6, E 0.4")).status() == 201
     expect submit(nia, 2019, [("A", 11), ("B", 20)]).status() == 204
     expect figures_in(series_on(2020), 0) == "A=~7 B=20 C=? E=~4"
     expect regions_in(series_on(2020)) == "north=31,? south=?,?"
@@ -1385,7 +1336,7 @@ test "a region that has all the parts of a divided count is exact, until one is 
 
 test "a region that draws on missing reports has no number, and names each once, in order" {
   with_regions((gia, nia, _) => {
-    expect gia.post("/changes", redrawing("A>A 1, A>M 1, C>C 1, C>M 1")).status() == 201
+    expect gia.post("/changes", redrawing(2020, "A>A 1, A>M 1, C>C 1, C>M 1")).status() == 201
     expect submit(nia, 2019, [("B", 20)]).status() == 204
     reply = series_on(2020)
     expect regions_in(reply) == "north=~?,? south=~?,?"
@@ -1729,15 +1680,14 @@ fn set_up_team(name: Str) -> Customer {
   expect register(gia, ["spare-{name}"], is_on_first_map: false, region: name).status() == 201
 
   // The test repeats these requests, so no change is left as it was recorded.
-  transfer = transfer_to_c.replace(`"D"`, json.quote(a)).replace(`"C"`, json.quote(b))
-  id = gia.post("/changes", transfer).int_at("id")
-  expect gia.put("/changes/{id}", transfer.replace("2022", "2023")).status() == 204
-  kept = gia.post("/changes?keep_reports=true", transfer).int_at("id")
-  expect gia.put("/changes/{kept}?keep_reports=true", transfer.replace("2022", "2024")).status()
+  id = gia.post("/changes", transfer(2022, a, b, "0.1", "0.2")).int_at("id")
+  expect gia.put("/changes/{id}", transfer(2023, a, b, "0.1", "0.2")).status() == 204
+  kept = gia.post("/changes?keep_reports=true", transfer(2022, a, b, "0.1", "0.2")).int_at("id")
+  expect gia.put("/changes/{kept}?keep_reports=true", transfer(2024, a, b, "0.1", "0.2")).status()
     == 204
-  counted = redrawing("{a}>{a} 9, {a}>{b} 1, {b}>{b} 9")
-  redrawn = gia.post("/changes", counted).int_at("id")
-  expect gia.put("/changes/{redrawn}", counted.replace("2020", "2021")).status() == 204
+  rows = "{a}>{a} 9, {a}>{b} 1, {b}>{b} 9"
+  redrawn = gia.post("/changes", redrawing(2020, rows)).int_at("id")
+  expect gia.put("/changes/{redrawn}", redrawing(2021, rows)).status() == 204
   expect gia.delete("/districts/spare-{name}").status() == 204
   description = json.object().put("name", name).put("region", name).finish()
   expect gia.put("/districts/idle-{name}", description).status() == 204
