@@ -10,26 +10,23 @@ import server/scenarios { Call, Reply, TestClient, anonymous, as_user, wait }
 import server/test_db
 import ./office { Action, Entry, Office, Outcome, Region, code_at }
 import ./scenes/bodies { merger, pieces, redrawing, split, transfer }
+import ./scenes/country { admin, ana, gia, nia, sam, with_country, with_token }
 import ./terms { Code, Count, Year }
 import ./world
 
 with scenarios
 
-const admin_token: Str = "the admin's token for tests"
+pub const admin_token: Str = "the admin's token for tests"
 
 // The test database accepts any client, so its password is empty.
 with Keys, KeyChecks =
   FakeKeys.with_keys([("DATABASE_URL", "".bytes), ("ADMIN_TOKEN", admin_token.bytes)])
 
-fn with_server(scene: fn()) { test_db.run(main, database.Migrations.steps, scene) }
-
-// ## Accounts
-
-fn with_token(name: Str, token: Str) -> TestClient {
-  as_user(name).with_header("authorization", "Bearer {token}")
+pub fn with_server(rows: [Sql] = [], scene: fn()) {
+  test_db.run(main, database.Migrations.steps, inserts: rows, scene)
 }
 
-fn admin() -> TestClient { with_token("admin", admin_token) }
+// ## Accounts
 
 fn new_account(name: Str, role: Str, region: Str? = none) -> Reply {
   var body = json.object().put("name", name).put("role", role)
@@ -57,20 +54,21 @@ test "a reporter has a region, and nobody else does" {
 
 test "a revoked token stops working" {
   with_server(() => {
-    ana = add_account("ana", "analyst")
-    expect ana.get("/districts").status() == 200
+    analyst = add_account("ana", "analyst")
+    expect analyst.get("/districts").status() == 200
     expect admin().delete("/accounts/2/token").status() == 204
-    expect ana.get("/districts").status() == 401
+    expect analyst.get("/districts").status() == 401
   })
 }
 
 test "only an admin hands out tokens, and a new token ends the last one" {
   with_server(() => {
-    gia = add_account("gia", "geographer")
-    expect register(gia, ["A"]).status() == 201 and register(anonymous(), ["B"]).status() == 401
-    expect gia.post("/accounts/2/token", "").status() == 403
+    geographer = add_account("gia", "geographer")
+    expect register(geographer, ["A"]).status() == 201
+      and register(anonymous(), ["B"]).status() == 401
+    expect geographer.post("/accounts/2/token", "").status() == 403
     expect admin().post("/accounts/2/token", "").status() == 201
-    expect register(gia, ["B"]).status() == 401
+    expect register(geographer, ["B"]).status() == 401
   })
 }
 
@@ -143,14 +141,13 @@ fn register(
 }
 
 test "a geographer registers districts, all or none" {
-  with_server(() => {
-    gia = add_account("gia", "geographer")
-    expect register(gia, ["A", "B"]).int_at("added") == 2
-    expect register(gia, ["C", "A"]).status() == 409
-    expect register(gia, ["C", "C"]).status() == 409
-    expect register(gia, ["C", "no spaces"]).status() == 400
-    expect gia.put("/districts/A", `{"name": "a\u0000b", "region": "north"}`).status() == 400
-    expect register(add_account("ana", "analyst"), ["C"]).status() == 403
+  with_country("", () => {
+    expect register(gia(), ["A", "B"]).int_at("added") == 2
+    expect register(gia(), ["C", "A"]).status() == 409
+    expect register(gia(), ["C", "C"]).status() == 409
+    expect register(gia(), ["C", "no spaces"]).status() == 400
+    expect gia().put("/districts/A", `{"name": "a\u0000b", "region": "north"}`).status() == 400
+    expect register(ana(), ["C"]).status() == 403
     expect register(admin(), ["C"]).status() == 403
     expect test_db.rows("select code from district").size == 2
   })
@@ -162,23 +159,19 @@ const split_of_a: Text = split(2018, "A", "A1 0.6, A2 0.4")
 const merger_into_d: Text = merger(2020, "A2 0.25, B 0.75", "D")
 const transfer_to_c: Text = transfer(2022, "D", "C", "0.1", "0.2")
 
-// Registers the districts that those changes need, and returns the geographer. C and E are in the
-// south, and the rest in the north.
-fn set_up_districts() -> TestClient {
-  gia = add_account("gia", "geographer")
-  expect register(gia, ["A", "B"]).status() == 201
-  expect register(gia, ["C", "E"], region: "south").status() == 201
-  expect register(gia, ["A1", "A2", "D"], is_on_first_map: false).status() == 201
-  gia
+// The districts that those changes need.
+fn before_three_changes(scene: fn()) {
+  with_country("A B C:south E:south", later: "A1 A2 D", scene)
 }
 
-fn set_up_history() -> TestClient {
-  gia = set_up_districts()
-  for change in [split_of_a, merger_into_d, transfer_to_c] {
-    expect gia.post("/changes", change).status() == 201
-  }
+fn after_three_changes(scene: fn()) {
+  before_three_changes(() => {
+    for change in [split_of_a, merger_into_d, transfer_to_c] {
+      expect gia().post("/changes", change).status() == 201
+    }
 
-  gia
+    scene()
+  })
 }
 
 fn map_of(year: Int) -> Text {
@@ -192,62 +185,54 @@ fn refusal(reply: Reply) -> Text {
 }
 
 test "recorded changes give each year its map" {
-  with_server(() => {
-    gia = set_up_history()
+  after_three_changes(() => {
     expect map_of(2017) == "A B C E"
       and map_of(2018) == "A1 A2 B C E"
       and map_of(2022) == "A1 C D E"
-    expect gia.get("/districts").int_at("districts.size") == 7
-    expect gia.get("/changes").json_at("changes.2.flows.1")
+    expect gia().get("/districts").int_at("districts.size") == 7
+    expect gia().get("/changes").json_at("changes.2.flows.1")
       == `{"from":"D","to":"C","share_of_from":0.100000,"share_of_to":0.200000}`
   })
 }
 
 test "a change that makes no sense is refused, and leaves nothing behind" {
-  with_server(() => {
-    gia = set_up_districts()
-    expect gia.post("/changes", split(2018, "A", "A1 0.6, A2 0.3")).text_at("code")
+  before_three_changes(() => {
+    expect gia().post("/changes", split(2018, "A", "A1 0.6, A2 0.3")).text_at("code")
       == "shares_do_not_add_up"
     for share in ["0", "-0.1", "1", "1.5", "0.1000001"] {
-      expect gia.post("/changes", transfer(2022, "D", "C", share, "0.2")).status() == 400
+      expect gia().post("/changes", transfer(2022, "D", "C", share, "0.2")).status() == 400
     }
 
-    expect refusal(gia.post("/changes", split(2018, "A", "A1 0.6, Z 0.4")))
+    expect refusal(gia().post("/changes", split(2018, "A", "A1 0.6, Z 0.4")))
       == "409 unknown_district Z"
-    expect refusal(gia.post("/changes", split(2018, "A", "A1 0.6, B 0.4"))) == "409 already_used B"
-    expect refusal(gia.post("/changes", merger_into_d)) == "409 not_on_map A2"
-    expect gia.get("/changes").int_at("changes.size") == 0
+    expect refusal(gia().post("/changes", split(2018, "A", "A1 0.6, B 0.4")))
+      == "409 already_used B"
+    expect refusal(gia().post("/changes", merger_into_d)) == "409 not_on_map A2"
+    expect gia().get("/changes").int_at("changes.size") == 0
   })
 }
 
 test "of two changes at once that contradict each other, one is recorded" {
-  with_server(() => {
-    gia = set_up_districts()
+  before_three_changes(() => {
     rivals = [split_of_a, merger(2020, "A 0.25, B 0.75", "D")]
     statuses =
-      simulate(only: [], () => tasks.map_index(2, i => gia.post("/changes", rivals[i]).status()))
+      simulate(only: [], () => tasks.map_index(2, i => gia().post("/changes", rivals[i]).status()))
     expect statuses.sorted() == [201, 409]
-    expect gia.get("/changes").int_at("changes.size") == 1
+    expect gia().get("/changes").int_at("changes.size") == 1
   })
 }
 
 test "a transfer that's sent again with its key is recorded once, even if a reply was lost" {
-  with_server(() => {
-    gia = set_up_districts().with_header("idempotency-key", "k")
+  before_three_changes(() => {
+    retrying = gia().with_header("idempotency-key", "k")
     change = transfer(2022, "B", "C", "0.1", "0.2")
-    _ = simulate(only: [:lost_reply], () => gia.post("/changes", change))
-    expect gia.post("/changes", change).status() == 201
-    expect gia.get("/changes").int_at("changes.size") == 1
+    _ = simulate(only: [:lost_reply], () => retrying.post("/changes", change))
+    expect retrying.post("/changes", change).status() == 201
+    expect gia().get("/changes").int_at("changes.size") == 1
   })
 }
 
 // ## Reports
-
-// Adds the measure, and returns the reporters for the north and the south.
-fn set_up_reporters() -> (TestClient, TestClient) {
-  expect admin().put("/measures/visits", `{"name": "Clinic visits"}`).status() == 204
-  (add_account("nia", "reporter", "north"), add_account("sam", "reporter", "south"))
-}
 
 fn submit(client: TestClient, year: Int, totals: [(Str, Int)], measure: Str = "visits") -> Reply {
   entries =
@@ -258,34 +243,30 @@ fn submit(client: TestClient, year: Int, totals: [(Str, Int)], measure: Str = "v
 fn reports_of(year: Int) -> Reply { admin().get("/measures/visits/reports/{year}") }
 
 test "a report can be submitted, replaced and withdrawn" {
-  with_server(() => {
-    _ = set_up_history()
-    (nia, _) = set_up_reporters()
-    expect submit(nia, 2017, [("A", 10), ("B", 0)]).status() == 204
-    expect submit(nia, 2017, [("A", 12)]).status() == 204
+  after_three_changes(() => {
+    expect submit(nia(), 2017, [("A", 10), ("B", 0)]).status() == 204
+    expect submit(nia(), 2017, [("A", 12)]).status() == 204
     expect reports_of(2017).int_at("reports.0.count") == 12
     expect reports_of(2017).int_at("reports.0.submitted_by") == 3
     expect reports_of(2017).json_at("missing") == `["C","E"]`
 
-    expect nia.delete("/measures/visits/reports/2017/A").status() == 204
-    expect nia.delete("/measures/visits/reports/2017/A").status() == 404
+    expect nia().delete("/measures/visits/reports/2017/A").status() == 204
+    expect nia().delete("/measures/visits/reports/2017/A").status() == 404
     expect reports_of(2017).json_at("missing") == `["A","C","E"]`
   })
 }
 
 test "a submission with one bad total saves none" {
-  with_server(() => {
-    _ = set_up_history()
-    (nia, _) = set_up_reporters()
-    expect refusal(submit(nia, 2018, [("B", 1), ("A", 1)])) == "409 not_on_map A"
-    expect refusal(submit(nia, 2017, [("B", 1), ("A1", 1)])) == "409 not_on_map A1"
-    expect refusal(submit(nia, 2017, [("B", 1), ("B", 2)])) == "400 repeated_district B"
-    expect submit(nia, 2017, [("B", 1), ("A", -1)]).status() == 400
-    expect submit(nia, 2017, [("B", 1), ("A", 1_000_000_000_001)]).status() == 400
-    expect submit(nia, 2017, [("B", 1)], measure: "vists").status() == 404
+  after_three_changes(() => {
+    expect refusal(submit(nia(), 2018, [("B", 1), ("A", 1)])) == "409 not_on_map A"
+    expect refusal(submit(nia(), 2017, [("B", 1), ("A1", 1)])) == "409 not_on_map A1"
+    expect refusal(submit(nia(), 2017, [("B", 1), ("B", 2)])) == "400 repeated_district B"
+    expect submit(nia(), 2017, [("B", 1), ("A", -1)]).status() == 400
+    expect submit(nia(), 2017, [("B", 1), ("A", 1_000_000_000_001)]).status() == 400
+    expect submit(nia(), 2017, [("B", 1)], measure: "vists").status() == 404
     for count in ["null", "1.5"] {
       body = `{"reports": [{"district": "A", "count": ` + count + "}]}"
-      expect nia.post("/measures/visits/reports/2017", body).status() == 400
+      expect nia().post("/measures/visits/reports/2017", body).status() == 400
     }
 
     expect test_db.rows("select count from report").is_empty()
@@ -293,25 +274,21 @@ test "a submission with one bad total saves none" {
 }
 
 test "only a region's own staff change its reports" {
-  with_server(() => {
-    gia = set_up_history()
-    (nia, sam) = set_up_reporters()
-    expect submit(nia, 2017, [("A", 10)]).status() == 204
-    expect refusal(submit(sam, 2017, [("C", 1), ("A", 1)])) == "403 other_region A"
-    expect sam.delete("/measures/visits/reports/2017/A").status() == 404
-    expect submit(gia, 2017, [("A", 1)]).status() == 403
+  after_three_changes(() => {
+    expect submit(nia(), 2017, [("A", 10)]).status() == 204
+    expect refusal(submit(sam(), 2017, [("C", 1), ("A", 1)])) == "403 other_region A"
+    expect sam().delete("/measures/visits/reports/2017/A").status() == 404
+    expect submit(gia(), 2017, [("A", 1)]).status() == 403
     expect reports_of(2017).int_at("reports.size") == 1
     expect reports_of(2017).int_at("reports.0.count") == 10
   })
 }
 
 test "submissions at once are each saved whole" {
-  with_server(() => {
-    _ = set_up_history()
-    (nia, sam) = set_up_reporters()
+  after_three_changes(() => {
     statuses = simulate(only: [], () => tasks.map_index(3, i => {
-      if i == 2 { return submit(sam, 2017, [("C", 7)]).status() }
-      submit(nia, 2017, [("A", i), ("B", i)]).status()
+      if i == 2 { return submit(sam(), 2017, [("C", 7)]).status() }
+      submit(nia(), 2017, [("A", i), ("B", i)]).status()
     }))
 
     saved = reports_of(2017)
@@ -321,25 +298,21 @@ test "submissions at once are each saved whole" {
 }
 
 test "a change that would strand a report waits until that's withdrawn" {
-  with_server(() => {
-    gia = set_up_districts()
-    (nia, _) = set_up_reporters()
-    for year in [2017, 2018] { expect submit(nia, year, [("A", 10)]).status() == 204 }
-    expect refusal(gia.post("/changes", split_of_a)) == "409 stranded_report A"
-    expect nia.delete("/measures/visits/reports/2018/A").status() == 204
-    expect gia.post("/changes", split_of_a).status() == 201
+  before_three_changes(() => {
+    for year in [2017, 2018] { expect submit(nia(), year, [("A", 10)]).status() == 204 }
+    expect refusal(gia().post("/changes", split_of_a)) == "409 stranded_report A"
+    expect nia().delete("/measures/visits/reports/2018/A").status() == 204
+    expect gia().post("/changes", split_of_a).status() == 201
   })
 }
 
 test "of a split and a report for the district that it ends, sent at once, one is saved" {
-  with_server(() => {
-    gia = set_up_districts()
-    (nia, _) = set_up_reporters()
+  before_three_changes(() => {
     statuses = simulate(only: [], () => tasks.map_index(2, i => {
       if i == 0 {
-        gia.post("/changes", split_of_a).status()
+        gia().post("/changes", split_of_a).status()
       } else {
-        submit(nia, 2018, [("A", 1)]).status()
+        submit(nia(), 2018, [("A", 1)]).status()
       }
     }))
 
@@ -350,40 +323,38 @@ test "of a split and a report for the district that it ends, sent at once, one i
 // ## Corrections
 
 test "a change can be corrected or removed, unless a later change or a report relies on it" {
-  with_server(() => {
-    gia = set_up_history()
-    (nia, _) = set_up_reporters()
-    expect submit(nia, 2019, [("A1", 5)]).status() == 204
+  after_three_changes(() => {
+    expect submit(nia(), 2019, [("A1", 5)]).status() == 204
 
-    expect gia.put("/changes/1", split(2016, "A", "A1 0.6, A2 0.4")).status() == 204
+    expect gia().put("/changes/1", split(2016, "A", "A1 0.6, A2 0.4")).status() == 204
     expect map_of(2016) == "A1 A2 B C E"
-    expect refusal(gia.put("/changes/1", split(2021, "A", "A1 0.6, A2 0.4"))) == "409 not_on_map A2"
-    expect refusal(gia.put("/changes/1", split(2020, "A", "A1 0.6, A2 0.4")))
+    expect refusal(gia().put("/changes/1", split(2021, "A", "A1 0.6, A2 0.4")))
+      == "409 not_on_map A2"
+    expect refusal(gia().put("/changes/1", split(2020, "A", "A1 0.6, A2 0.4")))
       == "409 stranded_report A1"
-    expect refusal(gia.put("/changes/1", split(2018, "A", "A 0.6, A2 0.4")))
+    expect refusal(gia().put("/changes/1", split(2018, "A", "A 0.6, A2 0.4")))
       == "409 stranded_report A1"
-    expect gia.put("/changes/9", split_of_a).status() == 404
-    expect gia.delete("/changes/9").status() == 404
+    expect gia().put("/changes/9", split_of_a).status() == 404
+    expect gia().delete("/changes/9").status() == 404
 
-    expect refusal(gia.delete("/changes/2")) == "409 not_on_map D"
-    expect gia.delete("/changes/3").status() == 204 and gia.delete("/changes/2").status() == 204
-    expect refusal(gia.delete("/changes/1")) == "409 stranded_report A1"
+    expect refusal(gia().delete("/changes/2")) == "409 not_on_map D"
+    expect gia().delete("/changes/3").status() == 204 and gia().delete("/changes/2").status() == 204
+    expect refusal(gia().delete("/changes/1")) == "409 stranded_report A1"
     expect map_of(2030) == "A1 A2 B C E"
   })
 }
 
 test "a district can be renamed or given to another region, and removed if nothing names it" {
-  with_server(() => {
-    gia = set_up_history()
-    (nia, sam) = set_up_reporters()
-    expect gia.put("/districts/E", `{"name": "East", "region": "north"}`).status() == 204
-    expect gia.get("/maps/2017").text_at("districts.3.name") == "East"
-    expect submit(sam, 2017, [("E", 1)]).status() == 403
-    expect submit(nia, 2017, [("E", 1)]).status() == 204
+  after_three_changes(() => {
+    expect gia().put("/districts/E", `{"name": "East", "region": "north"}`).status() == 204
+    expect gia().get("/maps/2017").text_at("districts.3.name") == "East"
+    expect submit(sam(), 2017, [("E", 1)]).status() == 403
+    expect submit(nia(), 2017, [("E", 1)]).status() == 204
 
-    expect gia.delete("/districts/A").status() == 409 and gia.delete("/districts/E").status() == 409
-    expect nia.delete("/measures/visits/reports/2017/E").status() == 204
-    expect gia.delete("/districts/E").status() == 204 and map_of(2017) == "A B C"
+    expect gia().delete("/districts/A").status() == 409
+      and gia().delete("/districts/E").status() == 409
+    expect nia().delete("/measures/visits/reports/2017/E").status() == 204
+    expect gia().delete("/districts/E").status() == 204 and map_of(2017) == "A B C"
   })
 }
 
@@ -394,22 +365,10 @@ fn race(calls: [Call]) -> List<Int> {
   simulate(only: [], () => tasks.map_index(calls.size, i => calls[i].send().status()))
 }
 
-// The less that a scene sends, the more orders it's run in. So these begin with their rows in
-// place.
-const rows_for_races: Sql = """
-  insert into account (name, role, region)
-    values ('gia', 'geographer', null), ('nia', 'reporter', 'north'), ('sam', 'reporter', 'south');
-  insert into measure values ('visits', 'Clinic visits');
-  insert into district
-    select code, code, 'north', code in ('A', 'B') from unnest('\{A,B,A1,A2,D}'::text[]) code;
-  with split as (insert into boundary_change (year, kind) values (2018, 'split'))
-    insert into flow values (1, 'A', 'A1', 0.6, 1), (1, 'A', 'A2', 0.4, 1)
-  """
-
-// The scene gets the geographer, and the reporter for the north.
-fn with_a_split(scene: fn(TestClient, TestClient)) {
-  test_db.run(main, database.Migrations.steps, inserts: [rows_for_races], () => {
-    scene(signed_in("gia", 2), signed_in("nia", 3))
+fn with_a_split(scene: fn()) {
+  with_country("A B", later: "A1 A2 D", () => {
+    expect gia().post("/changes", split_of_a).status() == 201
+    scene()
   })
 }
 
@@ -427,8 +386,8 @@ fn saved_reports(year: Int) -> List<Text> {
 }
 
 // Either the edit and no report, or the report and the map as it was.
-fn check_one_is_saved(edit_call: Call, reporter: TestClient, year: Int, code: Str) {
-  statuses = race([edit_call, submission(reporter, year, code, 5)])
+fn check_one_is_saved(edit_call: Call, year: Int, code: Str) {
+  statuses = race([edit_call, submission(nia(), year, code, 5)])
   is_reported = statuses == [409, 204]
   expect is_reported or statuses == [204, 409]
   expect saved_reports(year).size == if is_reported { 1 } else { 0 }
@@ -436,36 +395,36 @@ fn check_one_is_saved(edit_call: Call, reporter: TestClient, year: Int, code: St
 }
 
 test "of a report and a correction that would end its district sooner, one is saved" {
-  with_a_split((gia, nia) => {
-    sooner = gia.new_request("PUT", "/changes/1", split(2017, "A", "A1 0.6, A2 0.4"))
-    check_one_is_saved(sooner, nia, 2017, "A")
+  with_a_split(() => {
+    sooner = gia().new_request("PUT", "/changes/1", split(2017, "A", "A1 0.6, A2 0.4"))
+    check_one_is_saved(sooner, 2017, "A")
   })
 }
 
 test "of a report and a correction that would leave out its district, one is saved" {
-  with_a_split((gia, nia) => {
-    without_it = gia.new_request("PUT", "/changes/1", split(2018, "A", "D 0.6, A2 0.4"))
-    check_one_is_saved(without_it, nia, 2018, "A1")
+  with_a_split(() => {
+    without_it = gia().new_request("PUT", "/changes/1", split(2018, "A", "D 0.6, A2 0.4"))
+    check_one_is_saved(without_it, 2018, "A1")
   })
 }
 
 test "of a report and the removal of the change that created its district, one is saved" {
-  with_a_split((gia, nia) => {
-    check_one_is_saved(gia.new_request("DELETE", "/changes/1", ""), nia, 2018, "A1")
+  with_a_split(() => {
+    check_one_is_saved(gia().new_request("DELETE", "/changes/1", ""), 2018, "A1")
   })
 }
 
 test "of a report and the removal of its district, one is saved" {
-  with_a_split((gia, nia) => {
-    check_one_is_saved(gia.new_request("DELETE", "/districts/B", ""), nia, 2018, "B")
+  with_a_split(() => {
+    check_one_is_saved(gia().new_request("DELETE", "/districts/B", ""), 2018, "B")
   })
 }
 
 test "of a change and the removal of one that it relies on, one is saved" {
-  with_a_split((gia, _) => {
+  with_a_split(() => {
     statuses = race([
-      gia.new_request("DELETE", "/changes/1", ""),
-      gia.new_request("POST", "/changes", merger_into_d),
+      gia().new_request("DELETE", "/changes/1", ""),
+      gia().new_request("POST", "/changes", merger_into_d),
     ])
 
     expect (statuses, map_of(2020)) is ([204, 409], "A B") | ([409, 201], "A1 D")
@@ -473,18 +432,17 @@ test "of a change and the removal of one that it relies on, one is saved" {
 }
 
 test "as a district moves to another region, its old staff never undo its new staff's report" {
-  with_a_split((gia, nia) => {
-    sam = signed_in("sam", 4)
-    expect submit(nia, 2017, [("B", 1)]).status() == 204
+  with_a_split(() => {
+    expect submit(nia(), 2017, [("B", 1)]).status() == 204
     withdraws = each(false, true)
     [moved, by_old, by_new] = race([
-      gia.new_request("PUT", "/districts/B", `{"name": "B", "region": "south"}`),
+      gia().new_request("PUT", "/districts/B", `{"name": "B", "region": "south"}`),
       if withdraws {
-        nia.new_request("DELETE", "/measures/visits/reports/2017/B", "")
+        nia().new_request("DELETE", "/measures/visits/reports/2017/B", "")
       } else {
-        submission(nia, 2017, "B", 2)
+        submission(nia(), 2017, "B", 2)
       },
-      submission(sam, 2017, "B", 3),
+      submission(sam(), 2017, "B", 3),
     ]) else panic("each call has a status")
 
     expect moved == 204 and by_new is 204 | 403
@@ -498,10 +456,10 @@ test "as a district moves to another region, its old staff never undo its new st
 }
 
 test "a report that's withdrawn as it's replaced is found, whichever comes first" {
-  with_a_split((_, nia) => {
-    expect submit(nia, 2017, [("B", 1)]).status() == 204
-    withdrawal = nia.new_request("DELETE", "/measures/visits/reports/2017/B", "")
-    expect race([submission(nia, 2017, "B", 2), withdrawal]) == [204, 204]
+  with_a_split(() => {
+    expect submit(nia(), 2017, [("B", 1)]).status() == 204
+    withdrawal = nia().new_request("DELETE", "/measures/visits/reports/2017/B", "")
+    expect race([submission(nia(), 2017, "B", 2), withdrawal]) == [204, 204]
     expect saved_reports(2017).join(" ") is "" | "B=2"
   })
 }
@@ -522,22 +480,6 @@ test "of two admins who revoke each other's tokens at once, one is left" {
 
 const b_merges_into_a: Text = merger(2020, "A 0.6, B 0.4", "A")
 
-const rows_for_late_changes: Sql = """
-  insert into account (name, role, region)
-    values ('gia', 'geographer', null), ('nia', 'reporter', 'north');
-  insert into measure values ('visits', 'Clinic visits'), ('births', 'Births');
-  insert into district
-    select code, code, 'north', code in ('A', 'B', 'C') from unnest('\{A,B,C,N,P,Q}'::text[]) code
-  """
-
-// A, B and C are on the first map, and N, P and Q are registered. The scene gets the geographer and
-// their reporter.
-fn with_no_changes(scene: fn(TestClient, TestClient)) {
-  test_db.run(main, database.Migrations.steps, inserts: [rows_for_late_changes], () => {
-    scene(signed_in("gia", 2), signed_in("nia", 3))
-  })
-}
-
 // Such as `110 []`, or `? ["B"]` if B's report is missing.
 fn national_figure(year: Int) -> Text {
   reply = admin().get("/measures/visits/series?from={year}&to={year}")
@@ -555,61 +497,62 @@ fn in_question(reply: Reply) -> Text {
 }
 
 test "a late merger doesn't turn a missing report into a zero" {
-  with_no_changes((gia, nia) => {
-    expect submit(nia, 2020, [("A", 100), ("C", 10)]).status() == 204
-    reply = gia.post("/changes", b_merges_into_a)
+  with_country("A B C", later: "N P Q", () => {
+    expect submit(nia(), 2020, [("A", 100), ("C", 10)]).status() == 204
+    reply = gia().post("/changes", b_merges_into_a)
     expect national_figure(2020) == `? ["B"]`
     expect reply.status() == 409 and reply.text_at("code") == "reshaped_reports"
     expect reply.json_at("reports") == `[{"district":"A","first_year":2020,"last_year":2020}]`
-    expect gia.get("/changes").int_at("changes.size") == 0
+    expect gia().get("/changes").int_at("changes.size") == 0
 
-    expect gia.post("/changes?keep_reports=true", b_merges_into_a).status() == 201
+    expect gia().post("/changes?keep_reports=true", b_merges_into_a).status() == 201
     expect national_figure(2020) == "110 []"
   })
 }
 
 test "a late split doesn't count the new part's visits twice" {
-  with_no_changes((gia, nia) => {
+  with_country("A B C", later: "N P Q", () => {
     change = split(2020, "A", "A 0.6, N 0.4")
-    expect submit(nia, 2020, [("A", 100), ("B", 50), ("C", 10)]).status() == 204
-    reply = gia.post("/changes", change)
-    too_soon = submit(nia, 2020, [("N", 40)])
+    expect submit(nia(), 2020, [("A", 100), ("B", 50), ("C", 10)]).status() == 204
+    reply = gia().post("/changes", change)
+    too_soon = submit(nia(), 2020, [("N", 40)])
     expect national_figure(2020) == "160 []"
     expect refusal(too_soon) == "409 not_on_map N"
     expect in_question(reply) == "A 2020-2020"
 
-    expect nia.delete("/measures/visits/reports/2020/A").status() == 204
-    expect gia.post("/changes", change).status() == 201
-    expect submit(nia, 2020, [("A", 60), ("N", 40)]).status() == 204
+    expect nia().delete("/measures/visits/reports/2020/A").status() == 204
+    expect gia().post("/changes", change).status() == 201
+    expect submit(nia(), 2020, [("A", 60), ("N", 40)]).status() == 204
     expect national_figure(2020) == "160 []"
   })
 }
 
 test "a change doesn't question earlier years' reports, or other districts'" {
-  with_no_changes((gia, nia) => {
-    expect submit(nia, 2019, [("A", 1), ("B", 1)]).status() == 204
-    expect submit(nia, 2020, [("C", 1)]).status() == 204
-    expect gia.post("/changes", transfer(2020, "A", "B")).status() == 201
+  with_country("A B C", later: "N P Q", () => {
+    expect submit(nia(), 2019, [("A", 1), ("B", 1)]).status() == 204
+    expect submit(nia(), 2020, [("C", 1)]).status() == 204
+    expect gia().post("/changes", transfer(2020, "A", "B")).status() == 201
   })
 }
 
 test "a change questions the reports of every measure, and of its districts' later parts" {
-  with_no_changes((gia, nia) => {
-    expect gia.post("/changes", split(2022, "B", "P 0.6, Q 0.4")).status() == 201
-    for year in [2019, 2020] { expect submit(nia, year, [("B", 1)]).status() == 204 }
-    expect submit(nia, 2021, [("B", 1)], measure: "births").status() == 204
-    expect submit(nia, 2023, [("P", 1), ("C", 1)]).status() == 204
-    expect in_question(gia.post("/changes", transfer(2020, "A", "B"))) == "B 2020-2021, P 2023-2023"
+  with_country("A B C", later: "N P Q", () => {
+    expect gia().post("/changes", split(2022, "B", "P 0.6, Q 0.4")).status() == 201
+    for year in [2019, 2020] { expect submit(nia(), year, [("B", 1)]).status() == 204 }
+    expect submit(nia(), 2021, [("B", 1)], measure: "births").status() == 204
+    expect submit(nia(), 2023, [("P", 1), ("C", 1)]).status() == 204
+    expect in_question(gia().post("/changes", transfer(2020, "A", "B")))
+      == "B 2020-2021, P 2023-2023"
   })
 }
 
 test "a change reaches a district that later takes people from its own, and not one that gives" {
-  with_no_changes((gia, nia) => {
+  with_country("A B C", later: "N P Q", () => {
     (from, to, listed) = each(("C", "B", "B 2023-2023"), ("B", "C", "B 2023-2023, C 2023-2023"))
-    expect gia.post("/changes", transfer(2022, from, to)).status() == 201
-    expect submit(nia, 2021, [("C", 1)]).status() == 204
-    expect submit(nia, 2023, [("B", 1), ("C", 1)]).status() == 204
-    expect in_question(gia.post("/changes", transfer(2020, "A", "B"))) == listed
+    expect gia().post("/changes", transfer(2022, from, to)).status() == 201
+    expect submit(nia(), 2021, [("C", 1)]).status() == 204
+    expect submit(nia(), 2023, [("B", 1), ("C", 1)]).status() == 204
+    expect in_question(gia().post("/changes", transfer(2020, "A", "B"))) == listed
   })
 }
 
@@ -618,83 +561,83 @@ fn stored_reports() -> List<List<Text?>> {
 }
 
 test "a correction or a removal is refused for the reports that it questions, unless they're kept" {
-  with_no_changes((gia, nia) => {
-    expect gia.post("/changes", transfer(2020, "A", "B")).status() == 201
-    for year in 2019..=2023 { expect submit(nia, year, [("A", year)]).status() == 204 }
+  with_country("A B C", later: "N P Q", () => {
+    expect gia().post("/changes", transfer(2020, "A", "B")).status() == 201
+    for year in 2019..=2023 { expect submit(nia(), year, [("A", year)]).status() == 204 }
     reports = stored_reports()
-    expect gia.put("/changes/1", transfer(2020, "A", "B", "0.2", "0.2")).status() == 204
+    expect gia().put("/changes/1", transfer(2020, "A", "B", "0.2", "0.2")).status() == 204
 
-    history = gia.get("/changes").body
-    expect in_question(gia.put("/changes/1", transfer(2022, "A", "B"))) == "A 2020-2021"
-    expect in_question(gia.put("/changes/1", transfer(1000, "A", "B"))) == "A 2019-2019"
-    expect in_question(gia.put("/changes/1", transfer(2020, "A", "C"))) == "A 2020-2023"
-    expect in_question(gia.put("/changes/1", transfer(2020, "B", "A"))) == "A 2020-2023"
-    expect in_question(gia.delete("/changes/1")) == "A 2020-2023"
-    expect gia.get("/changes").body == history
+    history = gia().get("/changes").body
+    expect in_question(gia().put("/changes/1", transfer(2022, "A", "B"))) == "A 2020-2021"
+    expect in_question(gia().put("/changes/1", transfer(1000, "A", "B"))) == "A 2019-2019"
+    expect in_question(gia().put("/changes/1", transfer(2020, "A", "C"))) == "A 2020-2023"
+    expect in_question(gia().put("/changes/1", transfer(2020, "B", "A"))) == "A 2020-2023"
+    expect in_question(gia().delete("/changes/1")) == "A 2020-2023"
+    expect gia().get("/changes").body == history
 
-    expect gia.put("/changes/1?keep_reports=true", transfer(2020, "A", "C")).status() == 204
-    expect in_question(gia.delete("/changes/1")) == "A 2020-2023"
-    expect gia.delete("/changes/1?keep_reports=true").status() == 204
-    expect gia.get("/changes").int_at("changes.size") == 0
+    expect gia().put("/changes/1?keep_reports=true", transfer(2020, "A", "C")).status() == 204
+    expect in_question(gia().delete("/changes/1")) == "A 2020-2023"
+    expect gia().delete("/changes/1?keep_reports=true").status() == 204
+    expect gia().get("/changes").int_at("changes.size") == 0
     expect reports.size == 5 and stored_reports() == reports
   })
 }
 
 test "a merger's members can be listed in another order, with other shares" {
-  with_no_changes((gia, nia) => {
-    expect gia.post("/changes", b_merges_into_a).status() == 201
-    expect submit(nia, 2020, [("A", 1)]).status() == 204
-    expect gia.put("/changes/1", merger(2020, "B 0.7, A 0.3", "A")).status() == 204
+  with_country("A B C", later: "N P Q", () => {
+    expect gia().post("/changes", b_merges_into_a).status() == 201
+    expect submit(nia(), 2020, [("A", 1)]).status() == 204
+    expect gia().put("/changes/1", merger(2020, "B 0.7, A 0.3", "A")).status() == 204
   })
 }
 
 test "the other refusals come first, and keeping reports lifts none of them" {
-  with_no_changes((gia, nia) => {
+  with_country("A B C", later: "N P Q", () => {
     path = "/changes{each("", "?keep_reports=true")}"
-    expect submit(nia, 2020, [("A", 1), ("B", 1)]).status() == 204
-    expect refusal(gia.post(path, b_merges_into_a)) == "409 stranded_report B"
-    expect refusal(gia.post(path, transfer(2020, "A", "Z"))) == "409 unknown_district Z"
-    expect refusal(gia.post(path, transfer(2020, "A", "N"))) == "409 not_on_map N"
-    expect refusal(gia.post(path, split(2020, "A", "A 0.6, C 0.4"))) == "409 already_used C"
-    expect gia.post(path, transfer(2020, "A", "A")).text_at("code") == "repeated_district"
-    expect nia.post(path, transfer(2020, "A", "B")).status() == 403
+    expect submit(nia(), 2020, [("A", 1), ("B", 1)]).status() == 204
+    expect refusal(gia().post(path, b_merges_into_a)) == "409 stranded_report B"
+    expect refusal(gia().post(path, transfer(2020, "A", "Z"))) == "409 unknown_district Z"
+    expect refusal(gia().post(path, transfer(2020, "A", "N"))) == "409 not_on_map N"
+    expect refusal(gia().post(path, split(2020, "A", "A 0.6, C 0.4"))) == "409 already_used C"
+    expect gia().post(path, transfer(2020, "A", "A")).text_at("code") == "repeated_district"
+    expect nia().post(path, transfer(2020, "A", "B")).status() == 403
   })
 }
 
 test "keep_reports is true or false, and nothing else" {
-  with_no_changes((gia, nia) => {
+  with_country("A B C", later: "N P Q", () => {
     change = transfer(2020, "A", "B")
-    expect gia.post("/changes?keep_reports=false", change).status() == 201
+    expect gia().post("/changes?keep_reports=false", change).status() == 201
     for value in ["maybe", "", "1", "0", "on", "off", "yes", "TRUE", "true&keep_reports=false"] {
-      expect gia.post("/changes?keep_reports={value}", change).status() == 400
-      expect gia.put("/changes/1?keep_reports={value}", change).status() == 400
-      expect gia.delete("/changes/1?keep_reports={value}").status() == 400
+      expect gia().post("/changes?keep_reports={value}", change).status() == 400
+      expect gia().put("/changes/1?keep_reports={value}", change).status() == 400
+      expect gia().delete("/changes/1?keep_reports={value}").status() == 400
     }
 
-    expect submit(nia, 2020, [("A", 1)]).status() == 204
+    expect submit(nia(), 2020, [("A", 1)]).status() == 204
     another = transfer(2020, "A", "C")
-    expect in_question(gia.post("/changes?keep_reports=false", another)) == "A 2020-2020"
+    expect in_question(gia().post("/changes?keep_reports=false", another)) == "A 2020-2020"
   })
 }
 
 test "a refused change can be kept under the same idempotency key, and is recorded once" {
-  with_no_changes((geographer, nia) => {
-    (gia, change) = (geographer.with_header("idempotency-key", "k"), transfer(2020, "A", "B"))
-    expect submit(nia, 2020, [("A", 1)]).status() == 204
-    expect in_question(gia.post("/changes", change)) == "A 2020-2020"
+  with_country("A B C", later: "N P Q", () => {
+    (retrying, change) = (gia().with_header("idempotency-key", "k"), transfer(2020, "A", "B"))
+    expect submit(nia(), 2020, [("A", 1)]).status() == 204
+    expect in_question(retrying.post("/changes", change)) == "A 2020-2020"
     for _ in 0..2 {
-      expect gia.post("/changes?keep_reports=true", change).status() == 201
+      expect retrying.post("/changes?keep_reports=true", change).status() == 201
     }
 
-    expect gia.get("/changes").int_at("changes.size") == 1
+    expect gia().get("/changes").int_at("changes.size") == 1
   })
 }
 
 // If the edit comes first, the reports are for the new shapes. If they do, it's refused for both.
-fn check_one_comes_first(edit_call: Call, reporter: TestClient) {
+fn check_one_comes_first(edit_call: Call) {
   history = admin().get("/changes").body
   replies = simulate(only: [], () => tasks.map_index(2, i => {
-    if i == 0 { edit_call.send() } else { submit(reporter, 2020, [("A", 1), ("B", 2)]) }
+    if i == 0 { edit_call.send() } else { submit(nia(), 2020, [("A", 1), ("B", 2)]) }
   }))
 
   expect replies[1].status() == 204 and saved_reports(2020) == ["A=1", "B=2"]
@@ -706,16 +649,16 @@ fn check_one_comes_first(edit_call: Call, reporter: TestClient) {
 }
 
 test "a new change and the reports that it would question act as if one came first" {
-  with_no_changes((gia, nia) => {
-    check_one_comes_first(gia.new_request("POST", "/changes", transfer(2020, "A", "B")), nia)
+  with_country("A B C", later: "N P Q", () => {
+    check_one_comes_first(gia().new_request("POST", "/changes", transfer(2020, "A", "B")))
   })
 }
 
 test "a correction or a removal and the reports that it would question act as if one came first" {
-  with_no_changes((gia, nia) => {
-    expect gia.post("/changes", transfer(2020, "A", "B")).status() == 201
+  with_country("A B C", later: "N P Q", () => {
+    expect gia().post("/changes", transfer(2020, "A", "B")).status() == 201
     (method, body) = each(("PUT", transfer(2021, "A", "B")), ("DELETE", ""))
-    check_one_comes_first(gia.new_request(method, "/changes/1", body), nia)
+    check_one_comes_first(gia().new_request(method, "/changes/1", body))
   })
 }
 
@@ -731,8 +674,7 @@ fn unchecked_write(statement: Sql) -> Text {
 }
 
 test "no write can save shares that don't add up to 1" {
-  with_server(() => {
-    _ = set_up_history()
+  after_three_changes(() => {
     uneven: List<Sql> = [
       "update flow set share_of_from = 0.600001 where to_district = 'A1'",
       "update flow set share_of_to = 0.749999 where from_district = 'B'",
@@ -747,8 +689,7 @@ test "no write can save shares that don't add up to 1" {
 }
 
 test "no write can get around that rule by a head count" {
-  with_server(() => {
-    _ = set_up_history()
+  after_three_changes(() => {
     mixed: List<Sql> = [
       "insert into flow values (1, 'A', 'D', null, null, 5)",
       "update flow set share_of_from = null, share_of_to = null, people = 5",
@@ -764,18 +705,18 @@ test "no write can get around that rule by a head count" {
 
 // ## Series
 
-// Reports every district for 2017 and 2022, and all but B for 2018. Returns an analyst.
-fn set_up_statistics() -> TestClient {
-  _ = set_up_history()
-  (nia, sam) = set_up_reporters()
-  expect submit(nia, 2017, [("A", 1001), ("B", 500)]).status() == 204
-  expect submit(nia, 2018, [("A1", 620), ("A2", 410)]).status() == 204
-  expect submit(nia, 2022, [("A1", 700), ("D", 1000)]).status() == 204
-  for year in [2017, 2018, 2022] {
-    expect submit(sam, year, [("C", 300), ("E", 0)]).status() == 204
-  }
+// Every district has reported for 2017 and 2022, and all but B for 2018.
+fn with_statistics(scene: fn()) {
+  after_three_changes(() => {
+    expect submit(nia(), 2017, [("A", 1001), ("B", 500)]).status() == 204
+    expect submit(nia(), 2018, [("A1", 620), ("A2", 410)]).status() == 204
+    expect submit(nia(), 2022, [("A1", 700), ("D", 1000)]).status() == 204
+    for year in [2017, 2018, 2022] {
+      expect submit(sam(), year, [("C", 300), ("E", 0)]).status() == 204
+    }
 
-  add_account("ana", "analyst")
+    scene()
+  })
 }
 
 // One year's figures, such as "A1=~601 D=? E=0", where ~ marks an estimate and ? a gap.
@@ -795,23 +736,22 @@ fn figure_at(reply: Reply, path: Str) -> Text {
 }
 
 test "a series is on its last year's map, unless another is chosen" {
-  with_server(() => {
-    ana = set_up_statistics()
-    latest = ana.get("/measures/visits/series?from=2017&to=2022")
+  with_statistics(() => {
+    latest = ana().get("/measures/visits/series?from=2017&to=2022")
     expect latest.int_at("map") == 2022 and latest.int_at("national.size") == 6
     expect figure_at(latest, "national.0") == "1801"
     expect figures_in(latest, 0) == "A1=~601 C=~390 D=~810 E=0"
     expect figures_in(latest, 5) == "A1=700 C=300 D=1000 E=0"
 
-    earliest = ana.get("/measures/visits/series?from=2022&to=2022&map=2017")
+    earliest = ana().get("/measures/visits/series?from=2022&to=2022&map=2017")
     expect figure_at(earliest, "national.0") == "2000"
     expect figures_in(earliest, 0) == "A=~965 B=~795 C=~240 E=0"
   })
 }
 
 test "a missing report leaves a gap in just the figures that draw on it" {
-  with_server(() => {
-    reply = set_up_statistics().get("/measures/visits/series?from=2018&to=2019&map=2022")
+  with_statistics(() => {
+    reply = ana().get("/measures/visits/series?from=2018&to=2019&map=2022")
     expect figures_in(reply, 0) == "A1=620 C=~? D=~? E=0"
     expect reply.json_at("districts.2.series.0.missing") == `["B"]`
     expect reply.json_at("national.0")
@@ -821,16 +761,15 @@ test "a missing report leaves a gap in just the figures that draw on it" {
 }
 
 test "a series comes with the smallest groups for its years, whatever the map" {
-  with_server(() => {
-    ana = set_up_statistics()
-    all_years = ana.get("/measures/visits/series?from=2017&to=2022")
+  with_statistics(() => {
+    all_years = ana().get("/measures/visits/series?from=2017&to=2022")
     expect all_years.int_at("groups.size") == 2
     expect all_years.json_at("groups.0.series.0.districts") == `["A","B","C"]`
     expect all_years.json_at("groups.0.series.5.districts") == `["A1","C","D"]`
     expect [0, 1, 5].map(at => figure_at(all_years, "groups.0.series.{at}"))
       == ["1801", "?", "2000"]
 
-    two_years = ana.get("/measures/visits/series?from=2017&to=2018&map=2022")
+    two_years = ana().get("/measures/visits/series?from=2017&to=2018&map=2022")
     expect two_years.int_at("groups.size") == 4
     expect two_years.json_at("groups.0.series.1.districts") == `["A1","A2"]`
     expect [0, 1, 2, 3].map(at => figure_at(two_years, "groups.{at}.series.1"))
@@ -839,46 +778,40 @@ test "a series comes with the smallest groups for its years, whatever the map" {
 }
 
 test "a series follows a corrected share, and keeps measures apart" {
-  with_server(() => {
-    ana = set_up_statistics()
+  with_statistics(() => {
     evenly = split(2018, "A", "A1 0.5, A2 0.5")
-    expect add_account("geo", "geographer").put("/changes/1", evenly).status() == 204
-    expect admin().put("/measures/births", `{"name": "Births"}`).status() == 204
+    expect gia().put("/changes/1", evenly).status() == 204
 
     query = "series?from=2017&to=2017&map=2018"
-    expect figures_in(ana.get("/measures/visits/{query}"), 0) == "A1=~501 A2=~500 B=500 C=300 E=0"
-    expect figures_in(ana.get("/measures/births/{query}"), 0) == "A1=~? A2=~? B=? C=? E=?"
+    expect figures_in(ana().get("/measures/visits/{query}"), 0) == "A1=~501 A2=~500 B=500 C=300 E=0"
+    expect figures_in(ana().get("/measures/births/{query}"), 0) == "A1=~? A2=~? B=? C=? E=?"
   })
 }
 
 test "a series fails rather than leave out a report that was put off the map by hand" {
-  with_server(() => {
-    ana = set_up_statistics()
+  with_statistics(() => {
     expect unchecked_write("update report set year = 2018 where district = 'A'") == "saved"
     sim.allow_panics(1)
-    expect ana.get("/measures/visits/series?from=2018&to=2018").status() == 500
-    expect ana.get("/measures/visits/series?from=2022&to=2022").status() == 200
+    expect ana().get("/measures/visits/series?from=2018&to=2018").status() == 500
+    expect ana().get("/measures/visits/series?from=2022&to=2022").status() == 200
   })
 }
 
 test "a map with no districts has no series, and not a national total of 0" {
-  with_server(() => {
-    _ = set_up_reporters()
-    expect register(add_account("gia", "geographer"), ["A"], is_on_first_map: false).status() == 201
+  with_country("", later: "A", () => {
     reply = admin().get("/measures/visits/series?from=2017&to=2018")
     expect reply.status() == 409 and reply.text_at("code") == "empty_map"
   })
 }
 
 test "a series needs a measure, and up to 100 years in order" {
-  with_server(() => {
-    ana = set_up_statistics()
-    expect ana.get("/measures/vists/series?from=2017&to=2017").status() == 404
-    expect ana.get("/measures/visits/series?from=1923&to=2022").int_at("national.size") == 100
+  with_statistics(() => {
+    expect ana().get("/measures/vists/series?from=2017&to=2017").status() == 404
+    expect ana().get("/measures/visits/series?from=1923&to=2022").int_at("national.size") == 100
     for query in [
       "from=1922&to=2022", "from=2018&to=2017", "from=2017", "from=2017&to=2017&map=17",
     ] {
-      expect ana.get("/measures/visits/series?{query}").status() == 400
+      expect ana().get("/measures/visits/series?{query}").status() == 400
     }
   })
 }
@@ -886,14 +819,6 @@ test "a series needs a measure, and up to 100 years in order" {
 // ## Redrawings
 
 const n_from_two_parents: Str = "A>A 6000, A>N 3000, B>B 4000, B>N 1000"
-
-// Like `with_no_changes`, with D on the first map too.
-fn with_four_districts(scene: fn(TestClient, TestClient)) {
-  with_no_changes((gia, nia) => {
-    expect register(gia, ["D"]).status() == 201
-    scene(gia, nia)
-  })
-}
 
 fn series_on(map_year: Int) -> Reply {
   admin().get("/measures/visits/series?from=2019&to=2020&map={map_year}")
@@ -911,27 +836,27 @@ fn groups_in(reply: Reply) -> Text {
 }
 
 test "a district is carved from two parents, and the rest of the table is left exact" {
-  with_four_districts((gia, nia) => {
-    expect gia.post("/changes", redrawing(2020, "{n_from_two_parents}, D>D 500")).status() == 201
-    expect submit(nia, 2019, [("A", 1000), ("B", 501), ("C", 70), ("D", 9)]).status() == 204
+  with_country("A B C D", later: "N P Q", () => {
+    expect gia().post("/changes", redrawing(2020, "{n_from_two_parents}, D>D 500")).status() == 201
+    expect submit(nia(), 2019, [("A", 1000), ("B", 501), ("C", 70), ("D", 9)]).status() == 204
     reply = series_on(2020)
     expect figures_in(reply, 0) == "A=~667 B=~401 C=70 D=9 N=~433"
     expect figure_at(reply, "national.0") == "1580"
     expect groups_in(reply) == "A+B=A+B+N C=C D=D"
 
-    expect submit(nia, 2020, [("A", 700), ("B", 400), ("N", 402)]).status() == 204
+    expect submit(nia(), 2020, [("A", 700), ("B", 400), ("N", 402)]).status() == 204
     expect figures_in(series_on(2019), 1) == "A=~1002 B=~500 C=? D=?"
 
-    expect gia.post("/changes", merger(2021, "A 0.4, B 0.3, N 0.3", "P")).status() == 201
+    expect gia().post("/changes", merger(2021, "A 0.4, B 0.3, N 0.3", "P")).status() == 201
     expect figures_in(series_on(2021), 0) == "C=70 D=9 P=1501"
   })
 }
 
 test "nobody passes through a district of a redrawing" {
-  with_four_districts((gia, nia) => {
+  with_country("A B C D", later: "N P Q", () => {
     chain = redrawing(2020, "C>C 4000, C>B 1000, B>B 4500, B>A 500, A>A 2000")
-    expect gia.post("/changes", chain).status() == 201
-    expect submit(nia, 2019, [("A", 200), ("B", 100)]).status() == 204
+    expect gia().post("/changes", chain).status() == 201
+    expect submit(nia(), 2019, [("A", 200), ("B", 100)]).status() == 204
     reply = series_on(2020)
     expect figures_in(reply, 0) == "A=~210 B=~? C=~? D=?"
     expect [0, 1, 2].map(at => reply.json_at("districts.{at}.series.0.missing"))
@@ -940,28 +865,28 @@ test "nobody passes through a district of a redrawing" {
 }
 
 test "a new code or a merger in a redrawing needs no estimate" {
-  with_four_districts((gia, nia) => {
-    expect gia.post("/changes", redrawing(2020, "A>P 10, B>N 5, C>N 7")).status() == 201
+  with_country("A B C D", later: "N P Q", () => {
+    expect gia().post("/changes", redrawing(2020, "A>P 10, B>N 5, C>N 7")).status() == 201
     expect map_of(2020) == "D N P"
-    expect submit(nia, 2019, [("A", 11), ("B", 20), ("C", 30)]).status() == 204
+    expect submit(nia(), 2019, [("A", 11), ("B", 20), ("C", 30)]).status() == 204
     expect figures_in(series_on(2020), 0) == "D=? N=50 P=11"
     expect groups_in(series_on(2020)) == "A=P B+C=N D=D"
   })
 }
 
 test "a redrawing's shares aren't cut to six places" {
-  with_four_districts((gia, nia) => {
-    expect gia.post("/changes", redrawing(2020, "A>Q 1, A>P 1, A>N 1")).status() == 201
-    expect submit(nia, 2019, [("A", 1_000_000_000_000)]).status() == 204
+  with_country("A B C D", later: "N P Q", () => {
+    expect gia().post("/changes", redrawing(2020, "A>Q 1, A>P 1, A>N 1")).status() == 201
+    expect submit(nia(), 2019, [("A", 1_000_000_000_000)]).status() == 204
     expect figures_in(series_on(2020), 0)
       == "B=? C=? D=? N=~333333333334 P=~333333333333 Q=~333333333333"
   })
 }
 
 test "a single person links two districts" {
-  with_four_districts((gia, nia) => {
-    expect gia.post("/changes", redrawing(2020, "A>A 1999999999, A>B 1, B>B 5")).status() == 201
-    expect submit(nia, 2019, [("B", 8)]).status() == 204
+  with_country("A B C D", later: "N P Q", () => {
+    expect gia().post("/changes", redrawing(2020, "A>A 1999999999, A>B 1, B>B 5")).status() == 201
+    expect submit(nia(), 2019, [("B", 8)]).status() == 204
     reply = series_on(2020)
     expect figures_in(reply, 0) == "A=~? B=~? C=? D=?"
     expect reply.json_at("districts.1.series.0.missing") == `["A"]`
@@ -969,100 +894,101 @@ test "a single person links two districts" {
 }
 
 test "a redrawing is listed by its pairs that have people, and empty land links nothing" {
-  with_four_districts((gia, nia) => {
-    expect gia.post("/changes", redrawing(2020, "A>N 200, A>A 600, A>N 200, A>B 0, B>B 900"))
+  with_country("A B C D", later: "N P Q", () => {
+    expect gia()
+        .post("/changes", redrawing(2020, "A>N 200, A>A 600, A>N 200, A>B 0, B>B 900"))
         .status()
       == 201
-    expect gia.get("/changes").json_at("changes.0")
+    expect gia().get("/changes").json_at("changes.0")
       == `{"id":1,"year":2020,"kind":"redrawing","pieces":`
         + pieces("A>A 600, A>N 400, B>B 900")
         + "}"
-    expect submit(nia, 2019, [("A", 10), ("B", 8)]).status() == 204
+    expect submit(nia(), 2019, [("A", 10), ("B", 8)]).status() == 204
     expect figures_in(series_on(2020), 0) == "A=~6 B=8 C=? D=? N=~4"
     expect groups_in(series_on(2020)) == "A=A+N B=B C=C D=D"
   })
 }
 
 test "a redrawing and its corrections question only the reports of districts that change" {
-  with_four_districts((gia, nia) => {
+  with_country("A B C D", later: "N P Q", () => {
     for year in [2020, 2021] {
-      expect submit(nia, year, [("A", 1), ("D", 1)]).status() == 204
+      expect submit(nia(), year, [("A", 1), ("D", 1)]).status() == 204
     }
 
     rows = "{n_from_two_parents}, D>D 500"
-    expect in_question(gia.post("/changes", redrawing(2020, rows))) == "A 2020-2021"
-    id = gia.post("/changes?keep_reports=true", redrawing(2020, rows)).int_at("id")
+    expect in_question(gia().post("/changes", redrawing(2020, rows))) == "A 2020-2021"
+    id = gia().post("/changes?keep_reports=true", redrawing(2020, rows)).int_at("id")
 
-    expect in_question(gia.put("/changes/{id}", redrawing(2021, rows))) == "A 2020-2020"
-    expect in_question(gia.put("/changes/{id}", redrawing(2020, "{rows}, D>N 50")))
+    expect in_question(gia().put("/changes/{id}", redrawing(2021, rows))) == "A 2020-2020"
+    expect in_question(gia().put("/changes/{id}", redrawing(2020, "{rows}, D>N 50")))
       == "A 2020-2021, D 2020-2021"
-    expect in_question(gia.delete("/changes/{id}")) == "A 2020-2021"
+    expect in_question(gia().delete("/changes/{id}")) == "A 2020-2021"
 
     recounted = "A>A 6000, A>N 3500, B>B 4000, B>N 1000"
-    expect gia.put("/changes/{id}", redrawing(2020, recounted)).status() == 204
-    expect gia.get("/changes").json_at("changes.0.pieces") == pieces(recounted)
+    expect gia().put("/changes/{id}", redrawing(2020, recounted)).status() == 204
+    expect gia().get("/changes").json_at("changes.0.pieces") == pieces(recounted)
   })
 }
 
 test "a table that makes no sense gets 400, and records nothing" {
-  with_four_districts((gia, _) => {
-    expect refusal(gia.post("/changes", redrawing(2020, "A>A 5, A>N 0"))) == "400 no_people N"
-    expect refusal(gia.post("/changes", redrawing(2020, "A>B 5, B>A 5"))) == "400 nobody_stays A"
+  with_country("A B C D", later: "N P Q", () => {
+    expect refusal(gia().post("/changes", redrawing(2020, "A>A 5, A>N 0"))) == "400 no_people N"
+    expect refusal(gia().post("/changes", redrawing(2020, "A>B 5, B>A 5"))) == "400 nobody_stays A"
     for (rows, code) in [
       ("A>A 5", "nothing_changes"),
       ("", "nothing_changes"),
       ("Z>Z 5", "nothing_changes"),
       ("A>N 10000000000, B>B 1", "too_many_people"),
     ] {
-      reply = gia.post("/changes", redrawing(2020, rows))
+      reply = gia().post("/changes", redrawing(2020, rows))
       expect reply.status() == 400 and reply.text_at("code") == code
     }
 
     for people in ["-1", "1.5", "10000000001", "null", `"5"`] {
-      expect gia.post("/changes", redrawing(2020, "A>N {people}")).status() == 400
+      expect gia().post("/changes", redrawing(2020, "A>N {people}")).status() == 400
     }
 
-    expect gia.get("/changes").int_at("changes.size") == 0
-    expect gia.post("/changes", redrawing(2020, "A>N 10000000000")).status() == 201
+    expect gia().get("/changes").int_at("changes.size") == 0
+    expect gia().post("/changes", redrawing(2020, "A>N 10000000000")).status() == 201
   })
 }
 
 test "a table that doesn't fit the map or the reports gets 409, and records nothing" {
-  with_four_districts((gia, nia) => {
-    expect refusal(gia.post("/changes", redrawing(2020, "A>A 5, A>B 5"))) == "409 already_used B"
-    expect refusal(gia.post("/changes", redrawing(2020, "A>N 5, Q>Q 5"))) == "409 not_on_map Q"
-    expect refusal(gia.post("/changes", redrawing(2020, "A>Z 5"))) == "409 unknown_district Z"
-    expect submit(nia, 2020, [("A", 1)]).status() == 204
-    expect refusal(gia.post("/changes", redrawing(2020, "A>P 5"))) == "409 stranded_report A"
-    expect gia.get("/changes").int_at("changes.size") == 0
+  with_country("A B C D", later: "N P Q", () => {
+    expect refusal(gia().post("/changes", redrawing(2020, "A>A 5, A>B 5"))) == "409 already_used B"
+    expect refusal(gia().post("/changes", redrawing(2020, "A>N 5, Q>Q 5"))) == "409 not_on_map Q"
+    expect refusal(gia().post("/changes", redrawing(2020, "A>Z 5"))) == "409 unknown_district Z"
+    expect submit(nia(), 2020, [("A", 1)]).status() == 204
+    expect refusal(gia().post("/changes", redrawing(2020, "A>P 5"))) == "409 stranded_report A"
+    expect gia().get("/changes").int_at("changes.size") == 0
   })
 }
 
 test "an unchanged district has to stay on the map until its redrawing is corrected or removed" {
-  with_four_districts((gia, _) => {
-    expect gia.post("/changes", redrawing(2020, "A>N 5, D>D 5")).status() == 201
-    expect refusal(gia.post("/changes", redrawing(2019, "D>P 5"))) == "409 not_on_map D"
-    expect gia.delete("/districts/D").status() == 409
+  with_country("A B C D", later: "N P Q", () => {
+    expect gia().post("/changes", redrawing(2020, "A>N 5, D>D 5")).status() == 201
+    expect refusal(gia().post("/changes", redrawing(2019, "D>P 5"))) == "409 not_on_map D"
+    expect gia().delete("/districts/D").status() == 409
 
     (method, body) = each(("PUT", split(2020, "A", "A 0.6, N 0.4")), ("DELETE", ""))
-    expect gia.call(method, "/changes/1", body).status() == 204
-    expect not gia.get("/changes").contains("pieces")
-    expect gia.delete("/districts/D").status() == 204
+    expect gia().call(method, "/changes/1", body).status() == 204
+    expect not gia().get("/changes").contains("pieces")
+    expect gia().delete("/districts/D").status() == 204
   })
 }
 
 test "a table over 2 MB gets 413, and parts that share no district give the same series" {
-  with_four_districts((gia, nia) => {
-    expect submit(nia, 2019, [("A", 1000), ("B", 501), ("C", 70), ("D", 9)]).status() == 204
+  with_country("A B C D", later: "N P Q", () => {
+    expect submit(nia(), 2019, [("A", 1000), ("B", 501), ("C", 70), ("D", 9)]).status() == 204
     parts = [n_from_two_parents, "C>C 2, C>P 1"]
     whole = redrawing(2020, "{parts.join(", ")}, D>D 500, A>C 0")
-    expect gia.post("/changes", whole.pad_end(2_000_001)).status() == 413
+    expect gia().post("/changes", whole.pad_end(2_000_001)).status() == 413
 
-    id = gia.post("/changes", whole.pad_end(2_000_000)).int_at("id")
+    id = gia().post("/changes", whole.pad_end(2_000_000)).int_at("id")
     as_one = series_on(2020).body
-    expect gia.delete("/changes/{id}").status() == 204
+    expect gia().delete("/changes/{id}").status() == 204
     for rows in parts {
-      expect gia.post("/changes", redrawing(2020, rows)).status() == 201
+      expect gia().post("/changes", redrawing(2020, rows)).status() == 201
     }
 
     expect series_on(2020).body == as_one
@@ -1073,14 +999,6 @@ test "a table over 2 MB gets 413, and parts that share no district give the same
 
 fn half_of_a_moves(year: Int = 2020) -> Text { transfer(year, "A", "B", "0.5", "0.5") }
 
-// Like `with_no_changes`, once A and B have each reported 1,000 for 2019.
-fn with_two_reports(scene: fn(TestClient, TestClient)) {
-  with_no_changes((gia, nia) => {
-    expect submit(nia, 2019, [("A", 1000), ("B", 1000)]).status() == 204
-    scene(gia, nia)
-  })
-}
-
 // The id of the change that a refused one would have equaled.
 fn duplicated(reply: Reply) -> Int {
   expect reply.status() == 409 and reply.text_at("code") == "duplicate_change"
@@ -1088,97 +1006,101 @@ fn duplicated(reply: Reply) -> Int {
 }
 
 test "a transfer that's entered twice is applied once" {
-  with_two_reports((gia, nia) => {
+  with_country("A B C", later: "N P Q", () => {
+    expect submit(nia(), 2019, [("A", 1000), ("B", 1000)]).status() == 204
     for _ in 0..2 {
-      reply = gia.with_header("idempotency-key", "k").post("/changes", half_of_a_moves())
+      reply = gia().with_header("idempotency-key", "k").post("/changes", half_of_a_moves())
       expect reply.status() == 201 and reply.body == `{"id":1}`
     }
 
-    expect duplicated(gia.post("/changes", half_of_a_moves())) == 1
-    expect submit(nia, 2020, [("A", 500)]).status() == 204
+    expect duplicated(gia().post("/changes", half_of_a_moves())) == 1
+    expect submit(nia(), 2020, [("A", 500)]).status() == 204
     for query in ["", "?keep_reports=true"] {
-      expect duplicated(gia.post("/changes{query}", half_of_a_moves())) == 1
+      expect duplicated(gia().post("/changes{query}", half_of_a_moves())) == 1
     }
 
-    expect gia.get("/changes").int_at("changes.size") == 1
+    expect gia().get("/changes").int_at("changes.size") == 1
     expect figures_in(series_on(2020), 0) == "A=~500 B=~1500 C=?"
   })
 }
 
 test "a change can't be corrected to equal another, but may differ in its year or one share" {
-  with_two_reports((gia, _) => {
+  with_country("A B C", later: "N P Q", () => {
+    expect submit(nia(), 2019, [("A", 1000), ("B", 1000)]).status() == 204
     for year in [2020, 2021] {
-      expect gia.post("/changes", half_of_a_moves(year)).status() == 201
+      expect gia().post("/changes", half_of_a_moves(year)).status() == 201
     }
 
-    expect duplicated(gia.put("/changes/2", half_of_a_moves())) == 1
-    expect duplicated(gia.put("/changes/1", transfer(2021, "A", "B", "0.500", "0.500"))) == 2
-    expect gia.put("/changes/1", half_of_a_moves()).status() == 204
+    expect duplicated(gia().put("/changes/2", half_of_a_moves())) == 1
+    expect duplicated(gia().put("/changes/1", transfer(2021, "A", "B", "0.500", "0.500"))) == 2
+    expect gia().put("/changes/1", half_of_a_moves()).status() == 204
 
     near_copy = transfer(2020, "A", "B", "0.5", "0.2")
-    expect gia.post("/changes", near_copy).status() == 201
+    expect gia().post("/changes", near_copy).status() == 201
 
     change = split(2022, "A", "A 0.6, N 0.4")
-    expect gia.post("/changes", change).status() == 201
-    expect refusal(gia.post("/changes", change)) == "409 already_used N"
+    expect gia().post("/changes", change).status() == 201
+    expect refusal(gia().post("/changes", change)) == "409 already_used N"
   })
 }
 
 test "a redrawing that's entered twice is applied once, however its table is laid out" {
-  with_two_reports((gia, _) => {
+  with_country("A B C", later: "N P Q", () => {
+    expect submit(nia(), 2019, [("A", 1000), ("B", 1000)]).status() == 204
     for rows in ["A>A 500, A>N 500", "A>A 250, A>N 250, N>N 500"] {
-      expect gia.post("/changes", redrawing(2020, rows)).status() == 201
+      expect gia().post("/changes", redrawing(2020, rows)).status() == 201
     }
 
     again = redrawing(2020, "N>N 500, A>N 100, B>B 7, A>A 250, A>N 150, N>A 0")
-    expect duplicated(gia.post("/changes", again)) == 2
+    expect duplicated(gia().post("/changes", again)) == 2
     expect figures_in(series_on(2020), 0) == "A=~250 B=1000 C=? N=~750"
   })
 }
 
 test "a correction that would strand a report is refused for that, and not as a duplicate" {
-  with_no_changes((gia, nia) => {
+  with_country("A B C", later: "N P Q", () => {
     for change in [half_of_a_moves(), split(2020, "C", "C 0.6, N 0.4")] {
-      expect gia.post("/changes", change).status() == 201
+      expect gia().post("/changes", change).status() == 201
     }
 
-    expect submit(nia, 2020, [("N", 1)]).status() == 204
-    expect refusal(gia.put("/changes/2", half_of_a_moves())) == "409 stranded_report N"
+    expect submit(nia(), 2020, [("N", 1)]).status() == 204
+    expect refusal(gia().put("/changes/2", half_of_a_moves())) == "409 stranded_report N"
   })
 }
 
 test "duplicates that are already stored stay, and block no other edit" {
-  with_two_reports((gia, _) => {
+  with_country("A B C", later: "N P Q", () => {
+    expect submit(nia(), 2019, [("A", 1000), ("B", 1000)]).status() == 204
     for year in 2020..=2022 {
-      expect gia.post("/changes", half_of_a_moves(year)).status() == 201
+      expect gia().post("/changes", half_of_a_moves(year)).status() == 201
     }
 
     expect unchecked_write("update boundary_change set year = 2020") == "saved"
     expect figures_in(series_on(2020), 0) == "A=~125 B=~1875 C=?"
 
-    expect gia.post("/changes", transfer(2020, "B", "C")).int_at("id") == 4
-    expect gia.put("/changes/4", transfer(2020, "C", "B")).status() == 204
-    expect duplicated(gia.put("/changes/4", half_of_a_moves())) == 1
-    expect gia.delete("/changes/4").status() == 204
+    expect gia().post("/changes", transfer(2020, "B", "C")).int_at("id") == 4
+    expect gia().put("/changes/4", transfer(2020, "C", "B")).status() == 204
+    expect duplicated(gia().put("/changes/4", half_of_a_moves())) == 1
+    expect gia().delete("/changes/4").status() == 204
 
-    expect duplicated(gia.put("/changes/1", half_of_a_moves())) == 2
-    expect gia.delete("/changes/1").status() == 204
-    expect gia.put("/changes/3", half_of_a_moves(2021)).status() == 204
+    expect duplicated(gia().put("/changes/1", half_of_a_moves())) == 2
+    expect gia().delete("/changes/1").status() == 204
+    expect gia().put("/changes/3", half_of_a_moves(2021)).status() == 204
     expect figures_in(series_on(2020), 0) == "A=~500 B=~1500 C=?"
   })
 }
 
 test "of two requests at once that would leave two changes equal, one is saved" {
-  with_no_changes((gia, _) => {
+  with_country("A B C", later: "N P Q", () => {
     for year in [2021, 2022] {
-      expect gia.post("/changes", half_of_a_moves(year)).status() == 201
+      expect gia().post("/changes", half_of_a_moves(year)).status() == 201
     }
 
     calls = [1, 2].map(id => {
       if each(false, true) {
-        gia.new_request("PUT", "/changes/{id}", half_of_a_moves())
+        gia().new_request("PUT", "/changes/{id}", half_of_a_moves())
       } else {
-        gia.new_request("POST", "/changes", half_of_a_moves())
+        gia().new_request("POST", "/changes", half_of_a_moves())
       }
     })
 
@@ -1196,10 +1118,11 @@ fn field_at_fault(query: Str) -> Text {
 }
 
 test "a slip in a series' query is refused, and doesn't give another map" {
-  with_two_reports((gia, _) => {
-    expect gia.post("/changes", half_of_a_moves()).status() == 201
+  with_country("A B C", later: "N P Q", () => {
+    expect submit(nia(), 2019, [("A", 1000), ("B", 1000)]).status() == 204
+    expect gia().post("/changes", half_of_a_moves()).status() == 201
     for (more, map_year) in [("", 2020), ("&", 2020), ("&map=2019", 2019), ("&m%61p=2019", 2019)] {
-      expect gia.get("/measures/visits/series?from=2019&to=2020{more}").int_at("map") == map_year
+      expect gia().get("/measures/visits/series?from=2019&to=2020{more}").int_at("map") == map_year
     }
 
     for (slip, field) in [
@@ -1218,7 +1141,7 @@ type UnknownName = Text where it.size <= 200 and it is not "from" | "to" | "map"
 test "a series passes over no part of its query, and names the part that it can't use" (
   drawn: [UnknownName; 3],
 ) {
-  with_no_changes((_, _) => {
+  with_country("A B C", later: "N P Q", () => {
     parts: List<Text> = ["from=2019", "to=2020", "map=2019"]
     for at, name in ["from", "to", "map"] {
       others = parts.filter(part => part != parts[at]).join("&")
@@ -1238,25 +1161,9 @@ test "a series passes over no part of its query, and names the part that it can'
 
 // ## Regions
 
-const rows_for_regions: Sql = """
-  insert into account (name, role, region)
-    values ('gia', 'geographer', null), ('nia', 'reporter', 'north'), ('sam', 'reporter', 'south');
-  insert into measure values ('visits', 'Clinic visits');
-  insert into district values
-    ('A', 'A', 'north', true), ('B', 'B', 'north', true), ('C', 'C', 'south', true),
-    ('M', 'M', 'south', false), ('E', 'E', 'east', false)
-  """
-
-// The scene gets the geographer, and the reporters for the north and the south.
-fn with_regions(scene: fn(TestClient, TestClient, TestClient)) {
-  test_db.run(main, database.Migrations.steps, inserts: [rows_for_regions], () => {
-    scene(signed_in("gia", 2), signed_in("nia", 3), signed_in("sam", 4))
-  })
-}
-
-fn move_district(geographer: TestClient, code: Str, region: Str) {
+fn move_district(code: Str, region: Str) {
   body = json.object().put("name", "Moved").put("region", region).finish()
-  expect geographer.put("/districts/{code}", body).status() == 204
+  expect gia().put("/districts/{code}", body).status() == 204
 }
 
 // Each region's figures, year by year, such as "north=30,~36 south=5,?".
@@ -1271,18 +1178,18 @@ fn regions_in(reply: Reply) -> Text {
 }
 
 test "a series has each region's total, and a district that's moved takes all of its years along" {
-  with_regions((gia, nia, sam) => {
+  with_country("A B C:south", later: "M:south E:east", () => {
     for (year, a, b, c) in [(2019, 10, 20, 5), (2020, 11, 0, 0)] {
-      expect submit(nia, year, [("A", a), ("B", b)]).status() == 204
-      expect submit(sam, year, [("C", c)]).status() == 204
+      expect submit(nia(), year, [("A", a), ("B", b)]).status() == 204
+      expect submit(sam(), year, [("C", c)]).status() == 204
     }
 
     expect regions_in(series_on(2020)) == "north=30,11 south=5,0"
     expect series_on(2020).json_at("regions.0.series.0")
       == `{"year":2019,"count":30,"is_estimate":false,"is_complete":true,"missing":[]}`
 
-    move_district(gia, "B", "West")
-    for client in [admin(), gia, sam, add_account("ana", "analyst")] {
+    move_district("B", "West")
+    for client in [admin(), gia(), sam(), ana()] {
       expect regions_in(client.get("/measures/visits/series?from=2019&to=2020"))
         == "West=20,0 north=10,11 south=5,0"
     }
@@ -1290,54 +1197,54 @@ test "a series has each region's total, and a district that's moved takes all of
 }
 
 test "a region's districts are those of the chosen map, in every year" {
-  with_regions((gia, nia, sam) => {
-    expect gia.post("/changes", merger(2020, "B 0.8, C 0.2", "M")).status() == 201
-    expect submit(nia, 2019, [("A", 10), ("B", 20)]).status() == 204
-    expect submit(sam, 2019, [("C", 5)]).status() == 204
-    expect submit(nia, 2020, [("A", 12)]).status() == 204
-    expect submit(sam, 2020, [("M", 30)]).status() == 204
+  with_country("A B C:south", later: "M:south E:east", () => {
+    expect gia().post("/changes", merger(2020, "B 0.8, C 0.2", "M")).status() == 201
+    expect submit(nia(), 2019, [("A", 10), ("B", 20)]).status() == 204
+    expect submit(sam(), 2019, [("C", 5)]).status() == 204
+    expect submit(nia(), 2020, [("A", 12)]).status() == 204
+    expect submit(sam(), 2020, [("M", 30)]).status() == 204
     expect regions_in(series_on(2020)) == "north=10,12 south=25,30"
     expect regions_in(series_on(2019)) == "north=30,~36 south=5,~6"
   })
 }
 
 test "a region's estimate is the sum of its districts' rounded numbers" {
-  with_regions((gia, nia, sam) => {
-    expect gia.post("/changes", redrawing(2020, "A>A 2, A>E 1, B>B 2, B>E 1")).status() == 201
-    expect submit(nia, 2019, [("A", 10), ("B", 10)]).status() == 204
-    expect submit(sam, 2019, [("C", 5)]).status() == 204
+  with_country("A B C:south", later: "M:south E:east", () => {
+    expect gia().post("/changes", redrawing(2020, "A>A 2, A>E 1, B>B 2, B>E 1")).status() == 201
+    expect submit(nia(), 2019, [("A", 10), ("B", 10)]).status() == 204
+    expect submit(sam(), 2019, [("C", 5)]).status() == 204
     path = "/measures/visits/series?from=2019&to=2019"
-    expect regions_in(gia.get("{path}&map=2020")) == "east=~6 north=~14 south=5"
-    expect regions_in(gia.get("{path}&map=2019")) == "north=20 south=5"
+    expect regions_in(gia().get("{path}&map=2020")) == "east=~6 north=~14 south=5"
+    expect regions_in(gia().get("{path}&map=2019")) == "north=20 south=5"
   })
 }
 
 test "a region's total may be over the most that a district can report" {
-  with_regions((gia, nia, sam) => {
-    expect submit(nia, 2019, [("A", 1_000_000_000_000), ("B", 1_000_000_000_000)]).status() == 204
-    expect submit(sam, 2019, [("C", 1)]).status() == 204
-    expect regions_in(gia.get("/measures/visits/series?from=2019&to=2019&map=2020"))
+  with_country("A B C:south", later: "M:south E:east", () => {
+    expect submit(nia(), 2019, [("A", 1_000_000_000_000), ("B", 1_000_000_000_000)]).status() == 204
+    expect submit(sam(), 2019, [("C", 1)]).status() == 204
+    expect regions_in(gia().get("/measures/visits/series?from=2019&to=2019&map=2020"))
       == "north=2000000000000 south=1"
   })
 }
 
 test "a region that has all the parts of a divided count is exact, until one is moved out" {
-  with_regions((gia, nia, _) => {
-    move_district(gia, "E", "north")
-    expect gia.post("/changes", split(2020, "A", "A 0.6, E 0.4")).status() == 201
-    expect submit(nia, 2019, [("A", 11), ("B", 20)]).status() == 204
+  with_country("A B C:south", later: "M:south E:east", () => {
+    move_district("E", "north")
+    expect gia().post("/changes", split(2020, "A", "A 0.6, E 0.4")).status() == 201
+    expect submit(nia(), 2019, [("A", 11), ("B", 20)]).status() == 204
     expect figures_in(series_on(2020), 0) == "A=~7 B=20 C=? E=~4"
     expect regions_in(series_on(2020)) == "north=31,? south=?,?"
 
-    move_district(gia, "E", "east")
+    move_district("E", "east")
     expect regions_in(series_on(2020)) == "east=~4,? north=~27,? south=?,?"
   })
 }
 
 test "a region that draws on missing reports has no number, and names each once, in order" {
-  with_regions((gia, nia, _) => {
-    expect gia.post("/changes", redrawing(2020, "A>A 1, A>M 1, C>C 1, C>M 1")).status() == 201
-    expect submit(nia, 2019, [("B", 20)]).status() == 204
+  with_country("A B C:south", later: "M:south E:east", () => {
+    expect gia().post("/changes", redrawing(2020, "A>A 1, A>M 1, C>C 1, C>M 1")).status() == 201
+    expect submit(nia(), 2019, [("B", 20)]).status() == 204
     reply = series_on(2020)
     expect regions_in(reply) == "north=~?,? south=~?,?"
     expect reply.json_at("regions.0.series.0.missing") == `["A"]`
@@ -1348,13 +1255,7 @@ test "a region that draws on missing reports has no number, and names each once,
 // ## The whole service against a model
 
 // `ids` has the server's id for each of the model's entries.
-data Trial {
-  gia: TestClient,
-  reporters: List<TestClient>,
-  model: Office = Office {},
-  ids: List<Int> = [],
-  keeps_reports: Bool = false,
-}
+data Trial { model: Office = Office {}, ids: List<Int> = [], keeps_reports: Bool = false }
 
 type Actions = List<Action> where it.size <= 24
 
@@ -1362,8 +1263,8 @@ test "after any corrections, removals and reports, the service agrees with a pla
   actions: Actions,
 ) {
   set_time_limit(120s)
-  with_server(() => {
-    var trial = Trial.new()
+  with_office(() => {
+    var trial = Trial {}
     for action in actions { trial.act(action) }
     for map_year in office.years { check_series(trial.model, map_year) }
   })
@@ -1384,8 +1285,8 @@ test "no edit of the history leaves a report standing for other ground than it w
   edits: [LateEdit; 8],
 ) {
   set_time_limit(120s)
-  with_server(() => {
-    var trial = Trial.new()
+  with_office(() => {
+    var trial = Trial {}
     for draft in first_changes { trial.act(:record(draft)) }
     for late in edits {
       for (year, pick) in late.reported {
@@ -1417,8 +1318,8 @@ test "a copy of a change is refused just when it equals another, and the series 
   edits: [(CopyingEdit, Bool); 6],
 ) {
   set_time_limit(120s)
-  with_server(() => {
-    var trial = Trial.new()
+  with_office(() => {
+    var trial = Trial {}
     trial.act(:submit_all(:north, 2000, 1_000_000))
     for entry in draft.repeatable_entries() { trial.record(entry) }
     expect trial.ids.size == 2
@@ -1432,13 +1333,12 @@ test "a copy of a change is refused just when it equals another, and the series 
   })
 }
 
-fn Trial.new() -> Trial {
-  gia = add_account("gia", "geographer")
-  expect register(gia, office.first_map.map(code => code[..])).status() == 201
-  expect register(gia, office.spare_codes.map(code => code[..]), is_on_first_map: false).status()
-    == 201
-  (nia, sam) = set_up_reporters()
-  Trial { gia, reporters: [nia, sam] }
+fn with_office(scene: fn()) {
+  with_country(office.first_map.join(" "), later: office.spare_codes.join(" "), scene)
+}
+
+fn reporter_for(region: Region) -> TestClient {
+  if region is :north { nia() } else { sam() }
 }
 
 fn Trial.act(edit self, action: Action) {
@@ -1461,7 +1361,7 @@ fn Trial.act(edit self, action: Action) {
     :remove(pick) => if not @ids.is_empty() {
       at = pick % @ids.size
       outcome = @model.attempt(at, @keeps_reports, next => _ = next.entries.remove(at))
-      @check_outcome(@gia.delete("/changes/{@ids[at]}{@query()}"), outcome, 204)
+      @check_outcome(gia().delete("/changes/{@ids[at]}{@query()}"), outcome, 204)
       if outcome is :saved { _ = @ids.remove(at) }
     }
     :submit_one(region, year, pick, count) => @submit(region, year, [code_at(pick)], count)
@@ -1475,7 +1375,7 @@ fn Trial.act(edit self, action: Action) {
     }
     :withdraw(region, year, pick) => @withdraw(region, year, code_at(pick))
     :move(pick, region) => {
-      move_district(@gia, code_at(pick), region.name)
+      move_district(code_at(pick), region.name)
       if region is :south {
         @model.southern.add(code_at(pick))
       } else {
@@ -1490,7 +1390,7 @@ fn Trial.query(self) -> Str {
 }
 
 fn Trial.record(edit self, entry: Entry) {
-  reply = @gia.post("/changes{@query()}", entry.body())
+  reply = gia().post("/changes{@query()}", entry.body())
   outcome = @model.attempt(@ids.size, @keeps_reports, next => next.entries.push(entry))
   @check_outcome(reply, outcome, 201)
   if outcome is :saved { @ids.push(reply.int_at("id")) }
@@ -1498,7 +1398,7 @@ fn Trial.record(edit self, entry: Entry) {
 
 fn Trial.correct(edit self, at: Size, entry: Entry) {
   outcome = @model.attempt(at, @keeps_reports, next => next.entries[at] = entry)
-  @check_outcome(@gia.put("/changes/{@ids[at]}{@query()}", entry.body()), outcome, 204)
+  @check_outcome(gia().put("/changes/{@ids[at]}{@query()}", entry.body()), outcome, 204)
 }
 
 fn Trial.check_outcome(self, reply: Reply, outcome: Outcome, status_if_saved: Int) {
@@ -1515,7 +1415,7 @@ fn Trial.check_outcome(self, reply: Reply, outcome: Outcome, status_if_saved: In
 // The districts get different counts, so that one can't pass for another.
 fn Trial.submit(edit self, region: Region, year: Year, codes: [Code], most: Count) {
   totals = List.filled_by(codes.size, at => (codes[at][..], most / (at + 1)))
-  status = submit(@reporters[Int(region)], year, totals).status()
+  status = submit(reporter_for(region), year, totals).status()
   if codes.any(code => not @model.map_of(year).has(code)) {
     expect status == 409
   } else if codes.any(code => @model.region_of(code) != region) {
@@ -1529,7 +1429,7 @@ fn Trial.submit(edit self, region: Region, year: Year, codes: [Code], most: Coun
 fn Trial.withdraw(edit self, region: Region, year: Year, code: Code) {
   is_saved =
     @model.region_of(code) == region and @model.counts.swap_remove((year, code)) is not none
-  reply = @reporters[Int(region)].delete("/measures/visits/reports/{year}/{code}")
+  reply = reporter_for(region).delete("/measures/visits/reports/{year}/{code}")
   expect reply.status() == if is_saved { 204 } else { 404 }
 }
 
@@ -1632,15 +1532,8 @@ const routes: List<(Str, Str, Str)> = [
 ]
 
 test "each route is open to its own role, and to no stranger" {
-  with_server(() => {
-    callers = [
-      ("admin", admin()),
-      ("geographer", add_account("gia", "geographer")),
-      ("reporter", set_up_reporters().0),
-      ("analyst", add_account("ana", "analyst")),
-    ]
-
-    expect register(callers[1].1, ["B"]).status() == 201  // A series needs a district.
+  with_country("B", () => {
+    callers = [("admin", admin()), ("geographer", gia()), ("reporter", nia()), ("analyst", ana())]
     for (method, path, allowed) in routes {
       expect anonymous().call(method, path, "").status() == 401
       for (role, client) in callers {
@@ -1669,52 +1562,60 @@ test "no route writes for a token that was revoked or replaced while the request
 // This test finds the routes by itself, so it covers any that are added later. All users share the
 // data, so a "customer" is just one of each role, with districts of their own to work on.
 fn set_up_team(name: Str) -> Customer {
-  gia = add_account("{name} geographer", "geographer")
-  nia = add_account("{name} reporter", "reporter", name)
-  ana = add_account("{name} analyst", "analyst")
+  geographer = add_account("{name} geographer", "geographer")
+  reporter = add_account("{name} reporter", "reporter", name)
+  analyst = add_account("{name} analyst", "analyst")
   outsider = add_account("{name} outsider", "reporter", "{name}-elsewhere")
   expect admin().put("/measures/visits", `{"name": "Clinic visits"}`).status() == 204
 
   (a, b) = ("A-{name}", "B-{name}")
-  expect register(gia, [a, b, "idle-{name}"], region: name).status() == 201
-  expect register(gia, ["spare-{name}"], is_on_first_map: false, region: name).status() == 201
+  expect register(geographer, [a, b, "idle-{name}"], region: name).status() == 201
+  expect register(geographer, ["spare-{name}"], is_on_first_map: false, region: name).status()
+    == 201
 
   // The test repeats these requests, so no change is left as it was recorded.
-  id = gia.post("/changes", transfer(2022, a, b, "0.1", "0.2")).int_at("id")
-  expect gia.put("/changes/{id}", transfer(2023, a, b, "0.1", "0.2")).status() == 204
-  kept = gia.post("/changes?keep_reports=true", transfer(2022, a, b, "0.1", "0.2")).int_at("id")
-  expect gia.put("/changes/{kept}?keep_reports=true", transfer(2024, a, b, "0.1", "0.2")).status()
+  id = geographer.post("/changes", transfer(2022, a, b, "0.1", "0.2")).int_at("id")
+  expect geographer.put("/changes/{id}", transfer(2023, a, b, "0.1", "0.2")).status() == 204
+  kept =
+    geographer.post("/changes?keep_reports=true", transfer(2022, a, b, "0.1", "0.2")).int_at("id")
+  expect geographer.put("/changes/{kept}?keep_reports=true", transfer(2024, a, b, "0.1", "0.2"))
+      .status()
     == 204
   rows = "{a}>{a} 9, {a}>{b} 1, {b}>{b} 9"
-  redrawn = gia.post("/changes", redrawing(2020, rows)).int_at("id")
-  expect gia.put("/changes/{redrawn}", redrawing(2021, rows)).status() == 204
-  expect gia.delete("/districts/spare-{name}").status() == 204
+  redrawn = geographer.post("/changes", redrawing(2020, rows)).int_at("id")
+  expect geographer.put("/changes/{redrawn}", redrawing(2021, rows)).status() == 204
+  expect geographer.delete("/districts/spare-{name}").status() == 204
   description = json.object().put("name", name).put("region", name).finish()
-  expect gia.put("/districts/idle-{name}", description).status() == 204
+  expect geographer.put("/districts/idle-{name}", description).status() == 204
 
-  expect submit(nia, 2017, [(a, 10)]).status() == 204
-  expect submit(nia, 2016, [(a, 10)]).status() == 204
-  expect nia.delete("/measures/visits/reports/2016/{a}").status() == 204
-  expect ana.get("/measures/visits/series?from=2017&to=2018").status() == 200
+  expect submit(reporter, 2017, [(a, 10)]).status() == 204
+  expect submit(reporter, 2016, [(a, 10)]).status() == 204
+  expect reporter.delete("/measures/visits/reports/2016/{a}").status() == 204
+  expect analyst.get("/measures/visits/series?from=2017&to=2018").status() == 200
 
   Customer {
-    people: [gia, nia, outsider, ana],
+    people: [geographer, reporter, outsider, analyst],
     staff: [admin()],
     staff_only: ["/accounts/*", "PUT /measures/:measure"],
-    refused: [(ana, "POST PUT PATCH DELETE /*")],
+    refused: [(analyst, "POST PUT PATCH DELETE /*")],
     never_changes: [
-      ([nia, outsider, ana, admin()], "select * from district"),
+      ([reporter, outsider, analyst, admin()], "select * from district"),
       (
-        [nia, outsider, ana, admin()],
+        [reporter, outsider, analyst, admin()],
         "select * from boundary_change c full join flow on change_id = c.id",
       ),
-      ([gia, outsider, ana, admin()], "select * from report"),
-      ([gia, nia, outsider, ana], "select account::text from account"),
+      ([geographer, outsider, analyst, admin()], "select * from report"),
+      ([geographer, reporter, outsider, analyst], "select account::text from account"),
     ],
   }
 }
 
 test "by any route, only geographers change the map, and only a region's staff its reports" {
   set_time_limit(5m)
-  access_test.run(with_server, set_up_team, [:shared("/*")], read_rows: test_db.rows)
+  access_test.run(
+    scene => with_server(scene),
+    set_up_team,
+    [:shared("/*")],
+    read_rows: test_db.rows,
+  )
 }
