@@ -9,7 +9,7 @@ import server/db { Db, Schema }
 import server/scenarios { Call, Reply, TestClient, anonymous, as_user, wait }
 import server/test_db
 import ./office { Action, Entry, Office, Outcome, Region, code_at }
-import ./scenes/bodies { merger, pieces, redrawing, split, transfer }
+import ./scenes/bodies { json_list, merger, pieces, redrawing, split, transfer }
 import ./scenes/country { admin, ana, gia, nia, sam, with_country, with_token }
 import ./terms { Code, Count, Year }
 import ./world
@@ -137,7 +137,7 @@ fn register(
       .finish()
   })
 
-  client.post("/districts", "\{\"districts\":[{entries.join(",")}]}")
+  client.post("/districts", json.object().raw("districts", json_list(entries)).finish())
 }
 
 test "a geographer registers districts, all or none" {
@@ -215,8 +215,7 @@ test "a change that makes no sense is refused, and leaves nothing behind" {
 test "of two changes at once that contradict each other, one is recorded" {
   before_three_changes(() => {
     rivals = [split_of_a, merger(2020, "A 0.25, B 0.75", "D")]
-    statuses =
-      simulate(only: [], () => tasks.map_index(2, i => gia().post("/changes", rivals[i]).status()))
+    statuses = race(rivals.map(change => gia().new_request("POST", "/changes", change)))
     expect statuses.sorted() == [201, 409]
     expect gia().get("/changes").int_at("changes.size") == 1
   })
@@ -234,10 +233,20 @@ test "a transfer that's sent again with its key is recorded once, even if a repl
 
 // ## Reports
 
-fn submit(client: TestClient, year: Int, totals: [(Str, Int)], measure: Str = "visits") -> Reply {
+fn submission(
+  client: TestClient,
+  year: Int,
+  totals: [(Str, Int)],
+  measure: Str = "visits",
+) -> Call {
   entries =
     totals.map(((code, count)) => json.object().put("district", code).put("count", count).finish())
-  client.post("/measures/{measure}/reports/{year}", "\{\"reports\":[{entries.join(",")}]}")
+  body = json.object().raw("reports", json_list(entries)).finish()
+  client.new_request("POST", "/measures/{measure}/reports/{year}", body)
+}
+
+fn submit(client: TestClient, year: Int, totals: [(Str, Int)], measure: Str = "visits") -> Reply {
+  submission(client, year, totals, measure).send()
 }
 
 fn reports_of(year: Int) -> Reply { admin().get("/measures/visits/reports/{year}") }
@@ -286,10 +295,11 @@ test "only a region's own staff change its reports" {
 
 test "submissions at once are each saved whole" {
   after_three_changes(() => {
-    statuses = simulate(only: [], () => tasks.map_index(3, i => {
-      if i == 2 { return submit(sam(), 2017, [("C", 7)]).status() }
-      submit(nia(), 2017, [("A", i), ("B", i)]).status()
-    }))
+    statuses = race([
+      submission(nia(), 2017, [("A", 0), ("B", 0)]),
+      submission(nia(), 2017, [("A", 1), ("B", 1)]),
+      submission(sam(), 2017, [("C", 7)]),
+    ])
 
     saved = reports_of(2017)
     expect statuses == [204, 204, 204] and saved.json_at("missing") == `["E"]`
@@ -308,13 +318,8 @@ test "a change that would strand a report waits until that's withdrawn" {
 
 test "of a split and a report for the district that it ends, sent at once, one is saved" {
   before_three_changes(() => {
-    statuses = simulate(only: [], () => tasks.map_index(2, i => {
-      if i == 0 {
-        gia().post("/changes", split_of_a).status()
-      } else {
-        submit(nia(), 2018, [("A", 1)]).status()
-      }
-    }))
+    statuses =
+      race([gia().new_request("POST", "/changes", split_of_a), submission(nia(), 2018, [("A", 1)])])
 
     expect statuses == [201, 409] or statuses == [409, 204]
   })
@@ -360,21 +365,19 @@ test "a district can be renamed or given to another region, and removed if nothi
 
 // ## Races between a report and a correction
 
-// Sends the calls at once, in many orders, and returns their statuses.
-fn race(calls: [Call]) -> List<Int> {
-  simulate(only: [], () => tasks.map_index(calls.size, i => calls[i].send().status()))
+// Sends the calls at once, in many orders.
+fn race_for_replies(calls: [Call]) -> List<Reply> {
+  simulate(only: [], () => tasks.map_index(calls.size, i => calls[i].send()))
 }
+
+// The same, where only their statuses matter.
+fn race(calls: [Call]) -> List<Int> { race_for_replies(calls).map(reply => reply.status()) }
 
 fn with_a_split(scene: fn()) {
   with_country("A B", later: "A1 A2 D", () => {
     expect gia().post("/changes", split_of_a).status() == 201
     scene()
   })
-}
-
-fn submission(client: TestClient, year: Int, code: Str, count: Int) -> Call {
-  total = json.object().put("district", code).put("count", count).finish()
-  client.new_request("POST", "/measures/visits/reports/{year}", "\{\"reports\":[{total}]}")
 }
 
 // Such as "A=10", for each saved report.
@@ -387,7 +390,7 @@ fn saved_reports(year: Int) -> List<Text> {
 
 // Either the edit and no report, or the report and the map as it was.
 fn check_one_is_saved(edit_call: Call, year: Int, code: Str) {
-  statuses = race([edit_call, submission(nia(), year, code, 5)])
+  statuses = race([edit_call, submission(nia(), year, [(code, 5)])])
   is_reported = statuses == [409, 204]
   expect is_reported or statuses == [204, 409]
   expect saved_reports(year).size == if is_reported { 1 } else { 0 }
@@ -440,9 +443,9 @@ test "as a district moves to another region, its old staff never undo its new st
       if withdraws {
         nia().new_request("DELETE", "/measures/visits/reports/2017/B", "")
       } else {
-        submission(nia(), 2017, "B", 2)
+        submission(nia(), 2017, [("B", 2)])
       },
-      submission(sam(), 2017, "B", 3),
+      submission(sam(), 2017, [("B", 3)]),
     ]) else panic("each call has a status")
 
     expect moved == 204 and by_new is 204 | 403
@@ -459,7 +462,7 @@ test "a report that's withdrawn as it's replaced is found, whichever comes first
   with_a_split(() => {
     expect submit(nia(), 2017, [("B", 1)]).status() == 204
     withdrawal = nia().new_request("DELETE", "/measures/visits/reports/2017/B", "")
-    expect race([submission(nia(), 2017, "B", 2), withdrawal]) == [204, 204]
+    expect race([submission(nia(), 2017, [("B", 2)]), withdrawal]) == [204, 204]
     expect saved_reports(2017).join(" ") is "" | "B=2"
   })
 }
@@ -636,10 +639,7 @@ test "a refused change can be kept under the same idempotency key, and is record
 // If the edit comes first, the reports are for the new shapes. If they do, it's refused for both.
 fn check_one_comes_first(edit_call: Call) {
   history = admin().get("/changes").body
-  replies = simulate(only: [], () => tasks.map_index(2, i => {
-    if i == 0 { edit_call.send() } else { submit(nia(), 2020, [("A", 1), ("B", 2)]) }
-  }))
-
+  replies = race_for_replies([edit_call, submission(nia(), 2020, [("A", 1), ("B", 2)])])
   expect replies[1].status() == 204 and saved_reports(2020) == ["A=1", "B=2"]
   if admin().get("/changes").body == history {
     expect in_question(replies[0]) == "A 2020-2020, B 2020-2020"
