@@ -5,14 +5,25 @@ import sim
 import sql
 import tasks
 import server/access_test { Customer }
-import server/db { Db, Schema }
-import server/scenarios { Call, Reply, TestClient, anonymous, as_user, wait }
+import server/db { Schema }
+import server/scenarios { Call, Reply, anonymous }
 import server/test_db
-import ./office { Action, Entry, Office, Outcome, Region, code_at }
-import ./scenes/bodies { json_list, merger, pieces, redrawing, split, transfer }
-import ./scenes/country { admin, ana, gia, nia, sam, with_country, with_token }
-import ./terms { Code, Count, Year }
+import ./office { Action }
 import ./world
+import ./scenes/bodies { merger, pieces, redrawing, split, transfer }
+import ./scenes/calls {
+  add_account, move_district, new_account, register, reports_of, series_on, signed_in,
+  status_if_token_ends, submission, submit, unchecked_write,
+}
+import ./scenes/country { admin, ana, gia, nia, sam, with_country }
+import ./scenes/replies {
+  duplicated, figure_at, figures_in, groups_in, in_question, map_of, national_figure, refusal,
+  regions_in,
+}
+import ./scenes/three_changes {
+  after_three_changes, before_three_changes, merger_into_d, split_of_a,
+}
+import ./scenes/trial { Trial, check_series, with_office }
 
 with scenarios
 
@@ -27,20 +38,6 @@ pub fn with_server(rows: [Sql] = [], scene: fn()) {
 }
 
 // ## Accounts
-
-fn new_account(name: Str, role: Str, region: Str? = none) -> Reply {
-  var body = json.object().put("name", name).put("role", role)
-  if region is some(code) { body = body.put("region", code) }
-  admin().post("/accounts", body.finish())
-}
-
-fn signed_in(name: Str, id: Int) -> TestClient {
-  with_token(name, admin().post("/accounts/{id}/token", "").text_at("token"))
-}
-
-fn add_account(name: Str, role: Str, region: Str? = none) -> TestClient {
-  signed_in(name, new_account(name, role, region).int_at("id"))
-}
 
 test "a reporter has a region, and nobody else does" {
   with_server(() => {
@@ -96,22 +93,6 @@ test "ADMIN_TOKEN can't be revoked or replaced by a route, and the admin is told
   })
 }
 
-// Sends a request whose body takes a second, and returns its status. Meanwhile the admin revokes
-// the account's token by DELETE, or replaces it by POST.
-fn status_if_token_ends(client: TestClient, id: Int, ending: Str, method: Str, path: Str) -> Int {
-  statuses = tasks.map_index(2, i => {
-    if i == 0 {
-      return client.with_slow_body(1s).call(method, path, `{        }`).status()
-    }
-
-    wait(200ms)
-    admin().call(ending, "/accounts/{id}/token", "").status()
-  })
-
-  expect statuses[1] == if ending == "POST" { 201 } else { 204 }
-  statuses[0]
-}
-
 test "an admin whose token is revoked can't get a new one by a request that they began earlier" {
   with_server(() => {
     eve = add_account("eve", "admin")
@@ -121,24 +102,6 @@ test "an admin whose token is revoked can't get a new one by a request that they
 }
 
 // ## Districts
-
-fn register(
-  client: TestClient,
-  codes: [Str],
-  is_on_first_map: Bool = true,
-  region: Str = "north",
-) -> Reply {
-  entries = codes.map(code => {
-    json.object()
-      .put("code", code)
-      .put("name", "District {code}")
-      .put("region", region)
-      .put("is_on_first_map", is_on_first_map)
-      .finish()
-  })
-
-  client.post("/districts", json.object().raw("districts", json_list(entries)).finish())
-}
 
 test "a geographer registers districts, all or none" {
   with_country("", () => {
@@ -154,35 +117,6 @@ test "a geographer registers districts, all or none" {
 }
 
 // ## Changes
-
-const split_of_a: Text = split(2018, "A", "A1 0.6, A2 0.4")
-const merger_into_d: Text = merger(2020, "A2 0.25, B 0.75", "D")
-const transfer_to_c: Text = transfer(2022, "D", "C", "0.1", "0.2")
-
-// The districts that those changes need.
-fn before_three_changes(scene: fn()) {
-  with_country("A B C:south E:south", later: "A1 A2 D", scene)
-}
-
-fn after_three_changes(scene: fn()) {
-  before_three_changes(() => {
-    for change in [split_of_a, merger_into_d, transfer_to_c] {
-      expect gia().post("/changes", change).status() == 201
-    }
-
-    scene()
-  })
-}
-
-fn map_of(year: Int) -> Text {
-  reply = admin().get("/maps/{year}")
-  List.filled_by(reply.int_at("districts.size"), i => reply.text_at("districts.{i}.code")).join(" ")
-}
-
-// Such as "409 not_on_map A".
-fn refusal(reply: Reply) -> Text {
-  "{reply.status()} {reply.text_at("code")} {reply.text_at("district")}"
-}
 
 test "recorded changes give each year its map" {
   after_three_changes(() => {
@@ -232,24 +166,6 @@ test "a transfer that's sent again with its key is recorded once, even if a repl
 }
 
 // ## Reports
-
-fn submission(
-  client: TestClient,
-  year: Int,
-  totals: [(Str, Int)],
-  measure: Str = "visits",
-) -> Call {
-  entries =
-    totals.map(((code, count)) => json.object().put("district", code).put("count", count).finish())
-  body = json.object().raw("reports", json_list(entries)).finish()
-  client.new_request("POST", "/measures/{measure}/reports/{year}", body)
-}
-
-fn submit(client: TestClient, year: Int, totals: [(Str, Int)], measure: Str = "visits") -> Reply {
-  submission(client, year, totals, measure).send()
-}
-
-fn reports_of(year: Int) -> Reply { admin().get("/measures/visits/reports/{year}") }
 
 test "a report can be submitted, replaced and withdrawn" {
   after_three_changes(() => {
@@ -483,22 +399,6 @@ test "of two admins who revoke each other's tokens at once, one is left" {
 
 const b_merges_into_a: Text = merger(2020, "A 0.6, B 0.4", "A")
 
-// Such as `110 []`, or `? ["B"]` if B's report is missing.
-fn national_figure(year: Int) -> Text {
-  reply = admin().get("/measures/visits/series?from={year}&to={year}")
-  "{figure_at(reply, "national.0")} {reply.json_at("national.0.missing")}"
-}
-
-fn listed_reports(reply: Reply) -> List<office.Listed> {
-  expect reply.status() == 409 and reply.text_at("code") == "reshaped_reports"
-  json.decode_strict<List<office.Listed>>(reply.json_at("reports"))
-}
-
-// Such as "B 2020-2021, P 2023-2023".
-fn in_question(reply: Reply) -> Text {
-  listed_reports(reply).map(each => "{each.district} {each.first_year}-{each.last_year}").join(", ")
-}
-
 test "a late merger doesn't turn a missing report into a zero" {
   with_country("A B C", later: "N P Q", () => {
     expect submit(nia(), 2020, [("A", 100), ("C", 10)]).status() == 204
@@ -664,15 +564,6 @@ test "a correction or a removal and the reports that it would question act as if
 
 // ## The database's own rule
 
-// Commits the statement, as a route that forgot its checks would. Returns "saved", or why not.
-fn unchecked_write(statement: Sql) -> Text {
-  with db.Pool = db.new_pool(), Db = test_db.of_scene() {
-    db.transaction(tx => tx.execute(db.unchecked(statement))) catch e { return "{e}" }
-  }
-
-  "saved"
-}
-
 test "no write can save shares that don't add up to 1" {
   after_three_changes(() => {
     uneven: List<Sql> = [
@@ -717,22 +608,6 @@ fn with_statistics(scene: fn()) {
 
     scene()
   })
-}
-
-// One year's figures, such as "A1=~601 D=? E=0", where ~ marks an estimate and ? a gap.
-fn figures_in(reply: Reply, year_at: Int) -> Text {
-  shown = List.filled_by(reply.int_at("districts.size"), i => {
-    "{reply.text_at("districts.{i}.code")}={figure_at(reply, "districts.{i}.series.{year_at}")}"
-  })
-
-  shown.join(" ")
-}
-
-fn figure_at(reply: Reply, path: Str) -> Text {
-  count = reply.json_at("{path}.count")
-  expect (count == "null") == (reply.json_at("{path}.is_complete") == "false")
-  mark = if reply.json_at("{path}.is_estimate") == "true" { "~" } else { "" }
-  "{mark}{count.replace("null", "?")}"
 }
 
 test "a series is on its last year's map, unless another is chosen" {
@@ -819,21 +694,6 @@ test "a series needs a measure, and up to 100 years in order" {
 // ## Redrawings
 
 const n_from_two_parents: Str = "A>A 6000, A>N 3000, B>B 4000, B>N 1000"
-
-fn series_on(map_year: Int) -> Reply {
-  admin().get("/measures/visits/series?from=2019&to=2020&map={map_year}")
-}
-
-// Each group's districts in 2019 and in 2020, such as "A=P B+C=N".
-fn groups_in(reply: Reply) -> Text {
-  shown = List.filled_by(reply.int_at("groups.size"), i => {
-    years =
-      [0, 1].map(at => json.decode<List<Code>>(reply.json_at("groups.{i}.series.{at}.districts")))
-    years.map(codes => codes.join("+")).join("=")
-  })
-
-  shown.join(" ")
-}
 
 test "a district is carved from two parents, and the rest of the table is left exact" {
   with_country("A B C D", later: "N P Q", () => {
@@ -999,12 +859,6 @@ test "a table over 2 MB gets 413, and parts that share no district give the same
 
 fn half_of_a_moves(year: Int = 2020) -> Text { transfer(year, "A", "B", "0.5", "0.5") }
 
-// The id of the change that a refused one would have equaled.
-fn duplicated(reply: Reply) -> Int {
-  expect reply.status() == 409 and reply.text_at("code") == "duplicate_change"
-  reply.int_at("id")
-}
-
 test "a transfer that's entered twice is applied once" {
   with_country("A B C", later: "N P Q", () => {
     expect submit(nia(), 2019, [("A", 1000), ("B", 1000)]).status() == 204
@@ -1161,22 +1015,6 @@ test "a series passes over no part of its query, and names the part that it can'
 
 // ## Regions
 
-fn move_district(code: Str, region: Str) {
-  body = json.object().put("name", "Moved").put("region", region).finish()
-  expect gia().put("/districts/{code}", body).status() == 204
-}
-
-// Each region's figures, year by year, such as "north=30,~36 south=5,?".
-fn regions_in(reply: Reply) -> Text {
-  shown = List.filled_by(reply.int_at("regions.size"), i => {
-    path = "regions.{i}.series"
-    years = List.filled_by(reply.int_at("{path}.size"), at => figure_at(reply, "{path}.{at}"))
-    "{reply.text_at("regions.{i}.region")}={years.join(",")}"
-  })
-
-  shown.join(" ")
-}
-
 test "a series has each region's total, and a district that's moved takes all of its years along" {
   with_country("A B C:south", later: "M:south E:east", () => {
     for (year, a, b, c) in [(2019, 10, 20, 5), (2020, 11, 0, 0)] {
@@ -1254,9 +1092,6 @@ test "a region that draws on missing reports has no number, and names each once,
 
 // ## The whole service against a model
 
-// `ids` has the server's id for each of the model's entries.
-data Trial { model: Office = Office {}, ids: List<Int> = [], keeps_reports: Bool = false }
-
 type Actions = List<Action> where it.size <= 24
 
 test "after any corrections, removals and reports, the service agrees with a plain model" (
@@ -1331,179 +1166,6 @@ test "a copy of a change is refused just when it equals another, and the series 
 
     check_series(trial.model, 2002)
   })
-}
-
-fn with_office(scene: fn()) {
-  with_country(office.first_map.join(" "), later: office.spare_codes.join(" "), scene)
-}
-
-fn reporter_for(region: Region) -> TestClient {
-  if region is :north { nia() } else { sam() }
-}
-
-fn Trial.act(edit self, action: Action) {
-  match action {
-    :record(draft) => @record(draft.entry(@model.map_of(draft.year)))
-    :correct(pick, draft) => if not @ids.is_empty() {
-      @correct(pick % @ids.size, draft.entry(@model.map_of(draft.year - 1)))
-    }
-    :change_year(pick, year) => if not @ids.is_empty() {
-      var entry = copy @model.entries[pick % @ids.size]
-      entry.event.year = year
-      @correct(pick % @ids.size, entry)
-    }
-    :record_copy(original, how) => if not @ids.is_empty() {
-      @record(@model.entries[original % @ids.size].copied(how))
-    }
-    :correct_to_copy(pick, original, how) => if not @ids.is_empty() {
-      @correct(pick % @ids.size, @model.entries[original % @ids.size].copied(how))
-    }
-    :remove(pick) => if not @ids.is_empty() {
-      at = pick % @ids.size
-      outcome = @model.attempt(at, @keeps_reports, next => _ = next.entries.remove(at))
-      @check_outcome(gia().delete("/changes/{@ids[at]}{@query()}"), outcome, 204)
-      if outcome is :saved { _ = @ids.remove(at) }
-    }
-    :submit_one(region, year, pick, count) => @submit(region, year, [code_at(pick)], count)
-    :submit_all(region, year, count) => {
-      @submit(
-        region,
-        year,
-        @model.map_of(year).filter(code => @model.region_of(code) == region),
-        count,
-      )
-    }
-    :withdraw(region, year, pick) => @withdraw(region, year, code_at(pick))
-    :move(pick, region) => {
-      move_district(code_at(pick), region.name)
-      if region is :south {
-        @model.southern.add(code_at(pick))
-      } else {
-        @model.southern.swap_remove(code_at(pick))
-      }
-    }
-  }
-}
-
-fn Trial.query(self) -> Str {
-  if @keeps_reports { "?keep_reports=true" } else { "" }
-}
-
-fn Trial.record(edit self, entry: Entry) {
-  reply = gia().post("/changes{@query()}", entry.body())
-  outcome = @model.attempt(@ids.size, @keeps_reports, next => next.entries.push(entry))
-  @check_outcome(reply, outcome, 201)
-  if outcome is :saved { @ids.push(reply.int_at("id")) }
-}
-
-fn Trial.correct(edit self, at: Size, entry: Entry) {
-  outcome = @model.attempt(at, @keeps_reports, next => next.entries[at] = entry)
-  @check_outcome(gia().put("/changes/{@ids[at]}{@query()}", entry.body()), outcome, 204)
-}
-
-fn Trial.check_outcome(self, reply: Reply, outcome: Outcome, status_if_saved: Int) {
-  match outcome {
-    :saved => expect reply.status() == status_if_saved
-    :malformed => expect reply.status() == 400
-    :unsound => expect reply.status() == 409
-      and reply.text_at("code") is not "duplicate_change" | "reshaped_reports"
-    :duplicates(other) => expect duplicated(reply) == @ids[other]
-    :reshapes(listed) => expect listed_reports(reply) == listed
-  }
-}
-
-// The districts get different counts, so that one can't pass for another.
-fn Trial.submit(edit self, region: Region, year: Year, codes: [Code], most: Count) {
-  totals = List.filled_by(codes.size, at => (codes[at][..], most / (at + 1)))
-  status = submit(reporter_for(region), year, totals).status()
-  if codes.any(code => not @model.map_of(year).has(code)) {
-    expect status == 409
-  } else if codes.any(code => @model.region_of(code) != region) {
-    expect status == 403
-  } else {
-    expect status == 204
-    for (code, count) in totals { @model.counts[(year, code)] = count }
-  }
-}
-
-fn Trial.withdraw(edit self, region: Region, year: Year, code: Code) {
-  is_saved =
-    @model.region_of(code) == region and @model.counts.swap_remove((year, code)) is not none
-  reply = reporter_for(region).delete("/measures/visits/reports/{year}/{code}")
-  expect reply.status() == if is_saved { 204 } else { 404 }
-}
-
-fn check_series(model: Office, map_year: Year) {
-  reply = admin().get("/measures/visits/series?from=2000&to=2002&map={map_year}")
-  targets = model.map_of(map_year)
-  expect reply.int_at("districts.size") == targets.size
-  regions = Region.all.filter(region => targets.any(code => model.region_of(code) == region))
-  expect reply.int_at("regions.size") == regions.size
-  for year_at, year in office.years {
-    map = model.map_of(year)
-    check_point(reply, "national.{year_at}", model, year, map.map(code => (code, 1.0)), 0)
-
-    spreads = map.map(code => (code, world.follow(model.events(), code, year, map_year)))
-    for at, target in targets {
-      expect reply.text_at("districts.{at}.code") == target
-      feeding = spreads.filter(((_, spread)) => spread.has(target))
-      shares = feeding.map(((code, spread)) => (code, spread[target]))
-      divided = feeding.count(((_, spread)) => spread.size > 1)
-      check_point(reply, "districts.{at}.series.{year_at}", model, year, shares, divided)
-    }
-
-    for at, region in regions {
-      path = "regions.{at}.series.{year_at}"
-      members = targets.filter(code => model.region_of(code) == region)
-      feeding = spreads.filter(((_, spread)) => members.any(code => spread.has(code)))
-      missing = feeding.map(((code, _)) => code).filter(code => not model.counts.has((year, code)))
-      is_shared = feeding.any(((_, spread)) => spread.any((code, _) => not members.has(code)))
-      total = if missing.is_empty() { "{total_of(reply, members, year_at)}" } else { "?" }
-      expect reply.text_at("regions.{at}.region") == region.name
-      expect reply.int_at("{path}.year") == year
-      expect reply.json_at("{path}.missing") == json.encode(missing)
-      expect figure_at(reply, path) == if is_shared { "~{total}" } else { total }
-    }
-
-    var grouped = List<Code>()
-    for at in 0..reply.int_at("groups.size") {
-      path = "groups.{at}.series.{year_at}"
-      members = json.decode<List<Code>>(reply.json_at("{path}.districts"))
-      check_point(reply, path, model, year, members.map(code => (code, 1.0)), 0)
-      grouped.extend(members)
-    }
-
-    expect grouped.sorted() == map
-  }
-}
-
-// What an analyst would get by adding up these districts' numbers in a spreadsheet.
-fn total_of(reply: Reply, codes: [Code], year_at: Int) -> Int {
-  List
-    .filled_by(reply.int_at("districts.size"), at => "districts.{at}")
-    .filter(path => codes.has(reply.text_at("{path}.code")))
-    .sum(path => reply.int_at("{path}.series.{year_at}.count"))
-}
-
-// The point has these shares of these districts' counts, of which `divided` are rounded.
-fn check_point(
-  reply: Reply,
-  path: Str,
-  model: Office,
-  year: Year,
-  shares: [(Code, F64)],
-  divided: Int,
-) {
-  missing = shares.map(((code, _)) => code).filter(code => not model.counts.has((year, code)))
-  expect reply.int_at("{path}.year") == year
-  expect reply.json_at("{path}.missing") == json.encode(missing)
-  expect reply.json_at("{path}.is_estimate") == "{divided > 0}"
-  expect figure_at(reply, path).ends_with("?") == (missing.size > 0)
-  if missing.size > 0 { return }
-
-  var unrounded = 0.0
-  for (code, share) in shares { unrounded += F64(model.counts[(year, code)]) * share }
-  expect (F64(reply.int_at("{path}.count")) - unrounded).abs() < F64(divided) + 0.01
 }
 
 // ## Roles
