@@ -4,7 +4,6 @@ import ./country { gia, with_country }
 
 pub const split_of_a: Text = split(2018, "A", "A1 0.6, A2 0.4")
 pub const merger_into_d: Text = merger(2020, "A2 0.25, B 0.75", "D")
-
 const transfer_to_c: Text = transfer(2022, "D", "C", "0.1", "0.2")
 
 // The districts that those changes need.
