@@ -1,9 +1,9 @@
 // Recording, correcting and removing changes.
 import ../main
 import ./bodies { split, transfer }
-import ./calls { submit }
-import ./country { gia, nia }
-import ./replies { map_of, refusal }
+import ./calls { series_on, submit }
+import ./country { gia, nia, with_country }
+import ./replies { duplicated, figures_in, map_of, refusal }
 import ./three_changes { after_three_changes, before_three_changes, merger_into_d, split_of_a }
 
 with main
@@ -74,5 +74,19 @@ test "a change can be corrected or removed, unless a later change or a report re
     expect gia().delete("/changes/3").status() == 204 and gia().delete("/changes/2").status() == 204
     expect refusal(gia().delete("/changes/1")) == "409 stranded_report A1"
     expect map_of(2030) == "A1 A2 B C E"
+  })
+}
+
+test "a year's changes take effect in the order they were recorded, until one is recorded again" {
+  with_country("A B", later: "N P Q", () => {
+    expect submit(nia(), 2019, [("A", 1000), ("B", 1000)]).status() == 204
+    (halving, move) = (split(2020, "A", "A 0.5, N 0.5"), transfer(2020, "B", "A", "0.5", "0.25"))
+    for change in [halving, move] { expect gia().post("/changes", change).status() == 201 }
+    expect figures_in(series_on(2020), 0) == "A=~1000 B=~500 N=~500"
+    expect duplicated(gia().put("/changes/1", move)) == 2
+
+    expect gia().delete("/changes/1").status() == 204
+    expect gia().post("/changes", halving).status() == 201
+    expect figures_in(series_on(2020), 0) == "A=~750 B=~500 N=~750"
   })
 }

@@ -3,7 +3,7 @@ import server/test_db
 import ../main
 import ./calls { register, submit }
 import ./country { admin, ana, gia, nia, sam, with_country }
-import ./replies { map_of }
+import ./replies { map_of, national_figure }
 import ./three_changes { after_three_changes }
 
 with main
@@ -32,5 +32,16 @@ test "a district can be renamed or given to another region, and removed if nothi
       and gia().delete("/districts/E").status() == 409
     expect nia().delete("/measures/visits/reports/2017/E").status() == 204
     expect gia().delete("/districts/E").status() == 204 and map_of(2017) == "A B C"
+  })
+}
+
+test "removing a district that never reported closes its gaps, and registering it opens them" {
+  with_country("A B", later: "N P Q", () => {
+    expect submit(nia(), 2019, [("A", 10)]).status() == 204
+    expect national_figure(2019) == `? ["B"]`
+    expect gia().delete("/districts/B").status() == 204
+    expect national_figure(2019) == "10 []"
+    expect register(gia(), ["B"]).status() == 201
+    expect national_figure(2019) == `? ["B"]`
   })
 }

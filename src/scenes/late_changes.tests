@@ -3,8 +3,8 @@ import server/test_db
 import ../main
 import ./bodies { merger, split, transfer }
 import ./calls { submit }
-import ./country { gia, nia, with_country }
-import ./replies { in_question, national_figure, refusal }
+import ./country { ana, gia, nia, with_country }
+import ./replies { figures_in, in_question, national_figure, refusal }
 
 with main
 
@@ -144,5 +144,31 @@ test "a refused change can be kept under the same idempotency key, and is record
     }
 
     expect gia().get("/changes").int_at("changes.size") == 1
+  })
+}
+
+test "moving a change past another questions no report from the later of its years on" {
+  with_country("A B", later: "N P Q", () => {
+    for change in [merger(2020, "A 0.5, B 0.5", "A"), split(2021, "A", "A 0.2, N 0.8")] {
+      expect gia().post("/changes", change).status() == 201
+    }
+
+    expect submit(nia(), 2022, [("A", 40), ("N", 160)]).status() == 204
+    path = "/measures/visits/series?from=2022&to=2022&map=2019"
+    expect figures_in(ana().get(path), 0) == "A=~100 B=~100"
+    expect gia().put("/changes/1", merger(2022, "A 0.5, B 0.5", "A")).status() == 204
+    expect figures_in(ana().get(path), 0) == "A=~180 B=~20"
+  })
+}
+
+test "an unknown name in a change's query is ignored, so a misspelled keep_reports keeps nothing" {
+  with_country("A B", later: "N P Q", () => {
+    expect submit(nia(), 2019, [("A", 1000), ("B", 1000)]).status() == 204
+    expect submit(nia(), 2020, [("A", 1000)]).status() == 204
+    reply = gia().post("/changes?keep_report=true", transfer(2020, "B", "A", "0.5", "0.25"))
+    expect in_question(reply) == "A 2020-2020"
+
+    listed = gia().get("/changes?x=1")
+    expect listed.status() == 200 and listed.int_at("changes.size") == 0
   })
 }

@@ -168,3 +168,14 @@ test "a table over 2 MB gets 413, and parts that share no district give the same
     expect series_on(2020).body == as_one
   })
 }
+
+test "a table that forgets who stays ends that district, until it's corrected" {
+  with_country("A B", later: "N P Q", () => {
+    expect submit(nia(), 2019, [("A", 1000), ("B", 1000)]).status() == 204
+    expect gia().post("/changes", redrawing(2020, "A>B 100, B>B 900")).status() == 201
+    expect map_of(2020) == "B" and figures_in(series_on(2020), 0) == "B=2000"
+
+    expect gia().put("/changes/1", redrawing(2020, "A>A 300, A>B 100, B>B 900")).status() == 204
+    expect figures_in(series_on(2020), 0) == "A=~750 B=~1250"
+  })
+}

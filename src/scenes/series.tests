@@ -153,3 +153,11 @@ test "a series passes over no part of its query, and names the part that it can'
     }
   })
 }
+
+test "an unknown name is refused before any other fault in the query" {
+  with_country("A B", later: "N P Q", () => {
+    reply = ana().get("/measures/visits/series?from=2020&to=2019&x=1")
+    expect reply.status() == 400 and reply.text_at("code") == "unknown_parameter"
+    expect reply.text_at("field") == "x"
+  })
+}
