@@ -5,8 +5,9 @@ import json { Json }
 import sql { Row }
 import server/db { Tx }
 import ./access
-import ./history { Change, Contradiction, History }
-import ./redrawing { Amount, Flow, Kind, SomePeople }
+import ./descriptions { Kind }
+import ./flows { Amount, Flow, SomePeople }
+import ./history { Change, Contradiction, History, RecordedChange }
 import ./refusals { about_district }
 import ./terms { Code, Name, Share, Year }
 
@@ -16,8 +17,6 @@ pub data District is Json, Row { code: Code, name: Name, region: Code, is_on_fir
 pub fn all_districts(edit tx: Tx) -> List<District> {
   tx.all<District>("select * from {access.districts()} order by code")
 }
-
-pub data RecordedChange { id: Int, year: Year, kind: Kind, flows: List<Flow> }
 
 data ChangeRow is Row { id: Int, year: Year, kind: Kind }
 pub data FlowRow is Row { change_id: Int, flow: StoredFlow }

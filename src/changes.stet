@@ -7,11 +7,12 @@ import server/http { Created, SignedIn }
 import server/row
 import server/verbs { Verbs }
 import ./access { Bearer, Geographer }
-import ./atlas { Atlas, FlowRow, RecordedChange, StoredFlow }
+import ./atlas { Atlas, FlowRow, StoredFlow }
+import ./descriptions { Description, Fault, Kind }
 import ./duplicates { is_duplicate }
-import ./head_counts
-import ./history { History }
-import ./redrawing { Description, Fault, Flow, Kind }
+import ./flows { Flow }
+import ./history { History, RecordedChange }
+import ./redrawings
 import ./refusals { about_district }
 import ./reshaping { InQuestion }
 import ./terms { Code, Year }
@@ -172,7 +173,7 @@ fn flows_of(change: Description) -> List<Flow> {
   change.flows() catch e {
     fail match e {
       Fault(fault) => error.bad_request(explain(fault), code: "{fault}")
-      head_counts.Fault(fault) => refusal_of_table(fault)
+      redrawings.Fault(fault) => refusal_of_table(fault)
     }
   }
 }
@@ -184,7 +185,7 @@ table explain(fault: Fault) -> error.Sentence {
   :nobody_stays         => "a transfer's shares must be less than 1"
 }
 
-fn refusal_of_table(fault: head_counts.Fault) -> error.Error {
+fn refusal_of_table(fault: redrawings.Fault) -> error.Error {
   match fault {
     :too_many_people =>
       error.bad_request("a redrawing has at most 10^10 people", code: "too_many_people")

@@ -1,8 +1,8 @@
 // Where each district of one year's map lies on another year's. The changes are composed before any
 // count is touched, so a count is rounded once however many changes it crosses, and one whose parts
 // come together again isn't divided at all.
-import ./history { Change, History, done_by, gives_to, is_there, takes_from }
-import ./redrawing { Flow }
+import ./flows { Flow, gives_to, takes_from }
+import ./history { Change, History, done_by, is_there }
 import ./terms { Code, Year }
 
 // The weight of a whole district. It holds a product of three shares exactly.

@@ -1,7 +1,6 @@
 // When two changes are the same one, entered twice.
-import ./atlas { RecordedChange }
-import ./redrawing { Flow }
-import ./reshaping { is_unchanged, without_unchanged }
+import ./flows { Flow, is_unchanged, without_unchanged }
+import ./history { RecordedChange }
 
 spec fn moves(change: RecordedChange, flow: Flow) -> Bool {
   change.flows.has(flow) and not is_unchanged(change.flows, flow.to)

@@ -4,8 +4,8 @@ part proofs/groups
 
 import graph { UnionFind }
 import ./crosswalk { came_from, go_on_to, overlaps }
-import ./history { Change, History, done_by, gives_to, is_there }
-import ./redrawing { Flow }
+import ./flows { Flow, gives_to }
+import ./history { Change, History, done_by, is_there }
 import ./terms { Code, Year }
 
 // Groups are numbered in the order of their first districts on the first year's map.

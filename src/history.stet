@@ -1,19 +1,15 @@
 // The first map and the changes to it, checked to make sense together.
-import ./redrawing { Flow }
+import ./descriptions { Kind }
+import ./flows { Flow, gives_to, takes_from }
 import ./terms { Code, Year }
 
 // `year` is the first year whose map shows the change.
 pub data Change { year: Year, flows: List<Flow> }
 
+// A change as it's stored. An edit is judged by these, since it has to tell one from another.
+pub data RecordedChange { id: Int, year: Year, kind: Kind, flows: List<Flow> }
+
 // ## What a history means
-
-pub spec fn takes_from(flows: [Flow], code: Code) -> Bool {
-  any flow in flows { flow.from == code }
-}
-
-pub spec fn gives_to(flows: [Flow], code: Code) -> Bool {
-  any flow in flows { flow.to == code }
-}
 
 // Whether a district is there once the first `done` changes have been made.
 pub spec fn is_there(first_map: [Code], changes: [Change], done: Int, code: Code) -> Bool {

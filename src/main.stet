@@ -1,5 +1,6 @@
-// A statistics service that carries districts' yearly counts through splits, mergers and transfers.
-// Any number of copies can share the database. NOTES.md lists the rules that must always hold.
+// A statistics service that carries districts' yearly counts through splits, mergers, transfers and
+// redrawings. Any number of copies can share the database. NOTES.md lists the rules that must
+// always hold.
 
 import cores
 import keys

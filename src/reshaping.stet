@@ -1,16 +1,10 @@
 // Which reports an edit of the history puts in question, since they may have been sent for another
 // shape of their district. A list of changes is always in the order that they take effect.
-import ./atlas { RecordedChange }
-import ./history { gives_to }
-import ./redrawing { Flow }
+import ./flows { Flow, gives_to, is_unchanged, without_unchanged }
+import ./history { RecordedChange }
 import ./terms { Code, Year }
 
 // ## The rule
-
-// Whether a district keeps all of its people and takes no others. Only a redrawing lists one.
-pub spec fn is_unchanged(flows: [Flow], code: Code) -> Bool {
-  every flow in flows { (flow.from == code) == (flow.to == code) }
-}
 
 // Whether the change `id` reaches a district's reports for a year, by way of the first `done`
 // changes: the district came out of it, or has since taken people from one that it reached.
@@ -118,27 +112,6 @@ fn first_years_reached(changes: [RecordedChange], id: Int) -> Map<Code, Year> {
   }
 
   first_years
-}
-
-pub fn without_unchanged(flows: [Flow]) -> List<Flow> {
-  claim result == flows.filter(flow => not is_unchanged(flows, flow.to))
-
-  var unchanged = Set.of(flows.filter(flow => flow.from == flow.to).map(flow => flow.to))
-  for at, flow in flows {
-    invariant every code: Code {
-      unchanged.has(code)
-        == (is_unchanged(flows[..at], code)
-          and any each in flows { each.from == code and each.to == code })
-    }
-
-    if flow.from != flow.to {
-      unchanged.swap_remove(flow.from)
-      unchanged.swap_remove(flow.to)
-    }
-  }
-
-  prove every flow in flows { unchanged.has(flow.to) == is_unchanged(flows, flow.to) }
-  flows.filter(flow => not unchanged.has(flow.to))
 }
 
 // A district that has already been reached keeps its earlier year.

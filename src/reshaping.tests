@@ -1,5 +1,5 @@
+import ./descriptions { Kind }
 import ./history { Change }
-import ./redrawing { Kind }
 import ./samples
 
 fn recorded(id: Int, kind: Kind, change: Change) -> RecordedChange {

@@ -1,7 +1,7 @@
 // Short ways for tests to write a change.
-import ./head_counts { Piece }
+import ./descriptions { Description, Merger, Part, Split, Transfer }
 import ./history { Change }
-import ./redrawing { Description, Merger, Part, Redrawing, Split, Transfer }
+import ./redrawings { Piece, Redrawing }
 import ./terms { Code, People, Share, Year }
 
 fn change_of(change: Description) -> Change {

@@ -1,36 +1,10 @@
-// Splits, mergers, transfers and redrawings, as geographers describe them. Each comes down to a
-// list of flows, and the rest of the program only knows those.
+// The four kinds of change as geographers describe them, and the flows that each comes down to. A
+// redrawing's own rules are in redrawings.stet.
 import json { Json }
 import sql { Row }
-import ./head_counts { Piece }
-import ./terms { Code, Fraction, People, Share, Year }
-
-// The people who were in `from` before a change, and are in `to` after it.
-pub data Flow { from: Code, to: Code, amount: Amount }
-
-// All of a change's flows are measured in the same way. A head count isn't turned into shares,
-// since thirds that are rounded wouldn't add up to a whole district again.
-pub type Amount = shares(of_from: Share, of_to: Share) | people(SomePeople)
-
-pub type SomePeople = People where it > 0
-
-// Counts go forward in time in proportion to this, among the flows that have the same `from`.
-pub fn Flow.proportion(self) -> Int {
-  match @amount {
-    :shares(of_from, _) => of_from.units
-    :people(people) => people
-  }
-}
-
-// The same people, followed back in time.
-pub fn Flow.reversed(self) -> Flow {
-  amount: Amount = match @amount {
-    :shares(of_from, of_to) => :shares(of_to, of_from)
-    :people(people) => :people(people)
-  }
-
-  Flow { from: @to, to: @from, amount }
-}
+import ./flows { Flow }
+import ./redrawings { Redrawing }
+import ./terms { Code, Fraction, Share, Year }
 
 pub type Description = split(Split) | merger(Merger) | transfer(Transfer) | redrawing(Redrawing)
 pub Description is Json { tag = :member("kind") }
@@ -46,9 +20,6 @@ pub data Merger { year: Year, from: List<Part>, into: Code }
 // Both districts go on. The people who move are one share of `from` as it was before, and another
 // of `to` as it is after.
 pub data Transfer { year: Year, from: Code, to: Code, share_of_from: Share, share_of_to: Share }
-
-// The pieces account for all of each district that they name, and take effect at once.
-pub data Redrawing { year: Year, pieces: List<Piece> }
 
 pub type Fault = too_few_parts | repeated_district | shares_do_not_add_up | nobody_stays
 
@@ -79,7 +50,7 @@ pub fn Description.flows(self) -> List<Flow> {
     :split(split) => split.flows()
     :merger(merger) => merger.flows()
     :transfer(transfer) => transfer.flows()
-    :redrawing(redrawing) => head_counts.flows_of(redrawing.pieces)
+    :redrawing(redrawing) => redrawings.flows_of(redrawing.pieces)
   }
 }
 

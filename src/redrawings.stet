@@ -1,7 +1,10 @@
 // A redrawing's table of head counts: whether it makes sense, and the flows that it comes down to.
 import json { Json }
-import ./redrawing { Flow }
-import ./terms { Code, People, max_people }
+import ./flows { Flow }
+import ./terms { Code, People, Year, max_people }
+
+// The pieces account for all of each district that they name, and take effect at once.
+pub data Redrawing { year: Year, pieces: List<Piece> }
 
 // Some of the people who were in `from` before, and are in `to` after, such as a ward's.
 pub data Piece is Json { from: Code, to: Code, people: People }
