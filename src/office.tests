@@ -3,7 +3,7 @@
 import json { Json }
 import ./terms { Code, Count, Fraction, People, Share, Year }
 import ./world {
-  Event, HeadCount, PartShare, Pick, Piece, StepKind, people_in, shares_between, to_float,
+  Event, HeadCount, PartShare, Pick, PlainFlow, StepKind, people_in, shares_between, to_float,
 }
 
 pub const first_map: List<Code> = ["A", "B", "C"]
@@ -67,10 +67,10 @@ pub fn Entry.copied(self, how: Copying) -> Entry {
   })
 }
 
-// Its pieces' shares and head counts, in no order.
+// Its flows' shares and head counts, in no order.
 fn Entry.moves(self) -> Set<Text> {
-  Set.of(@event.pieces.map(piece => {
-    "{piece.from}>{piece.to} {piece.of_from} {piece.of_to} {people_in(@rows, piece.from, piece.to)}"
+  Set.of(@event.flows.map(flow => {
+    "{flow.from}>{flow.to} {flow.of_from} {flow.of_to} {people_in(@rows, flow.from, flow.to)}"
   }))
 }
 
@@ -101,8 +101,8 @@ pub fn Office.map_of(self, year: Year) -> List<Code> {
 }
 
 fn after(map: [Code], event: Event) -> List<Code> {
-  var next = map.filter(code => not event.pieces.any(piece => piece.from == code))
-  for piece in event.pieces { next.push_unique(piece.to) }
+  var next = map.filter(code => not event.flows.any(flow => flow.from == code))
+  for flow in event.flows { next.push_unique(flow.to) }
   next
 }
 
@@ -111,9 +111,9 @@ fn Office.is_sound(self) -> Bool {
   var map = copy first_map, ever_used = copy first_map
   for event in @events() {
     if event.unchanged.any(code => not map.has(code)) { return false }
-    for piece in event.pieces {
-      goes_on = event.pieces.any(other => other.from == piece.to)
-      if not map.has(piece.from) or (ever_used.has(piece.to) and not goes_on) { return false }
+    for flow in event.flows {
+      goes_on = event.flows.any(other => other.from == flow.to)
+      if not map.has(flow.from) or (ever_used.has(flow.to) and not goes_on) { return false }
     }
 
     map = after(map, event)
@@ -125,7 +125,7 @@ fn Office.is_sound(self) -> Bool {
 
 // Who gives people to whom in a change, such as "A>A A>B B>B".
 fn links(event: Event) -> Text {
-  event.pieces.map(piece => "{piece.from}>{piece.to}").sorted().join(" ")
+  event.flows.map(flow => "{flow.from}>{flow.to}").sorted().join(" ")
 }
 
 // The plots of land that a district has in a year. The first map has one in each district, and a
@@ -140,7 +140,7 @@ fn Office.ground(self, code: Code, year: Year) -> List<Text> {
 }
 
 fn cut(event: Event, owner: Code, plot: Text) -> List<(Code, Text)> {
-  heirs = event.pieces.filter(piece => piece.from == owner).map(piece => piece.to)
+  heirs = event.flows.filter(flow => flow.from == owner).map(flow => flow.to)
   if heirs.size <= 1 { return [(heirs.first() else owner, plot)] }
   heirs.map(heir => (heir, "{plot}, {heir}'s side of {links(event)}"))
 }
@@ -154,7 +154,7 @@ pub fn Office.reshaped_since(self, earlier: Office) -> List<(Year, Code)> {
 }
 
 fn lists_a_district_twice(event: Event) -> Bool {
-  Set.of(event.pieces.map(piece => (piece.from, piece.to))).size < event.pieces.size
+  Set.of(event.flows.map(flow => (flow.from, flow.to))).size < event.flows.size
 }
 
 fn is_bad_table(rows: [HeadCount]) -> Bool {
@@ -173,9 +173,9 @@ fn Office.reaches(self, at: Size, year: Year, code: Code) -> Bool {
   for i in reverse in_order {
     event = @entries[i].event
     if event.year > year { continue }
-    taken = event.pieces.filter(piece => givers.has(piece.to))
+    taken = event.flows.filter(flow => givers.has(flow.to))
     if i == at { return not taken.is_empty() }
-    for piece in taken { givers.push_unique(piece.from) }
+    for flow in taken { givers.push_unique(flow.from) }
   }
 
   false
@@ -237,23 +237,23 @@ pub fn Draft.entry(self, map: [Code]) -> Entry {
   if @keeps_code { made[0] = taken[0] }
 
   (a, b, s, t) = (taken[0], taken[1], @cuts[0], @cuts[1])
-  (pieces, fields): (List<Piece>, Text) = match @kind {
+  (flows, fields): (List<PlainFlow>, Text) = match @kind {
     :split => (
-      List.filled_by(shares.size, at => piece(a, made[at], shares[at], 1)),
+      List.filled_by(shares.size, at => flow_of(a, made[at], shares[at], 1)),
       "\"from\": \"{a}\", \"into\": {parts(made, shares)}",
     )
     :merger => (
-      List.filled_by(shares.size, at => piece(taken[at], made[0], 1, shares[at])),
+      List.filled_by(shares.size, at => flow_of(taken[at], made[0], 1, shares[at])),
       "\"from\": {parts(taken, shares)}, \"into\": \"{made[0]}\"",
     )
     :transfer => (
-      [piece(a, a, 1 - Fraction(s), 1), piece(a, b, s, t), piece(b, b, 1, 1 - Fraction(t))],
+      [flow_of(a, a, 1 - Fraction(s), 1), flow_of(a, b, s, t), flow_of(b, b, 1, 1 - Fraction(t))],
       "\"from\": \"{a}\", \"to\": \"{b}\", \"share_of_from\": {s}, \"share_of_to\": {t}",
     )
     :redrawing => return @table_entry(taken, made)
   }
 
-  event = Event { year: @year, pieces }
+  event = Event { year: @year, flows }
   Entry { kind: @kind, event, fields, is_malformed: lists_a_district_twice(event) }
 }
 
@@ -293,8 +293,8 @@ fn Entry.of_table(year: Year, rows: [HeadCount]) -> Entry {
   }
 }
 
-fn piece(from: Code, to: Code, of_from: Fraction, of_to: Fraction) -> Piece {
-  Piece { from, to, of_from: to_float(of_from), of_to: to_float(of_to) }
+fn flow_of(from: Code, to: Code, of_from: Fraction, of_to: Fraction) -> PlainFlow {
+  PlainFlow { from, to, of_from: to_float(of_from), of_to: to_float(of_to) }
 }
 
 fn parts(codes: [Code], shares: [Share]) -> Text {

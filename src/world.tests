@@ -32,11 +32,11 @@ pub const first_year = 2000
 // Each district's plots.
 pub type Ground = Map<Code, List<Int>>
 
-// A piece of `from` that ends up in `to`, with its share of each.
-pub data Piece { from: Code, to: Code, of_from: F64, of_to: F64 }
+// The model's own flow: the people who go from `from` to `to`, with their share of each.
+pub data PlainFlow { from: Code, to: Code, of_from: F64, of_to: F64 }
 
-// The districts that a redrawing lists, but leaves unchanged, have no pieces.
-pub data Event { year: Year, pieces: List<Piece>, unchanged: List<Code> = [] }
+// The districts that a redrawing lists, but leaves unchanged, have no flows.
+pub data Event { year: Year, flows: List<PlainFlow>, unchanged: List<Code> = [] }
 
 pub type HeadCount = (Code, Code, People)
 
@@ -45,7 +45,7 @@ pub fn people_in(rows: [HeadCount], from: Code?, to: Code?) -> Int {
 }
 
 pub fn Event.of_table(year: Year, rows: [HeadCount]) -> Event {
-  var event = Event { year, pieces: [] }
+  var event = Event { year, flows: [] }
   for (from, to) in Set.of(rows.map(row => (row.0, row.1))) {
     people = people_in(rows, from, to)
     (before, after) = (people_in(rows, from, none), people_in(rows, none, to))
@@ -53,7 +53,7 @@ pub fn Event.of_table(year: Year, rows: [HeadCount]) -> Event {
     if from == to and people == before and people == after {
       event.unchanged.push(from)
     } else {
-      event.pieces.push(Piece {
+      event.flows.push(PlainFlow {
         from,
         to,
         of_from: F64(people) / F64(before),
@@ -74,7 +74,7 @@ pub fn World.of(steps: [Step]) -> World {
 
   var world = World { maps: [ground] }
   for step in steps.first_items(12) {
-    world.redraw(edit ground, step)
+    world.make_change(edit ground, step)
     if step.ends_year { world.maps.push(ground) }
   }
 
@@ -92,7 +92,7 @@ pub fn shares_between(cuts: [PartShare]) -> List<Share> {
 
 pub fn to_float(share: Fraction) -> F64 { F64(share.units) / 1e6 }
 
-fn World.redraw(edit self, edit ground: Ground, step: Step) {
+fn World.make_change(edit self, edit ground: Ground, step: Step) {
   codes = ground.keys()
   more = step.more_parts.first_items(3)
   picks = [step.first, step.second] + more.map(((pick, _)) => pick)
@@ -173,15 +173,15 @@ fn World.move_wards(edit self, edit ground: Ground, listed: [Code], step: Step) 
 
   for code, plots in redrawn { ground[code] = plots }
   event = Event.of_table(@next_year(), rows)
-  if event.pieces.is_empty() { return }
+  if event.flows.is_empty() { return }
   @changes.push(samples.redrawing(@next_year(), rows))
   @events.push(event)
 }
 
-fn World.note(edit self, year: Year, pieces: [(Code, Code, F64, F64)]) {
+fn World.note(edit self, year: Year, flows: [(Code, Code, F64, F64)]) {
   @events.push(Event {
     year,
-    pieces: pieces.map(((from, to, of_from, of_to)) => Piece { from, to, of_from, of_to }),
+    flows: flows.map(((from, to, of_from, of_to)) => PlainFlow { from, to, of_from, of_to }),
   })
 }
 
@@ -205,13 +205,13 @@ pub fn follow(events: [Event], district: Code, year: Year, map_year: Year) -> Ma
   var spread = Map.of_pairs([(district, 1.0)])
   for event in events {
     if year < event.year <= map_year {
-      spread = moved(spread, event.pieces.map(piece => (piece.from, piece.to, piece.of_from)))
+      spread = moved(spread, event.flows.map(flow => (flow.from, flow.to, flow.of_from)))
     }
   }
 
   for event in reverse events {
     if map_year < event.year <= year {
-      spread = moved(spread, event.pieces.map(piece => (piece.to, piece.from, piece.of_to)))
+      spread = moved(spread, event.flows.map(flow => (flow.to, flow.from, flow.of_to)))
     }
   }
 

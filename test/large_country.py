@@ -19,8 +19,8 @@ def random_share():
     return Fraction(rng.randrange(1, 10**6), 10**6)
 
 
-def redraw(codes, year, new_code):
-    """Changes two neighbors in codes. Returns the request, and each piece of population as
+def random_change(codes, year, new_code):
+    """Changes two neighbors in codes. Returns the request, and each of its flows as
     (from, to, share of from, share of to)."""
     at = rng.randrange(len(codes) - 1)
     a, b = codes[at : at + 2]
@@ -32,22 +32,22 @@ def redraw(codes, year, new_code):
 
     if kind == "split":
         codes.insert(at + 1, new_code)
-        body, pieces = {"from": a, "into": parts(a, new_code)}, [(a, a, s, 1), (a, new_code, 1 - s, 1)]
+        body, flows = {"from": a, "into": parts(a, new_code)}, [(a, a, s, 1), (a, new_code, 1 - s, 1)]
     elif kind == "merger":
         codes[at : at + 2] = [new_code]
-        body, pieces = {"from": parts(a, b), "into": new_code}, [(a, new_code, 1, s), (b, new_code, 1, 1 - s)]
+        body, flows = {"from": parts(a, b), "into": new_code}, [(a, new_code, 1, s), (b, new_code, 1, 1 - s)]
     else:
         body = {"from": a, "to": b, "share_of_from": float(s), "share_of_to": float(t)}
-        pieces = [(a, a, 1 - s, 1), (a, b, s, t), (b, b, 1, 1 - t)]
-    return {"kind": kind, "year": year, **body}, pieces
+        flows = [(a, a, 1 - s, 1), (a, b, s, t), (b, b, 1, 1 - t)]
+    return {"kind": kind, "year": year, **body}, flows
 
 
 def unrounded(counts, events, year, map_year):
     amounts = dict(counts)
     if year <= map_year:
-        steps = [[(a, b, s) for a, b, s, _ in pieces] for y, pieces in events if year < y <= map_year]
+        steps = [[(a, b, s) for a, b, s, _ in flows] for y, flows in events if year < y <= map_year]
     else:
-        steps = [[(b, a, t) for a, b, _, t in pieces] for y, pieces in events[::-1] if map_year < y <= year]
+        steps = [[(b, a, t) for a, b, _, t in flows] for y, flows in events[::-1] if map_year < y <= year]
     for moves in steps:
         taken = {code: amounts.pop(code) for code in {move[0] for move in moves}}
         for source, target, share in moves:
@@ -138,9 +138,9 @@ def run():
     reports, events = {}, []
     for year in YEARS:
         for _ in range(change_years.count(year)):
-            body, pieces = redraw(codes, year, new_codes.pop())
+            body, flows = random_change(codes, year, new_codes.pop())
             call(geographer, "POST", "/changes", body)
-            events.append((year, pieces))
+            events.append((year, flows))
         reports[year] = {code: rng.choice([0, MAX_COUNT, rng.randrange(10**6)]) for code in codes}
         totals = [{"district": code, "count": count} for code, count in reports[year].items()]
         call(reporter, "POST", f"/measures/visits/reports/{year}", {"reports": totals}, "reports")
