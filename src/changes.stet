@@ -1,5 +1,4 @@
 // The routes by which geographers record splits, mergers, transfers and redrawings.
-import error
 import json { Json }
 import sql { Row }
 import server/db { Db, Tx }
@@ -8,12 +7,12 @@ import server/row
 import server/verbs { Verbs }
 import ./access { Bearer, Geographer }
 import ./atlas { Atlas, FlowRow, StoredFlow }
-import ./descriptions { Description, Fault, Kind }
+import ./descriptions { Description, Kind }
 import ./duplicates { is_duplicate }
+import ./edit_refusals
 import ./flows { Flow }
 import ./history { History, RecordedChange }
 import ./redrawings
-import ./refusals { about_district }
 import ./reshaping { InQuestion }
 import ./terms { Code, Year }
 
@@ -129,10 +128,7 @@ fn write_and_check(edit tx: Tx, geographer: Geographer, wanted: Edit, decision: 
   (id, touched) = write(edit tx, geographer, wanted)
   after = atlas.all_changes(edit tx)
   check_reports(edit tx, Atlas.of(atlas.all_districts(edit tx), after).history, touched)
-  if duplicates.first_of(after, id) is some(other) {
-    refusal = error.conflict("that change is already recorded", code: "duplicate_change")
-    fail refusals.with_json(refusal, "id", json.encode(other))
-  }
+  if duplicates.first_of(after, id) is some(other) { fail edit_refusals.duplicate_change(other) }
 
   if decision.keep_reports == "false" {
     check_unreported(edit tx, reshaping.in_question(before, after, id))
@@ -172,35 +168,9 @@ fn write(edit tx: Tx, geographer: Geographer, wanted: Edit) -> (Int, List<Code>)
 fn flows_of(change: Description) -> List<Flow> {
   change.flows() catch e {
     fail match e {
-      Fault(fault) => error.bad_request(explain(fault), code: "{fault}")
-      redrawings.Fault(fault) => refusal_of_table(fault)
+      descriptions.Fault(fault) => edit_refusals.of_description(fault)
+      redrawings.Fault(fault) => edit_refusals.of_table(fault)
     }
-  }
-}
-
-table explain(fault: Fault) -> error.Sentence {
-  :too_few_parts        => "a split or a merger needs at least two parts"
-  :repeated_district    => "a district is listed twice"
-  :shares_do_not_add_up => "the shares must add up to exactly 1"
-  :nobody_stays         => "a transfer's shares must be less than 1"
-}
-
-fn refusal_of_table(fault: redrawings.Fault) -> error.Error {
-  match fault {
-    :too_many_people =>
-      error.bad_request("a redrawing has at most 10^10 people", code: "too_many_people")
-    :no_people(district) => about_district(
-      error.bad_request("a district has no people on a side that names it", code: "no_people"),
-      district,
-    )
-    :nobody_stays(district) => about_district(
-      error.bad_request(
-        "a district that goes on must keep some of its people",
-        code: "nobody_stays",
-      ),
-      district,
-    )
-    :nothing_changes => error.bad_request("no district changes", code: "nothing_changes")
   }
 }
 
@@ -232,8 +202,7 @@ fn check_reports(edit tx: Tx, history: History, codes: [Code]) {
 
   for years in reported_years(edit tx, codes) {
     year = year_off_map(history, years) else continue
-    refusal = error.conflict("a report for {year} would be off the map", code: "stranded_report")
-    fail about_district(refusal, years.district)
+    fail edit_refusals.stranded_report(years.district, year)
   }
 }
 
@@ -263,12 +232,7 @@ fn check_unreported(edit tx: Tx, in_question: InQuestion) {
   claim before reports_in_question(_, sought) { identical(sought, in_question) }
 
   reports = reports_in_question(edit tx, in_question)
-  if reports.is_empty() { return }
-  refusal = error.conflict(
-    "some reports may be for another shape of their district",
-    code: "reshaped_reports",
-  )
-  fail refusals.with_json(refusal, "reports", json.encode(reports))
+  if not reports.is_empty() { fail edit_refusals.reshaped_reports(json.encode(reports)) }
 }
 
 fn reports_in_question(edit tx: Tx, in_question: InQuestion) -> List<Reshaped> {
@@ -289,9 +253,6 @@ fn districts_in(flows: [Flow]) -> List<Code> {
 fn check_registered(edit tx: Tx, codes: [Code]) {
   known = Set.of(tx.all<Code>("select code from {access.districts()} where code = any({codes})"))
   if codes.first_where(code => not known.has(code)) is some(unknown) {
-    fail about_district(
-      error.conflict("register the district first", code: "unknown_district"),
-      unknown,
-    )
+    fail edit_refusals.unknown_district(unknown)
   }
 }
