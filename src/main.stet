@@ -15,6 +15,7 @@ import ./analysis
 import ./changes
 import ./database
 import ./districts
+import ./edits
 import ./measures
 import ./refusals
 import ./reports
@@ -22,9 +23,9 @@ import ./turns
 
 // Rule 5 of NOTES.md, for routes that are added later too. Only these functions can write the
 // history or a report, and those that add have claims. Call them, and don't add to the lists.
-claim never uses access.changes_to_edit except [changes.edit_history]
-claim never uses access.flows_to_edit except [changes.edit_history]
-claim never uses changes.write except [changes.write_and_check]
+claim never uses access.changes_to_edit except [edits.edit_history]
+claim never uses access.flows_to_edit except [edits.edit_history]
+claim never uses edits.write except [edits.write_and_check]
 claim never uses access.reports_to_edit except [reports.submit, reports.withdraw]
 
 // Rule 7. A change writes nothing until its own transaction has found its caller's token in force.
