@@ -5,7 +5,8 @@ import os
 import random
 from fractions import Fraction
 
-from service import ADMIN, add_account, call, with_server
+from country import register, set_up_one_region, submit
+from service import add_account, call, with_server
 
 DISTRICTS = int(os.environ.get("DISTRICTS", 3000))
 CHANGES = int(os.environ.get("CHANGES", 200))
@@ -102,11 +103,7 @@ def check_many_parts(geographer, analyst, code, count):
     grows with the square of a change's size, as a database rule's can, would run out of time."""
     last = YEARS[-1]
     parts = [{"district": f"P{n}", "share": 0.0001} for n in range(10_000)]
-    entries = [
-        {"code": c, "name": c, "region": "all", "is_on_first_map": False}
-        for c in ["whole"] + [part["district"] for part in parts]
-    ]
-    call(geographer, "POST", "/districts", {"districts": entries})
+    register(geographer, ["whole"] + [part["district"] for part in parts], is_on_first_map=False)
     split = {"kind": "split", "year": last + 1, "from": code, "into": parts}
     merger = {"kind": "merger", "year": last + 2, "from": parts, "into": "whole"}
     for change in [split, merger]:
@@ -124,15 +121,13 @@ def check_many_parts(geographer, analyst, code, count):
 
 
 def run():
-    geographer, analyst = add_account("geographer"), add_account("analyst")
-    reporter = add_account("reporter", region="all")
-    call(ADMIN, "PUT", "/measures/visits", {"name": "Clinic visits"})
+    geographer, reporter = set_up_one_region()
+    analyst = add_account("analyst")
 
     codes = [f"D{n}" for n in range(DISTRICTS)]
     new_codes = [f"N{n}" for n in range(CHANGES)]
-    for batch, is_first in [(codes, True), (new_codes, False)]:
-        entries = [{"code": c, "name": c, "region": "all", "is_on_first_map": is_first} for c in batch]
-        call(geographer, "POST", "/districts", {"districts": entries})
+    register(geographer, codes)
+    register(geographer, new_codes, is_on_first_map=False)
 
     change_years = [rng.choice(YEARS[1:]) for _ in range(CHANGES)]
     reports, events = {}, []
@@ -142,8 +137,7 @@ def run():
             call(geographer, "POST", "/changes", body)
             events.append((year, flows))
         reports[year] = {code: rng.choice([0, MAX_COUNT, rng.randrange(10**6)]) for code in codes}
-        totals = [{"district": code, "count": count} for code, count in reports[year].items()]
-        call(reporter, "POST", f"/measures/visits/reports/{year}", {"reports": totals}, "reports")
+        submit(reporter, year, reports[year])
 
     assert len(call(analyst, "GET", "/changes")["changes"]) == CHANGES
     assert len(call(analyst, "GET", "/districts")["districts"]) == DISTRICTS + CHANGES

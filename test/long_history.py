@@ -3,7 +3,7 @@
 reads the history or takes a long list, many at once. RINGS sets how many tables there are."""
 import os
 
-from country import CODES, REGIONS, ring, set_up, upload
+from country import CODES, REGIONS, register, ring, set_up_regions, upload
 from service import at_once, call, with_server
 
 YEARS = range(2000, 2000 + int(os.environ.get("RINGS", 25)))
@@ -27,16 +27,16 @@ def check_other_routes(geographer, reporters):
 
 
 def check_longest_lists(geographer):
-    def register(batch):
-        entries = [{"code": f"N{batch}.{n}", "name": "N", "region": "R0", "is_on_first_map": False} for n in range(28_000)]
-        call(geographer, "POST", "/districts", {"districts": entries})
+    def register_batch(batch):
+        codes = [f"N{batch}.{n}" for n in range(28_000)]
+        register(geographer, codes, is_on_first_map=False, region="R0", name="N")
 
-    at_once(register, range(12))
+    at_once(register_batch, range(12))
     assert len(call(geographer, "GET", "/districts")["districts"]) == len(CODES) + 12 * 28_000
 
 
 def run():
-    geographer, reporters = set_up()
+    geographer, reporters = set_up_regions()
     ids = [call(geographer, "POST", "/changes", ring(year))["id"] for year in YEARS]
     check_other_routes(geographer, reporters)
     call(geographer, "PUT", f"/changes/{ids[1]}", ring(YEARS[1]), "the second")

@@ -23,8 +23,8 @@ def url_of(copy):
     return f"{os.environ['URL'].rsplit(':', 1)[0]}:{port_of(copy)}"
 
 
-def call(token, method, path, body=None, label=None, refused_as=None, copy=0):
-    """Returns the reply's JSON. The call has to succeed, or be refused with the given code or status."""
+def send(token, method, path, body=None, label=None, copy=0):
+    """Returns the reply's status and its JSON, whether or not it's a refusal."""
     request = urllib.request.Request(
         url_of(copy) + path,
         data=None if body is None else json.dumps(body, separators=(",", ":")).encode(),
@@ -34,20 +34,33 @@ def call(token, method, path, body=None, label=None, refused_as=None, copy=0):
     began = time.monotonic()
     try:
         with urllib.request.urlopen(request, timeout=120) as reply:
-            text = reply.read()
-        assert refused_as is None, f"{method} {path} wasn't refused"
+            status, text = reply.status, reply.read()
     except urllib.error.HTTPError as refusal:
-        text = refusal.read()
-        if refused_as is None or refused_as not in [json.loads(text).get("code"), refusal.code]:
-            raise SystemExit(f"{method} {path}: {refusal.code} {text}")
+        status, text = refusal.code, refusal.read()
     label = f"{method} {label or path}"
     slowest[label] = max(slowest[label], time.monotonic() - began)
-    return json.loads(text) if text else None
+    return status, json.loads(text) if text else None
 
 
-def at_once(send, items):
+def call(token, method, path, body=None, label=None, refused_as=None, copy=0):
+    """Returns the reply's JSON. The call has to succeed, or be refused with the given code or status."""
+    status, reply = send(token, method, path, body, label, copy)
+    if refused_as is None:
+        assert status < 300, f"{method} {path}: {status} {reply}"
+    else:
+        assert status >= 400, f"{method} {path} wasn't refused"
+        assert refused_as in [reply.get("code"), status], f"{method} {path}: {status} {reply}"
+    return reply
+
+
+def check_each_call_took_under(seconds):
+    too_slow = {label: took for label, took in slowest.items() if took >= seconds}
+    assert not too_slow, f"the limit is {seconds:.1f} s: {too_slow}"
+
+
+def at_once(task, items):
     with ThreadPoolExecutor(len(items)) as pool:
-        return list(pool.map(send, items))
+        return list(pool.map(task, items))
 
 
 def wait_until_up(server, copy):

@@ -6,8 +6,8 @@ import threading
 import time
 from concurrent.futures import ThreadPoolExecutor
 
-from country import CODES, REGIONS, ring, set_up, upload, upload_all
-from service import call, slowest, with_server
+from country import CODES, REGIONS, register, ring, set_up_regions, upload, upload_all
+from service import call, check_each_call_took_under, slowest, with_server
 
 YEARS = range(2015, 2025)
 
@@ -45,8 +45,7 @@ def edit_history(geographer, ids):
 
 def make_other_edits(geographer, ids):
     """These have to look at the very reports that are being replaced, or change whose they may be."""
-    new = {"code": "N", "name": "N", "region": "R0", "is_on_first_map": False}
-    call(geographer, "POST", "/districts", {"districts": [new]})
+    register(geographer, ["N"], is_on_first_map=False, region="R0")
     carved = ring(2016)
     carved["pieces"].append({"from": "D0", "to": "N", "people": 1})
     change = call(geographer, "POST", "/changes?keep_reports=true", carved, "early ring")
@@ -58,16 +57,15 @@ def make_other_edits(geographer, ids):
 
 
 def run():
-    geographer, reporters = set_up()
+    geographer, reporters = set_up_regions()
     upload_all(reporters, YEARS)
     ids = {year: call(geographer, "POST", "/changes?keep_reports=true", ring(year))["id"] for year in YEARS[2::2]}
     during_uploads(reporters, lambda: edit_history(geographer, ids))
     during_uploads(reporters, lambda: make_other_edits(geographer, ids))
 
-    # The ticket allows 10 s. On a busy machine, a ring with no uploads is the yardstick.
-    limit = max(10, 6 * slowest["POST /changes?keep_reports=true"])
-    too_slow = [label for label, seconds in slowest.items() if seconds >= limit]
-    assert not too_slow, too_slow
+    # Each call should take a second or two, and one that's kept from its turn takes over 20 s. On a
+    # busy machine, a ring with no uploads is the yardstick.
+    check_each_call_took_under(max(10, 6 * slowest["POST /changes?keep_reports=true"]))
 
 
 with_server(run, copies=2)

@@ -3,7 +3,7 @@
 country. Nearly every figure of such a year lacks most of its reports, which makes 60 MB of JSON."""
 import random
 
-from country import CODES, REGIONS, set_up, upload_all
+from country import CODES, REGIONS, redrawing, set_up_regions, upload_all
 from service import call, with_server
 
 rng = random.Random(1)
@@ -14,8 +14,7 @@ def scatter(geographer):
     sources = {code: {code} for code in CODES}
     for year in [2017, 2019, 2021, 2023]:
         pairs = [(code, code) for code in CODES] + [rng.choices(CODES, k=2) for _ in range(27_000)]
-        pieces = [{"from": a, "to": b, "people": 1000} for a, b in pairs]
-        call(geographer, "POST", "/changes?keep_reports=true", {"kind": "redrawing", "year": year, "pieces": pieces})
+        call(geographer, "POST", "/changes?keep_reports=true", redrawing(year, [(a, b, 1000) for a, b in pairs]))
         before, sources = sources, {code: set() for code in CODES}
         for a, b in pairs:
             sources[b] |= before[a]
@@ -29,7 +28,7 @@ def check_gaps(figures, lacking):
 
 
 def run():
-    geographer, reporters = set_up()
+    geographer, reporters = set_up_regions()
     upload_all(reporters, range(2015, 2025))
     sources = scatter(geographer)
 

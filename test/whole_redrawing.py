@@ -7,13 +7,13 @@ import random
 from collections import Counter
 from fractions import Fraction
 
-from service import ADMIN, add_account, call, slowest, with_server
+from country import CODES, redrawing, register, set_up_one_region, submit
+from service import call, check_each_call_took_under, with_server
 
-DISTRICTS, PIECES = 3000, 30_000
+PIECES = 30_000
 REDRAWINGS = int(os.environ.get("REDRAWINGS", 1))
-REACH = int(os.environ.get("REACH", DISTRICTS))
+REACH = int(os.environ.get("REACH", len(CODES)))
 YEARS = range(2015, 2025)
-CODES = [f"D{n}" for n in range(DISTRICTS)]
 UNCHANGED, CHANGING = CODES[:100], CODES[100:]
 rng = random.Random(1)
 
@@ -25,10 +25,6 @@ def random_table():
         at = rng.randrange(len(CHANGING))
         pairs.append((CHANGING[at], CHANGING[(at + rng.randint(-REACH, REACH)) % len(CHANGING)]))
     return [(a, b, rng.randrange(1, 600_000)) for a, b in pairs]
-
-
-def body_of(year, table):
-    return {"kind": "redrawing", "year": year, "pieces": [{"from": a, "to": b, "people": n} for a, b, n in table]}
 
 
 def carried(amounts, table):
@@ -62,20 +58,17 @@ def check_series(series, counts, tables, map_year):
 
 
 def run():
-    geographer, reporter = add_account("geographer"), add_account("reporter", region="all")
-    call(ADMIN, "PUT", "/measures/visits", {"name": "Clinic visits"})
-    entries = [{"code": c, "name": c, "region": "all", "is_on_first_map": True} for c in CODES]
-    call(geographer, "POST", "/districts", {"districts": entries})
+    geographer, reporter = set_up_one_region()
+    register(geographer, CODES)
 
     tables = [random_table() for _ in range(REDRAWINGS)]
     for at, table in enumerate(tables):
         year = YEARS[(at + 1) * len(YEARS) // (REDRAWINGS + 1)]
-        change = call(geographer, "POST", "/changes", body_of(year, table))
+        change = call(geographer, "POST", "/changes", redrawing(year, table))
 
     counts = {code: rng.choice([0, 10**12, rng.randrange(10**6)]) for code in CODES}
-    totals = [{"district": code, "count": count} for code, count in counts.items()]
     for each in YEARS:
-        call(reporter, "POST", f"/measures/visits/reports/{each}", {"reports": totals}, "reports")
+        submit(reporter, each, counts)
 
     def series_on(map_year):
         return call(reporter, "GET", f"/measures/visits/series?from={YEARS[0]}&to={YEARS[-1]}&map={map_year}")
@@ -90,17 +83,16 @@ def run():
         sums[a, b] += people
     summed = sorted((a, b, people) for (a, b), people in sums.items())
     path = f"/changes/{change['id']}"
-    call(geographer, "PUT", path, body_of(year, summed[::-1]), "correction")
+    call(geographer, "PUT", path, redrawing(year, summed[::-1]), "correction")
     assert series_on(YEARS[-1]) == series
-    assert call(geographer, "GET", "/changes")["changes"][-1] == {**change, **body_of(year, summed)}
+    assert call(geographer, "GET", "/changes")["changes"][-1] == {**change, **redrawing(year, summed)}
 
     refusal = call(geographer, "DELETE", path, label="refused", refused_as="reshaped_reports")
     assert [report["district"] for report in refusal["reports"]] == sorted(CHANGING)
     call(geographer, "DELETE", f"{path}?keep_reports=true", label="kept")
 
-    # The ticket allows a few seconds. This leaves room for a busy machine.
-    too_slow = [label for label, seconds in slowest.items() if seconds >= 10 * REDRAWINGS]
-    assert not too_slow, too_slow
+    # No call should take more than a few seconds for each table. This leaves room for a busy machine.
+    check_each_call_took_under(10 * REDRAWINGS)
 
 
 with_server(run)
