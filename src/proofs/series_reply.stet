@@ -1,5 +1,5 @@
-// Lemmas for analysis.stet.
-part of analysis
+// Lemmas for series_reply.stet.
+part of series_reply
 
 // Picking a region's districts by position or by their `region` gives the same sum.
 proof fn positions_give_the_total(
