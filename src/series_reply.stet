@@ -4,49 +4,27 @@ part proofs/series_reply
 import format
 import json { Json }
 import ./atlas { Atlas }
-import ./figures { Figure, Missing, has_gap_in, known_in }
 import ./groups { Groups }
 import ./history { History }
-import ./regions { Regions, is_ascending }
-import ./series {
-  Reports, draws_on, needs_dividing, origins, region_needs_dividing, region_origins,
+import ./points {
+  GroupPoint, Point, YearPoints, is_district_point, is_group_point, is_region_point, is_sum_in,
 }
+import ./regions { Regions, is_ascending }
+import ./series { Reports }
 import ./terms { Code, Name, Year }
 
-data Point { year: Year, count: Int?, is_estimate: Bool, is_complete: Bool, missing: Missing }
-Point is Json { writes_null = true }
+// A point for each year, about one subject. In JSON, the subject's fields stand beside `series`.
+pub data Line<Subject, P> { subject: format.Flat<Subject>, series: List<P> = [] }
 
-// A point that draws on these districts names those that haven't reported, and is complete and has
-// a number just if there are none. Unless it's an estimate, that's the sum of their reports.
-spec fn Point.draws_on(self, reports: Reports, districts: [Code]) -> Bool {
-  @year == reports.year
-    and @is_complete == not reports.lack_any(districts)
-    and @is_complete == (@count is not none)
-    and every code: Code {
-      @missing.has(Frozen.of(code)) == (districts.has(code) and not reports.counts.has(code))
-    }
-    and if @count is some(count) {
-      count >= 0 and (@is_estimate or count == reports.sum_of(districts))
-    }
-}
+pub Line<Subject: Json, P: Json> is Json
 
-fn Point.of(year: Year, figure: Figure) -> Point {
-  claim result.count == figure.count() and result.is_estimate == figure.is_estimate
-  claim result.is_complete == (figure.missing.size == 0) and result.missing == figure.missing
+pub data OfDistrict is Json { code: Code, name: Name, region: Code }
+pub data OfRegion is Json { region: Code }
+pub data OfGroup is Json {}
 
-  Point {
-    year,
-    count: figure.count(),
-    is_estimate: figure.is_estimate,
-    is_complete: figure.missing.is_empty(),
-    missing: figure.missing,
-  }
-}
-
-data DistrictSeries is Json { code: Code, name: Name, region: Code, series: List<Point> = [] }
-data RegionSeries is Json { region: Code, series: List<Point> = [] }
-data GroupPoint is Json { point: format.Flat<Point>, districts: List<Code> }
-data GroupSeries is Json { series: List<GroupPoint> = [] }
+type DistrictSeries = Line<OfDistrict, Point>
+type RegionSeries = Line<OfRegion, Point>
+type GroupSeries = Line<OfGroup, GroupPoint>
 
 pub data Series is Json {
   map: Year,
@@ -56,41 +34,6 @@ pub data Series is Json {
   groups: List<GroupSeries>,
 }
 
-spec fn is_district_point(
-  point: Point,
-  history: History,
-  reports: Reports,
-  map_year: Year,
-  code: Code,
-) -> Bool {
-  point.draws_on(reports, origins(history, reports.year, map_year, code))
-    and point.is_estimate == needs_dividing(history, reports.year, map_year, code)
-}
-
-spec fn is_region_point(
-  point: Point,
-  history: History,
-  reports: Reports,
-  map_year: Year,
-  regions: Regions,
-  number: Int,
-) -> Bool {
-  point.draws_on(reports, region_origins(history, reports.year, map_year, regions, number))
-    and point.is_estimate == region_needs_dividing(history, reports.year, map_year, regions, number)
-}
-
-spec fn is_group_point(
-  point: GroupPoint,
-  history: History,
-  reports: Reports,
-  groups: Groups,
-  number: Int,
-) -> Bool {
-  point.districts == groups.within(history.map_of(reports.year), number)
-    and point.point.value.draws_on(reports, point.districts)
-    and not point.point.value.is_estimate
-}
-
 // This is the reply, but for its JSON.
 pub fn series_of(atlas: Atlas, years: [Reports], map_year: Year) -> Series {
   spec history = atlas.history
@@ -98,10 +41,16 @@ pub fn series_of(atlas: Atlas, years: [Reports], map_year: Year) -> Series {
 
   // It lists the chosen map's districts, and each has the figures that belong to its code.
   claim result.map == map_year
-    and result.districts.map(district => district.code) == history.map_of(map_year)
+    and result.districts.map(district => district.subject.value.code) == history.map_of(map_year)
   claim every district in result.districts {
     district.series.size == years.size and every at, reports in years {
-      is_district_point(district.series[at], history, reports, map_year, district.code)
+      is_district_point(
+        district.series[at],
+        history,
+        reports,
+        map_year,
+        district.subject.value.code,
+      )
     }
   }
 
@@ -113,10 +62,10 @@ pub fn series_of(atlas: Atlas, years: [Reports], map_year: Year) -> Series {
   }
 
   // It lists the regions of those districts and no others, in order. So each is listed once.
-  claim is_ascending(result.regions.map(total => total.region))
+  claim is_ascending(result.regions.map(total => total.subject.value.region))
   claim every code: Code {
-    result.regions.map(total => total.region).has(code)
-      == result.districts.map(district => district.region).has(code)
+    result.regions.map(total => total.subject.value.region).has(code)
+      == result.districts.map(district => district.subject.value.region).has(code)
   }
 
   // A region's figure draws on reports and is labeled as if the region were one district.
@@ -125,7 +74,7 @@ pub fn series_of(atlas: Atlas, years: [Reports], map_year: Year) -> Series {
     history,
     years,
     map_year,
-    Regions.of(result.districts.map(district => district.region)),
+    Regions.of(result.districts.map(district => district.subject.value.region)),
   )
 
   // It has a number just if each of its districts has one, and that's their sum.
@@ -152,29 +101,87 @@ pub fn series_of(atlas: Atlas, years: [Reports], map_year: Year) -> Series {
     Groups.of(history, years[0].year, years[years.size - 1].year),
   )
 
+  districts = atlas.map_of(map_year).map(district => {
+    OfDistrict { code: district.code, name: district.name, region: district.region }
+  })
+
+  regions = Regions.of(districts.map(district => district.region))
   groups = Groups.of(atlas.history, years[0].year, years[years.size - 1].year)
-  MapSeries { districts, regions } = map_series(atlas, years, map_year)
-  Series {
+  var reply = Series {
     map: map_year,
-    national: national_series(atlas.history, years),
-    districts,
-    regions,
-    groups: group_series(atlas.history, years, groups),
+    national: [],
+    districts: empty_lines(districts),
+    regions: empty_lines(regions.codes.map(region => OfRegion { region })),
+    groups: empty_lines(List.filled(groups.size, OfGroup {})),
   }
+
+  spec empty = reply
+  spec var by_year = List<YearPoints>()
+  for done, reports in years {
+    invariant by_year.size == done and reply.is_filled_from(empty, by_year)
+    invariant every at, points in by_year {
+      points.are_right(history, years[at], map_year, regions, groups)
+    }
+
+    points = YearPoints.of(atlas.history, reports, map_year, regions, groups)
+    spec by_year = by_year + [points]
+    reply.national.push(take points.national)
+    add_points(edit reply.districts, take points.districts)
+    add_points(edit reply.regions, take points.regions)
+    add_points(edit reply.groups, take points.groups)
+  }
+
+  prove every at in 0..years.size {
+    reply.districts.map(district => count_at(district.series, at))
+      == by_year[at].districts.map(point => point.count)
+  }
+
+  prove every number, total in reply.regions {
+    every at in 0..years.size { is_total_of(total, reply.districts, at) }
+  } by {
+    prove count_at(total.series, at) == by_year[at].regions[number].count
+    positions_give_the_total(total, reply.districts, at, regions, number)
+  }
+
+  prove every reports in years {
+    history.map_of(reports.year).has(history.map_of(reports.year)[0])
+  }
+
+  reply
 }
 
-fn national_series(history: History, years: [Reports]) -> List<Point> {
-  claim result.size == years.size and every at, reports in years {
-    result[at].draws_on(reports, history.map_of(reports.year)) and not result[at].is_estimate
+fn empty_lines<Subject: Copy, P>(subjects: [Subject]) -> List<Line<Subject, P>> {
+  subjects.map(subject => Line<Subject, P> { subject: format.Flat(subject) })
+}
+
+// The points are moved and not copied, since their lists of missing reports may fill most of the
+// memory.
+fn add_points<Subject, P>(edit lines: List<Line<Subject, P>>, take points: List<P>) {
+  proved require points.size == lines.size
+  claim lines.size == (old lines).size and every at, line in lines {
+    identical(line.subject, (old lines)[at].subject)
+      and identical(line.series, (old lines)[at].series + [(old points)[at]])
   }
 
-  claim every at, reports in years {
-    if reports.counts.size == 0 and history.map_of(reports.year).size > 0 {
-      result[at].count is none
+  for at, point in take points { lines[at].series.push(point) }
+}
+
+// Whether it has the same subjects as `empty`, each with its own point from each year.
+spec fn Series.is_filled_from(self, empty: Series, by_year: [YearPoints]) -> Bool {
+  @map == empty.map
+    and @national == by_year.map(points => points.national)
+    and @districts.size == empty.districts.size
+    and every at, line in @districts {
+      line.subject == empty.districts[at].subject
+        and line.series == by_year.map(points => points.districts[at])
     }
-  }
-
-  years.map(reports => Point.of(reports.year, series.national(history, reports)))
+    and @regions.size == empty.regions.size
+    and every at, line in @regions {
+      line.subject == empty.regions[at].subject
+        and line.series == by_year.map(points => points.regions[at])
+    }
+    and @groups.size == empty.groups.size
+    and every at, line in @groups { line.series == by_year.map(points => points.groups[at]) }
 }
 
 spec fn are_region_series(
@@ -184,186 +191,26 @@ spec fn are_region_series(
   map_year: Year,
   regions: Regions,
 ) -> Bool {
-  totals.map(total => total.region) == regions.codes and every number, total in totals {
-    total.series.size == years.size and every at, reports in years {
-      is_region_point(total.series[at], history, reports, map_year, regions, number)
+  totals.map(total => total.subject.value.region) == regions.codes
+    and every number, total in totals {
+      total.series.size == years.size and every at, reports in years {
+        is_region_point(total.series[at], history, reports, map_year, regions, number)
+      }
     }
-  }
 }
 
 spec fn count_at(series: [Point], at: Int) -> Int? { (try series.get(at)).count }
 
 spec fn is_total_of(total: RegionSeries, districts: [DistrictSeries], at: Int) -> Bool {
   has_gap = any district in districts {
-    district.region == total.region and count_at(district.series, at) is none
+    district.subject.value.region == total.subject.value.region
+      and count_at(district.series, at) is none
   }
 
   count = count_at(total.series, at) else return has_gap
-  members = districts.filter(district => district.region == total.region)
+  members =
+    districts.filter(district => district.subject.value.region == total.subject.value.region)
   not has_gap and count == members.sum(district => count_at(district.series, at) else 0)
-}
-
-// The same, where a region's districts are known by their positions.
-spec fn is_sum_in(total: Int?, counts: [Int?], regions: Regions, number: Int) -> Bool {
-  has_gap = any at, each in counts { regions.holds(number, at) and each is none }
-  count = total else return has_gap
-  not has_gap and count == regions.sum_in(number, counts.map(each => each else 0))
-}
-
-data MapSeries { districts: List<DistrictSeries>, regions: List<RegionSeries> }
-
-// Districts and regions are worked out together, since they share each year's crosswalk.
-fn map_series(atlas: Atlas, years: [Reports], map_year: Year) -> MapSeries {
-  spec history = atlas.history
-  spec targets = history.map_of(map_year)
-  claim result.districts.map(district => district.code) == targets
-  claim every district in result.districts {
-    district.series.size == years.size and every at, reports in years {
-      is_district_point(district.series[at], history, reports, map_year, district.code)
-    }
-  }
-
-  claim every at, reports in years {
-    if not reports.lack_any(history.map_of(reports.year)) {
-      result.districts.sum(district => district.series[at].count else 0) == reports.total()
-    }
-  }
-
-  claim are_region_series(
-    result.regions,
-    history,
-    years,
-    map_year,
-    Regions.of(result.districts.map(district => district.region)),
-  )
-  claim every total in result.regions {
-    every at in 0..years.size { is_total_of(total, result.districts, at) }
-  }
-
-  var districts = atlas.map_of(map_year).map(district => {
-    DistrictSeries { code: district.code, name: district.name, region: district.region }
-  })
-
-  placed = districts.map(district => district.region)
-  regions = Regions.of(placed)
-  var totals = regions.codes.map(region => RegionSeries { region })
-
-  for done, reports in years {
-    invariant districts.map(district => district.code) == targets
-    invariant every district in districts {
-      district.series.size == done and every at in 0..done {
-        is_district_point(district.series[at], history, years[at], map_year, district.code)
-      }
-    }
-
-    invariant every at in 0..done {
-      if not years[at].lack_any(history.map_of(years[at].year)) {
-        districts.sum(district => district.series[at].count else 0) == years[at].total()
-      }
-    }
-
-    invariant districts.map(district => district.region) == placed
-    invariant are_region_series(totals, history, years[..done], map_year, regions)
-    invariant every number, total in totals {
-      every at in 0..done {
-        is_sum_in(
-          count_at(total.series, at),
-          districts.map(district => count_at(district.series, at)),
-          regions,
-          number,
-        )
-      }
-    }
-
-    points = map_points(atlas.history, reports, map_year, regions)
-    spec (before, added) = (districts, points.districts)
-    add_points(edit districts, points.districts)
-    add_region_points(edit totals, points.regions)
-    prove every at in 0..done {
-      districts.map(district => district.series[at].count else 0)
-        == before.map(district => district.series[at].count else 0)
-    }
-
-    prove districts.map(district => district.series[done].count else 0)
-      == added.map(point => point.count else 0)
-    prove every at in 0..done {
-      districts.map(district => count_at(district.series, at))
-        == before.map(district => count_at(district.series, at))
-    }
-
-    prove districts.map(district => count_at(district.series, done))
-      == added.map(point => point.count)
-  }
-
-  prove every number, total in totals {
-    every at in 0..years.size { is_total_of(total, districts, at) }
-  } by {
-    positions_give_the_total(total, districts, at, regions, number)
-  }
-
-  MapSeries { districts, regions: totals }
-}
-
-fn add_points(edit districts: List<DistrictSeries>, take points: List<Point>) {
-  proved require points.size == districts.size
-  claim districts.size == (old districts).size and every at, district in districts {
-    district.code == (old districts)[at].code
-      and district.region == (old districts)[at].region
-      and district.series == (old districts)[at].series + [(old points)[at]]
-  }
-
-  for at, point in take points { districts[at].series.push(point) }
-}
-
-fn add_region_points(edit regions: List<RegionSeries>, take points: List<Point>) {
-  proved require points.size == regions.size
-  claim regions.size == (old regions).size and every at, total in regions {
-    total.region == (old regions)[at].region
-      and total.series == (old regions)[at].series + [(old points)[at]]
-  }
-
-  for at, point in take points { regions[at].series.push(point) }
-}
-
-data MapPoints { districts: List<Point>, regions: List<Point> }
-
-fn map_points(history: History, reports: Reports, map_year: Year, regions: Regions) -> MapPoints {
-  spec targets = history.map_of(map_year)
-  proved require regions.numbers.size == targets.size
-  claim result.districts.size == targets.size and every at, code in targets {
-    is_district_point(result.districts[at], history, reports, map_year, code)
-  }
-
-  claim if not reports.lack_any(history.map_of(reports.year)) {
-    result.districts.sum(point => point.count else 0) == reports.total()
-  }
-
-  claim result.regions.size == regions.codes.size and every number, point in result.regions {
-    is_region_point(point, history, reports, map_year, regions, number)
-  }
-
-  claim every number, total in result.regions {
-    is_sum_in(total.count, result.districts.map(point => point.count), regions, number)
-  }
-
-  figures = series.on_map(history, reports, map_year, regions)
-  points = figures.districts.map(figure => Point.of(reports.year, figure))
-  prove if not reports.lack_any(history.map_of(reports.year)) {
-    every code in targets {
-      not reports.lack_any(origins(history, reports.year, map_year, code))
-    }
-  }
-
-  prove every number, total in figures.regions {
-    is_sum_in(total.count(), points.map(point => point.count), regions, number)
-  } by {
-    counts_add_up(total, figures.districts, points.map(point => point.count), regions, number)
-  }
-
-  MapPoints {
-    districts: points,
-    regions: figures.regions.map(figure => Point.of(reports.year, figure)),
-  }
 }
 
 spec fn are_group_series(
@@ -377,41 +224,4 @@ spec fn are_group_series(
       is_group_point(group.series[at], history, reports, groups, number)
     }
   }
-}
-
-fn group_series(history: History, years: [Reports], groups: Groups) -> List<GroupSeries> {
-  claim are_group_series(result, history, years, groups)
-
-  var all_series = List.filled(groups.size, GroupSeries {})
-  for reports in years {
-    points = group_points(history, reports, groups)
-    spec before = all_series
-    spec added = points
-    for at, point in take points {
-      invariant all_series.size == before.size and every number, group in all_series {
-        group.series
-          == if number < at {
-            before[number].series + [added[number]]
-          } else {
-            before[number].series
-          }
-      }
-
-      all_series[at].series.push(point)
-    }
-  }
-
-  all_series
-}
-
-fn group_points(history: History, reports: Reports, groups: Groups) -> List<GroupPoint> {
-  claim result.size == groups.size
-    and every number, point in result { is_group_point(point, history, reports, groups, number) }
-
-  members = groups.members(history.map_of(reports.year))
-  figures = series.by_group(history, reports, groups)
-  List.filled_by(groups.size, at => GroupPoint {
-    point: format.Flat(Point.of(reports.year, figures[at])),
-    districts: members[at],
-  })
 }
