@@ -12,7 +12,6 @@ import ./measures
 import ./refusals
 import ./series { Reports }
 import ./series_reply { series_of }
-import ./shared_codes { SharedCodes }
 import ./terms { Code, Count, Year }
 
 pub fn add_routes(edit router: http.Router<Bearer>) {
@@ -53,9 +52,8 @@ fn show_series(
   (atlas, years) = db.snapshot(tx => {
     measures.check_exists(edit tx, measure)
     whole = Atlas.load(edit tx)
-    codes = SharedCodes.of(whole.codes())
     var loaded = List<Reports>()
-    for year in wanted.from..=wanted.to { loaded.push(load_reports(edit tx, measure, year, codes)) }
+    for year in wanted.from..=wanted.to { loaded.push(load_reports(edit tx, measure, year)) }
     (whole, loaded)
   })
 
@@ -72,10 +70,10 @@ fn show_series(
 data CountRow is Row { district: Code, count: Count }
 
 // A statement for each year lets other requests run in between, however long the series is.
-fn load_reports(edit tx: Tx, measure: Code, year: Year, codes: SharedCodes) -> Reports {
+fn load_reports(edit tx: Tx, measure: Code, year: Year) -> Reports {
   rows = tx.all<CountRow>(
     "select district, count from {access.reports()} where measure = {measure} and year = {year}"
   )
 
-  Reports { year, counts: Map.of(rows, row => (row.district, row.count)), codes }
+  Reports { year, counts: Map.of(rows, row => (row.district, row.count)) }
 }

@@ -4,20 +4,16 @@ part proofs/figures
 
 import ./crosswalk { Portion }
 import ./regions { Regions }
-import ./terms { Code, Count }
+import ./terms { Count }
 
 // A district's report, or none if it's missing, and the figures that it's shared among.
-pub data Source { district: Frozen<Code>, count: Count?, portions: List<Portion> }
-  where portions.size > 0
-
-// The districts whose reports a figure lacks.
-pub type Missing = List<Frozen<Code>>
+pub data Source { count: Count?, portions: List<Portion> } where portions.size > 0
 
 // `reported` is private, so that the known part of an incomplete figure can't pass for all of it.
 pub type Figure {
   reported: Int = 0,
   pub readonly is_estimate: Bool = false,
-  pub readonly missing: Missing = [],
+  pub readonly missing: List<Size> = [],  // The positions of the sources whose reports it lacks.
 }
   // No figure is negative.
   claim @reported >= 0
@@ -36,10 +32,12 @@ pub spec fn feeds(source: Source, target: Int) -> Bool {
   any portion in source.portions { portion.target == target }
 }
 
-pub spec fn lacks(sources: [Source], district: Code, target: Int) -> Bool {
-  any source in sources {
-    source.district.value == district and source.count is none and feeds(source, target)
-  }
+// Whether the figure says that it lacks the report of the source at this position.
+pub spec fn Figure.names(self, position: Size) -> Bool { @missing.has(position) }
+
+// Whether that report is missing, and this target would get some of it.
+pub spec fn lacks(sources: [Source], position: Size, target: Int) -> Bool {
+  sources.get(position) is some(source) and source.count is none and feeds(source, target)
 }
 
 pub spec fn whole_count_for(source: Source, target: Int) -> Int {
@@ -121,8 +119,8 @@ pub fn convert(sources: [Source], size: Size) -> List<Figure> {
 
   // It names those reports, and no others.
   claim every target in 0..size {
-    every code: Code {
-      result[target].missing.has(Frozen.of(code)) == lacks(sources, code, target)
+    every position: Size {
+      result[target].names(position) == lacks(sources, position, target)
     }
   }
 
@@ -186,23 +184,23 @@ pub fn convert(sources: [Source], size: Size) -> List<Figure> {
     }
 
     invariant every target in 0..size {
-      every code: Code {
-        figures[target].missing.has(Frozen.of(code)) == lacks(sources[..at], code, target)
+      every position: Size {
+        figures[target].names(position) == lacks(sources[..at], position, target)
       }
     }
 
-    add(edit figures, source)
+    add(edit figures, source, at)
   }
 
   figures
 }
 
-fn add(edit figures: List<Figure>, source: Source) {
+fn add(edit figures: List<Figure>, source: Source, source_at: Size) {
   claim figures.size == (old figures).size
   claim figures.sum(figure => figure.reported)
     == (old figures).sum(figure => figure.reported) + (source.count else 0)
   claim every target in 0..figures.size {
-    is_updated((old figures)[target], figures[target], source, feeds(source, target))
+    is_updated((old figures)[target], figures[target], source, source_at, feeds(source, target))
   }
 
   claim every target in 0..figures.size {
@@ -245,31 +243,36 @@ fn add(edit figures: List<Figure>, source: Source) {
       == (old figures).sum(figure => figure.reported)
         + if source.count is none { 0 } else { parts[..at].sum() }
     invariant every target in 0..figures.size {
-      is_updated((old figures)[target], figures[target], source, any done in source.portions[..at] {
-        done.target == target
-      })
+      is_updated(
+        (old figures)[target],
+        figures[target],
+        source,
+        source_at,
+        any done in source.portions[..at] { done.target == target },
+      )
     }
 
     spec before = figures
     edit figure = figures[portion.target]
     if source.portions.size > 1 { figure.is_estimate = true }
-    if source.count is none {
-      figure.missing.push(source.district)
-    } else {
-      figure.reported += parts[at]
-    }
+    if source.count is none { figure.missing.push(source_at) } else { figure.reported += parts[at] }
 
     proof changes_its_own_region(before, figures, portion.target)
   }
 }
 
-spec fn is_updated(before: Figure, after: Figure, source: Source, is_fed: Bool) -> Bool {
+spec fn is_updated(
+  before: Figure,
+  after: Figure,
+  source: Source,
+  source_at: Size,
+  is_fed: Bool,
+) -> Bool {
   after.is_estimate == (before.is_estimate or (is_fed and source.portions.size > 1))
     and (after.missing.size > 0) == (before.missing.size > 0 or (is_fed and source.count is none))
-    and every code: Code {
-      after.missing.has(Frozen.of(code))
-        == (before.missing.has(Frozen.of(code))
-          or (is_fed and source.count is none and code == source.district.value))
+    and every position: Size {
+      after.names(position)
+        == (before.names(position) or (is_fed and source.count is none and position == source_at))
     }
     and (after.is_estimate
       or after.reported == before.reported + if is_fed { source.count else 0 } else { 0 })
@@ -309,7 +312,7 @@ pub fn add_up(districts: [Figure], sources: [Source], regions: Regions) -> List<
       total.reported == sums[number] and is_labeled(total, sources[..at], regions, number)
     }
 
-    label(edit totals, source, regions)
+    label(edit totals, source, at, regions)
   }
 
   totals
@@ -319,10 +322,11 @@ pub fn add_up(districts: [Figure], sources: [Source], regions: Regions) -> List<
 // names just the missing reports that it draws on.
 pub spec fn is_labeled(total: Figure, sources: [Source], regions: Regions, number: Int) -> Bool {
   total.is_estimate == (any source in sources { straddles(source, regions, number) })
-    and every code: Code {
-      total.missing.has(Frozen.of(code)) == any source in sources {
-        source.district.value == code and source.count is none and enters(source, regions, number)
-      }
+    and every position: Size {
+      total.names(position)
+        == (sources.get(position) is some(source)
+          and source.count is none
+          and enters(source, regions, number))
     }
 }
 
@@ -330,25 +334,26 @@ spec fn is_relabeled(
   before: Figure,
   after: Figure,
   source: Source,
+  source_at: Size,
   is_fed: Bool,
   is_divided: Bool,
 ) -> Bool {
   after.reported == before.reported
     and after.is_estimate == (before.is_estimate or (is_fed and is_divided))
-    and every code: Code {
-      after.missing.has(Frozen.of(code))
-        == (before.missing.has(Frozen.of(code))
-          or (is_fed and source.count is none and code == source.district.value))
+    and every position: Size {
+      after.names(position)
+        == (before.names(position) or (is_fed and source.count is none and position == source_at))
     }
 }
 
-fn label(edit totals: List<Figure>, source: Source, regions: Regions) {
+fn label(edit totals: List<Figure>, source: Source, source_at: Size, regions: Regions) {
   claim totals.size == (old totals).size
   claim every number, total in totals {
     is_relabeled(
       (old totals)[number],
       total,
       source,
+      source_at,
       enters(source, regions, number),
       straddles(source, regions, number),
     )
@@ -362,6 +367,7 @@ fn label(edit totals: List<Figure>, source: Source, regions: Regions) {
         (old totals)[number],
         total,
         source,
+        source_at,
         any done in source.portions[..at] { regions.holds(number, done.target) },
         is_divided,
       )
@@ -369,8 +375,6 @@ fn label(edit totals: List<Figure>, source: Source, regions: Regions) {
 
     edit total = totals[regions.numbers[portion.target]]
     if is_divided { total.is_estimate = true }
-    if source.count is none and total.missing.last() != source.district {
-      total.missing.push(source.district)
-    }
+    if source.count is none and total.missing.last() != source_at { total.missing.push(source_at) }
   }
 }

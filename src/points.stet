@@ -3,11 +3,12 @@ part proofs/points
 
 import format
 import json { Json }
-import ./figures { Figure, Missing, has_gap_in, known_in }
+import ./figures { Figure, has_gap_in, known_in }
 import ./groups { Groups }
 import ./history { History }
 import ./regions { Regions }
-import ./series { Reports, needs_dividing, origins, region_needs_dividing, region_origins }
+import ./series { Reports, names, needs_dividing, origins, region_needs_dividing, region_origins }
+import ./shared_codes { Missing, SharedCodes, SharedMap }
 import ./terms { Code, Year }
 
 pub data Point { year: Year, count: Int?, is_estimate: Bool, is_complete: Bool, missing: Missing }
@@ -32,7 +33,7 @@ pub spec fn Point.draws_on(self, reports: Reports, districts: [Code]) -> Bool {
     and @is_complete == not reports.lack_any(districts)
     and @is_complete == (@count is not none)
     and every code: Code {
-      @missing.has(Frozen.of(code)) == (districts.has(code) and not reports.counts.has(code))
+      @missing.names(code) == (districts.has(code) and not reports.counts.has(code))
     }
     and if @count is some(count) {
       count >= 0 and (@is_estimate or count == reports.sum_of(districts))
@@ -114,55 +115,79 @@ pub fn YearPoints.of(
   map_year: Year,
   regions: Regions,
   groups: Groups,
+  codes: SharedCodes,
 ) -> YearPoints {
-  spec map = history.map_of(reports.year)
   spec targets = history.map_of(map_year)
   proved require regions.numbers.size == targets.size
   claim result.are_right(history, reports, map_year, regions, groups)
 
+  map = history.map_of(reports.year)
+  shared = codes.share(map)
   figures = series.on_map(history, reports, map_year, regions)
-  points = figures.districts.map(figure => Point.of(reports.year, figure))
+  points = figures.districts.map(figure => Point.of(reports.year, figure, shared))
+  totals = figures.regions.map(figure => Point.of(reports.year, figure, shared))
   prove if not reports.lack_any(map) {
     every code in targets {
       not reports.lack_any(origins(history, reports.year, map_year, code))
     }
   }
 
-  prove every number, total in figures.regions {
-    is_sum_in(total.count(), points.map(point => point.count), regions, number)
+  prove every number, total in totals {
+    is_region_point(total, history, reports, map_year, regions, number)
+  }
+
+  prove every number, total in totals {
+    is_sum_in(total.count, points.map(point => point.count), regions, number)
   } by {
-    counts_add_up(total, figures.districts, points.map(point => point.count), regions, number)
+    counts_add_up(
+      figures.regions[number],
+      figures.districts,
+      points.map(point => point.count),
+      regions,
+      number,
+    )
   }
 
   YearPoints {
-    national: Point.of(reports.year, series.national(history, reports)),
+    national: Point.of(reports.year, series.national(history, reports), shared),
     districts: points,
-    regions: figures.regions.map(figure => Point.of(reports.year, figure)),
-    groups: group_points(history, reports, groups),
+    regions: totals,
+    groups: group_points(history, reports, groups, map, shared),
   }
 }
 
-fn group_points(history: History, reports: Reports, groups: Groups) -> List<GroupPoint> {
+fn group_points(
+  history: History,
+  reports: Reports,
+  groups: Groups,
+  map: [Code],
+  shared: SharedMap,
+) -> List<GroupPoint> {
+  proved require map == history.map_of(reports.year) and shared.districts() == map
   claim result.size == groups.size
     and every number, point in result { is_group_point(point, history, reports, groups, number) }
 
-  members = groups.members(history.map_of(reports.year))
+  members = groups.members(map)
   figures = series.by_group(history, reports, groups)
   List.filled_by(groups.size, at => GroupPoint {
-    point: format.Flat(Point.of(reports.year, figures[at])),
+    point: format.Flat(Point.of(reports.year, figures[at], shared)),
     districts: members[at],
   })
 }
 
-fn Point.of(year: Year, figure: Figure) -> Point {
+// `map` is that of the figure's year.
+fn Point.of(year: Year, figure: Figure, map: SharedMap) -> Point {
   claim result.count == figure.count() and result.is_estimate == figure.is_estimate
-  claim result.is_complete == (figure.missing.size == 0) and result.missing == figure.missing
+  claim result.is_complete == (figure.missing.size == 0)
+  claim every code: Code {
+    result.missing.names(code) == names(figure, map.districts(), code)
+  }
 
   Point {
     year,
     count: figure.count(),
     is_estimate: figure.is_estimate,
     is_complete: figure.missing.is_empty(),
-    missing: figure.missing,
+    missing: map.pick(figure.missing),
   }
 }

@@ -3,21 +3,15 @@ part proofs/series
 
 import ./crosswalk { Crosswalk, Portion, is_well_formed, leads_to, overlaps }
 import ./figures {
-  Figure, Source, enters, feeds, has_gap_in, known_in, lacks, straddles, whole_count_for,
-  whole_count_in,
+  Figure, Source, enters, feeds, has_gap_in, known_in, straddles, whole_count_for, whole_count_in,
 }
 import ./groups { Groups }
 import ./history { History }
 import ./regions { Regions }
-import ./shared_codes { SharedCodes }
 import ./terms { Code, Count, Year }
 
-// One year's reports. A district that has no entry is missing, and figures name it from `codes`.
-pub data Reports {
-  year: Year,
-  counts: Map<Code, Count> = Map(),
-  codes: SharedCodes = SharedCodes.of([]),
-}
+// One year's reports. A district that has no entry is missing.
+pub data Reports { year: Year, counts: Map<Code, Count> = Map() }
 
 // ## What the figures should be
 
@@ -33,12 +27,26 @@ pub spec fn Reports.sum_of(self, districts: [Code]) -> Int {
 
 // A figure that draws on these districts names those that haven't reported, and has a number just
 // if there are none. Unless it's an estimate, that's the sum of their reports.
-pub spec fn draws_on(figure: Figure, reports: Reports, districts: [Code]) -> Bool {
+pub spec fn draws_on(
+  figure: Figure,
+  history: History,
+  reports: Reports,
+  districts: [Code],
+) -> Bool {
   (figure.count() is none) == reports.lack_any(districts)
-    and every code: Code {
-      figure.missing.has(Frozen.of(code)) == (districts.has(code) and not reports.counts.has(code))
-    }
+    and names_missing(figure, history.map_of(reports.year), reports, districts)
     and (figure.is_estimate or figure.known() == reports.sum_of(districts))
+}
+
+spec fn names_missing(figure: Figure, map: [Code], reports: Reports, districts: [Code]) -> Bool {
+  every code: Code {
+    names(figure, map, code) == (districts.has(code) and not reports.counts.has(code))
+  }
+}
+
+// A figure names a report by its district's position on the map of the report's year.
+pub spec fn names(figure: Figure, map: [Code], code: Code) -> Bool {
+  any position in figure.missing { map.get(position) == code }
 }
 
 // The districts of `year` that have people in common with `district`, which is on the chosen map.
@@ -111,7 +119,12 @@ pub fn on_map(history: History, reports: Reports, map_year: Year, regions: Regio
 
   // Each district's figure draws on just the districts that its people were in that year.
   claim every at, district in targets {
-    draws_on(result.districts[at], reports, origins(history, reports.year, map_year, district))
+    draws_on(
+      result.districts[at],
+      history,
+      reports,
+      origins(history, reports.year, map_year, district),
+    )
   }
 
   // It's an estimate just when one of those has to be divided.
@@ -121,7 +134,12 @@ pub fn on_map(history: History, reports: Reports, map_year: Year, regions: Regio
 
   // The same goes for each region, taken as a whole, and it has just what its districts have.
   claim every number, total in result.regions {
-    draws_on(total, reports, region_origins(history, reports.year, map_year, regions, number))
+    draws_on(
+      total,
+      history,
+      reports,
+      region_origins(history, reports.year, map_year, regions, number),
+    )
       and total.is_estimate
         == region_needs_dividing(history, reports.year, map_year, regions, number)
       and total.known() == known_in(result.districts, regions, number)
@@ -182,7 +200,7 @@ fn by_region(
   proved require keeps_undivided_counts(districts, reports, map, routes)
   claim result.size == regions.codes.size
   claim every number, total in result {
-    draws_on(total, reports, entering(map, routes, regions, number))
+    draws_on(total, history, reports, entering(map, routes, regions, number))
       and total.is_estimate == is_straddled(map, routes, regions, number)
       and total.known() == known_in(districts, regions, number)
   }
@@ -196,16 +214,15 @@ fn by_region(
 
   totals = figures.add_up(districts, sources, regions)
   prove every number, total in totals {
-    every code: Code {
-      total.missing.has(Frozen.of(code))
-        == (entering(map, routes, regions, number).has(code) and not reports.counts.has(code))
-    }
+    names_missing(total, map, reports, entering(map, routes, regions, number))
+  } by {
+    positions_give_codes(total, map, reports, entering(map, routes, regions, number))
   }
 
   prove every number, total in totals {
     (total.count() is none) == reports.lack_any(entering(map, routes, regions, number))
   } by {
-    if total.missing.size > 0 { prove total.missing.has(total.missing[0]) }
+    if total.missing.size > 0 { prove total.names(total.missing[0]) }
   }
 
   totals
@@ -219,7 +236,7 @@ pub fn by_group(history: History, reports: Reports, groups: Groups) -> List<Figu
   // A group's figure draws on just its own districts, and is never an estimate.
   claim every number, figure in result {
     not figure.is_estimate
-      and draws_on(figure, reports, groups.within(history.map_of(reports.year), number))
+      and draws_on(figure, history, reports, groups.within(history.map_of(reports.year), number))
   }
 
   into_groups: Crosswalk =
@@ -240,7 +257,7 @@ pub fn by_group(history: History, reports: Reports, groups: Groups) -> List<Figu
 
 pub fn national(history: History, reports: Reports) -> Figure {
   // It draws on every district of that year's map, and is never an estimate.
-  claim not result.is_estimate and draws_on(result, reports, history.map_of(reports.year))
+  claim not result.is_estimate and draws_on(result, history, reports, history.map_of(reports.year))
   claim result.known() == reports.total()
 
   into_one: Crosswalk = Map.of(history.map_of(reports.year), code => (code, wholly_in(0)))
@@ -264,7 +281,7 @@ fn carry(history: History, reports: Reports, routes: Crosswalk, size: Size) -> L
   proved require every code in map { routes.has(code) }
   claim result.size == size and result.sum(figure => figure.known()) == reports.total()
   claim every target in 0..size {
-    draws_on(result[target], reports, feeding(map, routes, target))
+    draws_on(result[target], history, reports, feeding(map, routes, target))
   }
 
   claim every target in 0..size {
@@ -287,19 +304,11 @@ fn carry(history: History, reports: Reports, routes: Crosswalk, size: Size) -> L
     every at, code in map { feeds(sources[at], target) == leads_to(routes, code, target) }
   }
 
-  prove every target in 0..size {
-    every code: Code {
-      lacks(sources, code, target)
-        == (map.has(code) and leads_to(routes, code, target) and not reports.counts.has(code))
-    }
-  }
-
   converted = figures.convert(sources, size)
   prove every target in 0..size {
-    every code: Code {
-      converted[target].missing.has(Frozen.of(code))
-        == (feeding(map, routes, target).has(code) and not reports.counts.has(code))
-    }
+    names_missing(converted[target], map, reports, feeding(map, routes, target))
+  } by {
+    positions_give_codes(converted[target], map, reports, feeding(map, routes, target))
   }
 
   prove every target in 0..size {
@@ -328,11 +337,10 @@ fn carry(history: History, reports: Reports, routes: Crosswalk, size: Size) -> L
 fn sources_of(history: History, reports: Reports, routes: Crosswalk) -> List<Source> {
   spec map = history.map_of(reports.year)
 
-  // Each district on the year's map is a source exactly once, with its own report and portions.
+  // Each district on the year's map is a source exactly once, in that order, with its own report
+  // and portions.
   claim result.size == map.size and every at, code in map {
-    result[at].district.value == code
-      and result[at].count == reports.counts.get(code)
-      and routes.get(code) == some(result[at].portions)
+    result[at].count == reports.counts.get(code) and routes.get(code) == some(result[at].portions)
   }
 
   // So every report is counted once.
@@ -344,10 +352,6 @@ fn sources_of(history: History, reports: Reports, routes: Crosswalk) -> List<Sou
 
   proof counts_each_once(reports.counts.entry_list(), map)
   history.map_of(reports.year).map(code => {
-    Source {
-      district: reports.codes.get(code),
-      count: reports.counts.get(code),
-      portions: routes[code],
-    }
+    Source { count: reports.counts.get(code), portions: routes[code] }
   })
 }

@@ -16,6 +16,11 @@ fn by_district(world: World, reports: Reports, map_year: Year) -> List<Figure> {
   on_map(world.history(), reports, map_year, one_region).districts
 }
 
+fn missing_from(figure: Figure, world: World, year: Year) -> List<Code> {
+  map = world.ground(year).keys().sorted()
+  figure.missing.map(at => map[at])
+}
+
 type Scale = Int where 0 <= it <= 1_000_000_000
 
 test "every year on every map agrees with following each district by hand" (
@@ -44,7 +49,7 @@ fn check_by_hand(world: World, reports: Reports, map_year: Year) {
     feeding = spreads.filter(((_, spread)) => spread.has(target))
     divided = feeding.count(((_, spread)) => spread.size > 1)
     expect found[at].is_estimate == (divided > 0)
-    expect found[at].missing.map(code => code.value)
+    expect missing_from(found[at], world, reports.year)
       == feeding.map(((code, _)) => code).filter(code => not reports.counts.has(code))
 
     count = found[at].count() else continue
@@ -108,7 +113,7 @@ fn check_regions(world: World, reports: Reports, map_year: Year, placed: [Code],
     feeding = spreads.filter(((_, spread)) => spread.any(code => members.has(code)))
     expect figure.is_estimate
       == feeding.any(((_, spread)) => spread.any(code => not members.has(code)))
-    expect figure.missing.map(code => code.value)
+    expect missing_from(figure, world, reports.year)
       == feeding.map(((code, _)) => code).filter(code => not reports.counts.has(code))
 
     counts = positions.filter_map(at => found.districts[at].count())

@@ -11,6 +11,7 @@ import ./points {
 }
 import ./regions { Regions, is_ascending }
 import ./series { Reports }
+import ./shared_codes { SharedCodes }
 import ./terms { Code, Name, Year }
 
 // A point for each year, about one subject. In JSON, the subject's fields stand beside `series`.
@@ -107,6 +108,7 @@ pub fn series_of(atlas: Atlas, years: [Reports], map_year: Year) -> Series {
 
   regions = Regions.of(districts.map(district => district.region))
   groups = Groups.of(atlas.history, years[0].year, years[years.size - 1].year)
+  codes = SharedCodes.of(atlas.codes())
   var reply = Series {
     map: map_year,
     national: [],
@@ -123,7 +125,7 @@ pub fn series_of(atlas: Atlas, years: [Reports], map_year: Year) -> Series {
       points.are_right(history, years[at], map_year, regions, groups)
     }
 
-    points = YearPoints.of(atlas.history, reports, map_year, regions, groups)
+    points = YearPoints.of(atlas.history, reports, map_year, regions, groups, codes)
     spec by_year = by_year + [points]
     reply.national.push(take points.national)
     add_points(edit reply.districts, take points.districts)

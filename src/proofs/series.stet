@@ -104,6 +104,21 @@ proof fn sources_enter_as_routes_do(
   }
 }
 
+// What figures.stet claims of positions is true of the districts that stand there.
+proof fn positions_give_codes(figure: Figure, map: [Code], reports: Reports, districts: [Code]) {
+  require every code in districts { map.has(code) }
+  require every position: Size {
+    figure.names(position)
+      == (map.get(position) is some(code) and districts.has(code) and not reports.counts.has(code))
+  }
+
+  claim names_missing(figure, map, reports, districts)
+
+  prove every at, code in map {
+    if districts.has(code) and not reports.counts.has(code) { figure.names(at) }
+  }
+}
+
 // A region draws on a missing report just when one of its districts does.
 proof fn gaps_are_shared(
   history: History,
