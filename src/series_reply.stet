@@ -117,6 +117,7 @@ pub fn series_of(atlas: Atlas, years: [Reports], map_year: Year) -> Series {
     groups: empty_lines(List.filled(groups.size, OfGroup {})),
   }
 
+  // The proof remembers each year's points, which the code moves into the reply.
   spec empty = reply
   spec var by_year = List<YearPoints>()
   for done, reports in years {
@@ -145,6 +146,7 @@ pub fn series_of(atlas: Atlas, years: [Reports], map_year: Year) -> Series {
     positions_give_the_total(total, reply.districts, at, regions, number)
   }
 
+  // Each year has a district, so a year with no reports lacks one.
   prove every reports in years {
     history.map_of(reports.year).has(history.map_of(reports.year)[0])
   }

@@ -114,6 +114,7 @@ proof fn positions_give_codes(figure: Figure, map: [Code], reports: Reports, dis
 
   claim names_missing(figure, map, reports, districts)
 
+  // Each of those districts stands at some position. Saying so makes the proof much quicker.
   prove every at, code in map {
     if districts.has(code) and not reports.counts.has(code) { figure.names(at) }
   }
