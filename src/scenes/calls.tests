@@ -90,6 +90,7 @@ pub fn submit(
 
 pub fn reports_of(year: Int) -> Reply { admin().get("/measures/visits/reports/{year}") }
 
+// The series of visits for 2019 and 2020.
 pub fn series_on(map_year: Int) -> Reply {
   admin().get("/measures/visits/series?from=2019&to=2020&map={map_year}")
 }
